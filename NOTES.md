@@ -1,0 +1,15 @@
+# Notes
+
+## Open questions about the spec
+- **What if the tank is already softer than the target minimum?** The spec says that a plan never predicts hardness below it, so the first change has to lift it all the way. If one tolerated change can't, there's no plan, and the keeper is told why. A gradual climb might serve them better, but would break the rule as it's written.
+- **What if the targets can't be reached?** There's no plan, and the keeper is told why. The service doesn't offer one that only gets part of the way.
+- **Should nitrate build up between changes?** The spec gives no rate, and defines a prediction as a plain mix, so it doesn't here. A real tank will read higher, and its keeper should test again and replan.
+
+## Rules that must always hold
+1. No single change replaces more of my tank than my livestock tolerates.
+2. In each change, the tap and purified litres add up to the litres changed, and neither is negative.
+3. The readings predicted after a change are the volume-weighted mix of the water left in the tank and the new water.
+4. My plan never predicts hardness below my target minimum.
+5. A plan that I'm given ends with nitrate and hardness in my target ranges.
+6. I get a mail on each change day, and never one for a day that has passed or a plan that I've replaced or deleted.
+7. Nobody else can see or change my tanks.
