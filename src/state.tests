@@ -1,0 +1,43 @@
+// These tests break each rule in `State.rules` on purpose. The routes never do, so nothing else
+// would notice if a rule were weakened or removed.
+import ./examples
+
+// Returns whether the rules let `user_id` make this edit, starting from a State in which Ann has
+// one tank.
+fn is_allowed(user_id: Str, make_edit: fn(edit State)) -> Bool {
+  var before = State {}
+  add_tank(edit before, "ann", 0)
+  var after = copy before, tx = saved_state.fake_tx(user_id, Moment.epoch())
+  make_edit(edit after)
+  saved_state.run_rules(before, after, edit tx)
+  tx.broken_rule is none
+}
+
+fn some_plan() -> Plan { Plan { name: "Reef", tank: examples.planted_tank() } }
+
+fn add_tank(edit state: State, owner: Str, number: Int) {
+  state.tanks.put((owner, "{number}"), Private(owner, some_plan()))
+}
+
+test "a keeper can change only their own tanks" {
+  expect is_allowed("ann", state => state.tanks.remove(("ann", "0")))
+  expect not is_allowed("bo", state => state.tanks.remove(("ann", "0")))
+  expect not is_allowed("bo", state => add_tank(edit state, "ann", 1))
+}
+
+test "a tank belongs to the keeper who entered it" {
+  plan = Private("ann", some_plan())
+  expect not is_allowed("bo", state => state.tanks.insert(("bo", "1"), plan))
+}
+
+test "a keeper has at most 200 tanks" {
+  expect is_allowed("ann", state => for i in 1..200 { add_tank(edit state, "ann", i) })
+  expect not is_allowed("ann", state => for i in 1..201 { add_tank(edit state, "ann", i) })
+}
+
+test "a removed keeper's tanks are deleted, and nobody else's are" {
+  var state = State {}, tx = saved_state.fake_tx("ann", Moment.epoch())
+  for owner in ["ann", "bo"] { add_tank(edit state, owner, 0) }
+  state.remove_member(edit tx, "ann")
+  expect state.tanks.size() == 1 and state.tanks.has(("bo", "0"))
+}

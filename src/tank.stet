@@ -1,0 +1,19 @@
+// What a keeper tells the planner about a tank.
+import json { Json }
+import ./water { Litres, Reading, Readings }
+
+pub type Fraction = Decimal(4) where 0 < it <= 1
+
+// Both ends are in the range.
+pub data Target is Json { min: Reading, max: Reading } where min <= max, "min can't be above max"
+
+pub data Targets is Json { nitrate: Target, hardness: Target }
+
+pub data Tank is Json {
+  litres: Litres,
+  max_change_fraction: Fraction,  // The most that the livestock tolerates changing at once.
+  readings: Readings,
+  tap: Readings,
+  purified: Readings,
+  targets: Targets,
+} where litres > 0, "litres has to be above 0"
