@@ -1,5 +1,7 @@
 // Plans aquarium water changes. NOTES.md lists what must always hold, and this is what stops each
 // from breaking:
+// - A change is too large, its litres don't add up, its prediction isn't the mix, or it leaves the
+//   water too soft. The claims in schedule.stet rule those out.
 // - Someone reads or changes another keeper's tank. access.stet and `State.rules` refuse that,
 //   whichever route tries.
 

@@ -1,6 +1,6 @@
 // What a keeper tells the planner about a tank.
 import json { Json }
-import ./water { Litres, Reading, Readings }
+import ./water { Litres, Reading, Readings, Volume }
 
 pub type Fraction = Decimal(4) where 0 < it <= 1
 
@@ -17,3 +17,8 @@ pub data Tank is Json {
   purified: Readings,
   targets: Targets,
 } where litres > 0, "litres has to be above 0"
+
+// The most that may be changed at once, rounded down to a hundredth of a litre.
+pub fn Tank.largest_change(self) -> Litres {
+  Volume.units(@litres.units * @max_change_fraction.units / 10_000)
+}

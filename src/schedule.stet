@@ -1,0 +1,106 @@
+// A tank's water changes, in order. A change can only get into a Schedule through `add`, which
+// refuses an unsafe one, so the safety rules hold however the planner chooses them.
+import ./tank { Tank }
+import ./water { Litres, Part, Readings, Water }
+
+// The new water for one change.
+pub data Recipe { tap: Litres, purified: Litres }
+
+pub data Change { litres: Litres, tap: Litres, purified: Litres, predicted: Readings }
+
+pub type Schedule {
+  pub readonly tank: Tank,
+  pub readonly changes: List<Change>,
+  pub readonly water: Water,  // What the tank holds after the last change.
+}
+  // No change replaces more than the livestock tolerates. The fraction is in ten-thousandths.
+  claim every change in @changes {
+    change.litres.units * 10_000 <= @tank.litres.units * @tank.max_change_fraction.units
+  }
+
+  // The two waters add up to the litres changed, and neither is negative.
+  claim every change in @changes {
+    change.tap + change.purified == change.litres and change.tap >= 0 and change.purified >= 0
+  }
+
+  // Nobody is asked to change nothing, or to drain more than the tank holds.
+  claim every change in @changes { 0 < change.litres <= @tank.litres }
+
+  // Hardness is never predicted below the target minimum.
+  claim every change in @changes { change.predicted.hardness >= @tank.targets.hardness.min }
+
+  // The proofs about rounding need to know that these floats are of an ordinary size.
+  claim -1 <= @water.nitrate <= 100_001 and -1 <= @water.hardness <= 100_001
+
+// The volume-weighted mix of the remaining tank water and the new water, in the spec's words.
+spec fn weighted_mix(tank: Tank, before: Water, recipe: Recipe) -> Water {
+  (volume, tap, purified) = (F64(tank.litres), F64(recipe.tap), F64(recipe.purified))
+  remaining = volume - tap - purified
+  Water {
+    nitrate: (
+      before.nitrate * remaining + F64(tank.tap.nitrate) * tap
+        + F64(tank.purified.nitrate) * purified
+    ) / volume,
+    hardness: (
+      before.hardness * remaining + F64(tank.tap.hardness) * tap
+        + F64(tank.purified.hardness) * purified
+    ) / volume,
+  }
+}
+
+pub fn Schedule.new(tank: Tank) -> Schedule {
+  claim result.tank == tank and result.changes.is_empty()
+  claim identical(result.water, tank.readings.water())
+
+  Schedule { tank, changes: [], water: tank.readings.water() }
+}
+
+// The readings once every change has been made.
+pub fn Schedule.final_readings(self) -> Readings { @changes.last()?.predicted else @tank.readings }
+
+// Adds a change, or returns false if it's empty, is too large or would leave the water too soft.
+pub fn Schedule.add(edit self, recipe: Recipe) -> Bool {
+  spec expected = weighted_mix(old @tank, old @water, recipe)
+
+  claim @tank == old @tank
+  claim if not result { identical(self, old self) }
+  claim if result {
+    @changes
+      == old @changes + [
+        Change {
+          litres: recipe.tap + recipe.purified,
+          tap: recipe.tap,
+          purified: recipe.purified,
+          predicted: @water.rounded(),
+        },
+      ]
+  }
+
+  // The tank then holds the mix, and the prediction is that to the nearest hundredth.
+  claim if result {
+    (@water.nitrate - expected.nitrate).abs() <= 1e-8
+      and (@water.hardness - expected.hardness).abs() <= 1e-8
+  }
+
+  claim if result {
+    (F64(@final_readings().nitrate) - expected.nitrate).abs() <= 0.005_002
+      and (F64(@final_readings().hardness) - expected.hardness).abs() <= 0.005_002
+  }
+
+  Recipe { tap, purified } = recipe
+  if not (0 < tap + purified <= @tank.largest_change()) { return false }
+  litres: Litres = tap + purified
+
+  mixed = water.mix(
+    Part { litres: @tank.litres - litres, water: @water },
+    Part { litres: tap, water: @tank.tap.water() },
+    Part { litres: purified, water: @tank.purified.water() },
+  )
+
+  predicted = mixed.rounded()
+  if predicted.hardness < @tank.targets.hardness.min { return false }
+
+  @changes.push(Change { litres, tap, purified, predicted })
+  @water = mixed
+  true
+}
