@@ -1,0 +1,81 @@
+// Which waters a tank can be brought to.
+//
+// After any number of changes, a tank holds some share of new tap water, some share of new purified
+// water, and the rest of what it began with. Its readings are linear in those two shares. The
+// possible shares form a triangle, and each end of a target range cuts that with a straight line,
+// so the shares that meet the targets form a convex polygon.
+import ./schedule { Schedule }
+import ./water { Water }
+
+// The fractions of the tank that are new water of each kind.
+pub data Shares { tap: F64, purified: F64 }
+Shares is vector
+
+// A convex polygon, which may be as thin as a line or a point, or empty.
+pub type Region { pub readonly corners: List<Shares> }
+
+// Round numbers often land exactly on the end of a range. This keeps the floats' own rounding from
+// losing those, and is far too small to show in a reading.
+const slack = 1e-7
+
+// The shares that meet the targets, and take at most this many more changes.
+pub fn targets_within(schedule: Schedule, changes: Int) -> Region {
+  kept_each_time = 1 - F64(schedule.tank.largest_change()) / F64(schedule.tank.litres)
+  meeting_targets(schedule, 1 - kept_each_time.pow(F64(changes)))
+}
+
+// The shares that meet the targets, however many changes they take.
+pub fn targets_ever(schedule: Schedule) -> Region { meeting_targets(schedule, 1) }
+
+// A point well inside the region, which leaves room for rounding and for a keeper's measuring.
+pub fn Region.middle(self) -> Shares? {
+  if @is_empty() { return none }
+
+  var total = Shares { tap: 0, purified: 0 }
+  for corner in @corners { total = total + corner }
+
+  total / F64(@corners.size)
+}
+
+pub fn Region.is_empty(self) -> Bool { @corners.is_empty() }
+
+fn meeting_targets(schedule: Schedule, most_replaced: F64) -> Region {
+  targets = schedule.tank.targets
+  replacing(most_replaced)
+    .clipped(shares => water_at(schedule, shares).nitrate - F64(targets.nitrate.min))
+    .clipped(shares => F64(targets.nitrate.max) - water_at(schedule, shares).nitrate)
+    .clipped(shares => water_at(schedule, shares).hardness - F64(targets.hardness.min))
+    .clipped(shares => F64(targets.hardness.max) - water_at(schedule, shares).hardness)
+}
+
+// Every way to replace up to this share of the tank.
+fn replacing(most: F64) -> Region {
+  Region {
+    corners: [
+      Shares { tap: 0, purified: 0 },
+      Shares { tap: most, purified: 0 },
+      Shares { tap: 0, purified: most },
+    ],
+  }
+}
+
+fn water_at(schedule: Schedule, shares: Shares) -> Water {
+  schedule.water * (1 - shares.tap - shares.purified)
+    + schedule.tank.tap.water() * shares.tap
+    + schedule.tank.purified.water() * shares.purified
+}
+
+// Keeps the part where `margin`, which has to be linear, isn't negative (Sutherland-Hodgman).
+fn Region.clipped(self, margin: fn(Shares) -> F64) -> Region {
+  var corners = List<Shares>()
+  for index, from in @corners {
+    to = @corners[(index + 1) % @corners.size]
+    (from_margin, to_margin) = (margin(from) + slack, margin(to) + slack)
+    if from_margin >= 0 { corners.push(from) }
+    if (from_margin >= 0) != (to_margin >= 0) {
+      corners.push(from + (to - from) * (from_margin / (from_margin - to_margin)))
+    }
+  }
+
+  Region { corners }
+}
