@@ -2,6 +2,7 @@
 // from breaking:
 // - A change is too large, its litres don't add up, its prediction isn't the mix, or it leaves the
 //   water too soft. The claims in schedule.stet rule those out.
+// - A plan ends outside the target ranges. The claims on `planner.plan` rule that out.
 // - Someone reads or changes another keeper's tank. access.stet and `State.rules` refuse that,
 //   whichever route tries.
 

@@ -9,7 +9,7 @@ import ./water { Water }
 
 // The fractions of the tank that are new water of each kind.
 pub data Shares { tap: F64, purified: F64 }
-Shares is vector
+pub Shares is vector
 
 // A convex polygon, which may be as thin as a line or a point, or empty.
 pub type Region { pub readonly corners: List<Shares> }

@@ -58,6 +58,8 @@ pub fn Schedule.new(tank: Tank) -> Schedule {
 // The readings once every change has been made.
 pub fn Schedule.final_readings(self) -> Readings { @changes.last()?.predicted else @tank.readings }
 
+pub fn Schedule.is_on_target(self) -> Bool { @tank.targets.are_met_by(@final_readings()) }
+
 // Adds a change, or returns false if it's empty, is too large or would leave the water too soft.
 pub fn Schedule.add(edit self, recipe: Recipe) -> Bool {
   spec expected = weighted_mix(old @tank, old @water, recipe)

@@ -9,6 +9,11 @@ pub data Target is Json { min: Reading, max: Reading } where min <= max, "min ca
 
 pub data Targets is Json { nitrate: Target, hardness: Target }
 
+pub fn Targets.are_met_by(self, readings: Readings) -> Bool {
+  @nitrate.min <= readings.nitrate <= @nitrate.max
+    and @hardness.min <= readings.hardness <= @hardness.max
+}
+
 pub data Tank is Json {
   litres: Litres,
   max_change_fraction: Fraction,  // The most that the livestock tolerates changing at once.

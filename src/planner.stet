@@ -1,0 +1,99 @@
+// Chooses the changes that bring a tank into its target ranges.
+//
+// It finds the fewest changes that can get there, aims at the middle of what those can reach, and
+// goes there in equal changes. That's a straight line, so hardness doesn't dip on the way.
+import ./reach
+import ./schedule { Recipe, Schedule }
+import ./tank { Tank }
+import ./water { Litres, Volume }
+
+pub const max_changes = 365
+
+// How many changes beyond the fewest are tried, when rounding the litres makes a plan miss.
+const spare_changes = 10
+
+pub type Refusal = tank_too_small | out_of_reach | too_many_changes | no_plan_found
+
+pub fn plan(tank: Tank) -> Schedule {
+  claim if succeeds { result.tank == tank and result.changes.size <= max_changes }
+  claim if succeeds {
+    tank.targets.nitrate.min <= result.final_readings().nitrate <= tank.targets.nitrate.max
+      and tank.targets.hardness.min <= result.final_readings().hardness <= tank.targets.hardness.max
+  }
+
+  // A tank that's already in range is left alone.
+  claim if tank.targets.are_met_by(tank.readings) { succeeds and result.changes.is_empty() }
+
+  start = Schedule(tank)
+  if start.is_on_target() { return start }
+  if tank.largest_change() == 0 { fail Refusal.tank_too_small }
+  if reach.targets_ever(start).is_empty() { fail Refusal.out_of_reach }
+  if reach.targets_within(start, max_changes).is_empty() { fail Refusal.too_many_changes }
+
+  completed(start) else fail Refusal.no_plan_found
+}
+
+// Returns `start` with as few more changes as will bring it on target.
+fn completed(start: Schedule) -> Schedule? {
+  claim if result is some(done) {
+    done.tank == start.tank and done.is_on_target() and done.changes.size <= max_changes
+  }
+
+  room = max_changes - start.changes.size
+  var misses = 0
+  for count in 1..=room {
+    if reach.targets_within(start, count).is_empty() { continue }
+    for recipe in recipes_toward_targets(start, count) {
+      if repeated(start, recipe, count) is some(done) { return done }
+    }
+
+    misses += 1
+    if misses > spare_changes { break }
+  }
+
+  none
+}
+
+// Makes the same change up to `count` times, and returns the schedule if that brings it on target.
+fn repeated(start: Schedule, recipe: Recipe, count: Int) -> Schedule? {
+  var schedule = start
+  for _ in 0..count {
+    if not schedule.add(recipe) { return none }
+    if schedule.is_on_target() { return schedule }
+  }
+
+  none
+}
+
+// The recipes for the first of `count` equal changes that lead to the middle of what's in reach.
+fn recipes_toward_targets(schedule: Schedule, count: Int) -> List<Recipe> {
+  aim = reach.targets_within(schedule, count).middle() else return []
+  replaced = aim.tap + aim.purified
+  if replaced == 0 { return [] }
+
+  // The floats' rounding can take a share of 1 just past it.
+  each_time = 1 - max(1 - replaced, 0).pow(1 / F64(count))
+  recipes_near(schedule.tank, aim * (each_time / replaced))
+}
+
+// The recipes in hundredths of a litre that are around these shares of the tank, nearest first.
+fn recipes_near(tank: Tank, shares: reach.Shares) -> List<Recipe> {
+  var recipes = List<Recipe>()
+  replaced = shares.tap + shares.purified
+  for litres in amounts_near(replaced * F64(tank.litres), tank.largest_change()) {
+    if litres == 0 { continue }
+    for tap in amounts_near(F64(litres) * shares.tap / replaced, litres) {
+      recipes.push_unique(Recipe { tap, purified: litres - tap })
+    }
+  }
+
+  recipes
+}
+
+// The hundredths of a litre on either side of `ideal`, nearest first, and from 0 to `most`.
+fn amounts_near(ideal: F64, most: Litres) -> List<Litres> {
+  hundredths = ideal * 100
+  (below, above) = (hundredths.floor(), hundredths.ceil())
+  nearest_first = if hundredths - below <= 0.5 { [below, above] } else { [above, below] }
+  nearest_first.map(amount => Volume.units(amount.to_int_clamped(0, most.units)))
+}

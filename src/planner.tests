@@ -1,0 +1,72 @@
+import ./examples { planted_tank, targets }
+import ./water { Readings }
+
+fn recipes(schedule: Schedule) -> List<Recipe> {
+  schedule.changes.map(change => Recipe { tap: change.tap, purified: change.purified })
+}
+
+test "a planted tank gets the fewest changes, all alike" {
+  schedule = plan(planted_tank())
+  expect recipes(schedule) == List.filled(3, Recipe { tap: 9.06, purified: 36.86 })
+
+  // Each change keeps 77.04% of the water, so three keep 45.72%. The rest is 19.73% tap water.
+  expect schedule.final_readings() == Readings { nitrate: 19.36, hardness: 7.2 }
+}
+
+test "a tank that's in range needs no changes" {
+  tank = Tank { ..planted_tank(), readings: Readings { nitrate: 20, hardness: 6 } }
+  expect plan(tank).changes.is_empty()
+}
+
+test "a target that's met exactly takes no extra change" {
+  tank = Tank { ..planted_tank(), max_change_fraction: 0.3, targets: targets((0, 19.6), (0, 20)) }
+  expect recipes(plan(tank)) == List.filled(2, Recipe { tap: 0, purified: 60 })
+}
+
+test "a tank at its hardness minimum gets no purified water if the tap is no harder" {
+  tank = Tank {
+    ..planted_tank(),
+    readings: Readings { nitrate: 40, hardness: 8.1 },
+    tap: Readings { nitrate: 10, hardness: 8.1 },
+    targets: targets((0, 20), (8.1, 9)),
+  }
+
+  expect plan(tank).changes.map(change => change.purified) == [0, 0, 0, 0]
+}
+
+test "nitrate isn't taken below its range, even if the whole tank may be changed" {
+  tank = Tank { ..planted_tank(), max_change_fraction: 1, targets: targets((30, 32), (6, 12)) }
+  schedule = plan(tank)
+  expect schedule.changes.size == 1 and 30 <= schedule.final_readings().nitrate <= 32
+}
+
+test "a target of no nitrate is met once none would show" {
+  schedule = plan(Tank { ..planted_tank(), targets: targets((0, 0), (0, 9)) })
+  expect schedule.final_readings().nitrate == 0
+}
+
+test "a plan may have 365 changes, and no more" {
+  // 40 × 0.99^365 is 1.021.
+  slow = Tank { ..planted_tank(), max_change_fraction: 0.01 }
+  expect plan(Tank { ..slow, targets: targets((0, 1.03), (0, 9)) }).changes.size == 364
+  expect plan(Tank {
+    ..slow,
+    readings: Readings { nitrate: 4000, hardness: 12 },
+    targets: targets((0, 103), (0, 9)),
+  }).changes.size == 365
+
+  expect plan(Tank { ..slow, targets: targets((0, 1.02), (0, 9)) }) fails :too_many_changes
+}
+
+test "a tank with no plan is told why" {
+  expect plan(Tank { ..planted_tank(), targets: targets((0, 5), (14, 16)) }) fails :out_of_reach
+  expect plan(Tank { ..planted_tank(), litres: 0.03 }) fails :tank_too_small
+
+  // The smallest change to this tank takes nitrate from 40 to 32.5 or 30.
+  tiny = Tank { ..planted_tank(), litres: 0.04, targets: targets((35, 36), (6, 12)) }
+  expect plan(tiny) fails :no_plan_found
+}
+
+test "no tank makes the planner panic" (tank: Tank) {
+  _ = plan(tank) catch _ { return }
+}
