@@ -47,6 +47,8 @@ fn completed(start: Schedule) -> Schedule? {
       if repeated(start, recipe, count) is some(done) { return done }
     }
 
+    if steered(start, count) is some(done) { return done }
+
     misses += 1
     if misses > spare_changes { break }
   }
@@ -60,6 +62,29 @@ fn repeated(start: Schedule, recipe: Recipe, count: Int) -> Schedule? {
   for _ in 0..count {
     if not schedule.add(recipe) { return none }
     if schedule.is_on_target() { return schedule }
+  }
+
+  none
+}
+
+// Aims afresh before each of up to `count` changes, so that each makes up for the last one's
+// rounding. That can hit a narrow range in a small tank, where one repeated recipe can't.
+fn steered(start: Schedule, count: Int) -> Schedule? {
+  var schedule = start
+  for remaining in reverse 0..count {
+    schedule = try with_next_change(schedule, remaining)
+    if schedule.is_on_target() { return schedule }
+  }
+
+  none
+}
+
+// Adds a change that meets the targets, or leaves them in reach of `remaining` more.
+fn with_next_change(schedule: Schedule, remaining: Int) -> Schedule? {
+  for recipe in recipes_toward_targets(schedule, remaining + 1) {
+    var next = schedule
+    if not next.add(recipe) { continue }
+    if next.is_on_target() or not reach.targets_within(next, remaining).is_empty() { return next }
   }
 
   none

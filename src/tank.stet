@@ -2,7 +2,8 @@
 import json { Json }
 import ./water { Litres, Reading, Readings, Volume }
 
-pub type Fraction = Decimal(4) where 0 < it <= 1
+pub type Share = Decimal(4)
+pub type Fraction = Share where 0 < it <= 1
 
 // Both ends are in the range.
 pub data Target is Json { min: Reading, max: Reading } where min <= max, "min can't be above max"
