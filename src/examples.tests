@@ -1,4 +1,6 @@
 // Data that several modules' tests share.
+import time { Date }
+import ./calendar { Calendar }
 import ./tank { Tank, Target, Targets }
 import ./water { Reading, Readings }
 
@@ -19,4 +21,8 @@ pub fn targets(nitrate: (Reading, Reading), hardness: (Reading, Reading)) -> Tar
     nitrate: Target { min: nitrate.0, max: nitrate.1 },
     hardness: Target { min: hardness.0, max: hardness.1 },
   }
+}
+
+pub fn every_other_day() -> Calendar {
+  Calendar { first_day: Date { year: 2027, month: 3, day: 2 }, days_between: 2, time_zone: "UTC" }
 }

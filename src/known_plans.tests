@@ -59,13 +59,10 @@ fn known_plan(edit rng: random.Rng, margin: Int) -> Known {
   Known { tank, changes }
 }
 
-fn Known.starts_too_soft(self) -> Bool { @tank.readings.hardness < @tank.targets.hardness.min }
-
 test "where a plan is known, the planner's has no more changes" {
   var rng = random.new(1)
   for _ in 0..10_000 {
     known = known_plan(edit rng, margin: [20, 200][rng.below(2)])
-    if known.starts_too_soft() { continue }
     expect planner.plan(known.tank).changes.size <= known.changes
   }
 }
@@ -75,7 +72,6 @@ test "a plan is found even for ranges that are a few hundredths wide" {
   var rng = random.new(2)
   for _ in 0..10_000 {
     known = known_plan(edit rng, margin: 2)
-    if known.starts_too_soft() { continue }
     expect planner.plan(known.tank).is_on_target()
   }
 }

@@ -1,7 +1,8 @@
 // Chooses the changes that bring a tank into its target ranges.
 //
 // It finds the fewest changes that can get there, aims at the middle of what those can reach, and
-// goes there in equal changes. That's a straight line, so hardness doesn't dip on the way.
+// goes there in equal changes. That's a straight line, so hardness doesn't dip on the way. A tank
+// that starts below the hardness minimum may need a first change of its own, to lift it.
 import ./reach
 import ./schedule { Recipe, Schedule }
 import ./tank { Tank }
@@ -12,7 +13,7 @@ pub const max_changes = 365
 // How many changes beyond the fewest are tried, when rounding the litres makes a plan miss.
 const spare_changes = 10
 
-pub type Refusal = tank_too_small | out_of_reach | too_many_changes | no_plan_found
+pub type Refusal = tank_too_small | too_soft | out_of_reach | too_many_changes | no_plan_found
 
 pub fn plan(tank: Tank) -> Schedule {
   claim if succeeds { result.tank == tank and result.changes.size <= max_changes }
@@ -28,16 +29,47 @@ pub fn plan(tank: Tank) -> Schedule {
   if start.is_on_target() { return start }
   if tank.largest_change() == 0 { fail Refusal.tank_too_small }
   if reach.targets_ever(start).is_empty() { fail Refusal.out_of_reach }
+  if reach.hard_enough_in_one_change(start).is_empty() { fail Refusal.too_soft }
   if reach.targets_within(start, max_changes).is_empty() { fail Refusal.too_many_changes }
 
-  completed(start) else fail Refusal.no_plan_found
+  var best = completed(start)
+  for recipe in lifting_recipes(start) {
+    invariant if best is some(done) { is_plan_for(tank, done) }
+
+    var lifted = Schedule(tank)
+    if not lifted.add(recipe) { continue }
+    done = completed(lifted) else continue
+    if best is not some(other) or done.changes.size < other.changes.size { best = done }
+  }
+
+  best else fail Refusal.no_plan_found
+}
+
+spec fn is_plan_for(tank: Tank, schedule: Schedule) -> Bool {
+  schedule.tank == tank and schedule.is_on_target() and schedule.changes.size <= max_changes
+}
+
+// For a tank that starts too soft, a spread of first changes that each lift it to the minimum.
+fn lifting_recipes(start: Schedule) -> List<Recipe> {
+  if start.tank.readings.hardness >= start.tank.targets.hardness.min { return [] }
+
+  region = reach.hard_enough_in_one_change(start)
+  middle = region.middle() else return []
+  ([middle] + region.corners).filter_map(shares => {
+    recipes_near(start.tank, shares).first_where(recipe => {
+      var trial = copy start
+      trial.add(recipe)
+    })
+  })
 }
 
 // Returns `start` with as few more changes as will bring it on target.
 fn completed(start: Schedule) -> Schedule? {
-  claim if result is some(done) {
-    done.tank == start.tank and done.is_on_target() and done.changes.size <= max_changes
-  }
+  require start.changes.size <= max_changes
+
+  claim if result is some(done) { is_plan_for(start.tank, done) }
+
+  if start.is_on_target() { return start }
 
   room = max_changes - start.changes.size
   var misses = 0
@@ -82,7 +114,7 @@ fn steered(start: Schedule, count: Int) -> Schedule? {
 // Adds a change that meets the targets, or leaves them in reach of `remaining` more.
 fn with_next_change(schedule: Schedule, remaining: Int) -> Schedule? {
   for recipe in recipes_toward_targets(schedule, remaining + 1) {
-    var next = schedule
+    var next = copy schedule
     if not next.add(recipe) { continue }
     if next.is_on_target() or not reach.targets_within(next, remaining).is_empty() { return next }
   }

@@ -58,6 +58,16 @@ test "a plan may have 365 changes, and no more" {
   expect plan(Tank { ..slow, targets: targets((0, 1.02), (0, 9)) }) fails :too_many_changes
 }
 
+test "a tank that starts too soft is lifted by its first change, or has no plan" {
+  // A quarter of tap water takes hardness from 4 to exactly 7.
+  soft = Tank { ..planted_tank(), readings: Readings { nitrate: 40, hardness: 4 } }
+  schedule = plan(Tank { ..soft, targets: targets((5, 20), (7, 9)) })
+  expect recipes(schedule)[0] == Recipe { tap: 50, purified: 0 }
+  expect schedule.changes[0].predicted.hardness == 7 and schedule.changes.size == 4
+
+  expect plan(Tank { ..soft, targets: targets((5, 20), (7.01, 9)) }) fails :too_soft
+}
+
 test "a tank with no plan is told why" {
   expect plan(Tank { ..planted_tank(), targets: targets((0, 5), (14, 16)) }) fails :out_of_reach
   expect plan(Tank { ..planted_tank(), litres: 0.03 }) fails :tank_too_small

@@ -20,12 +20,18 @@ const slack = 1e-7
 
 // The shares that meet the targets, and take at most this many more changes.
 pub fn targets_within(schedule: Schedule, changes: Int) -> Region {
-  kept_each_time = 1 - F64(schedule.tank.largest_change()) / F64(schedule.tank.litres)
-  meeting_targets(schedule, 1 - kept_each_time.pow(F64(changes)))
+  meeting_targets(schedule, 1 - (1 - largest_share(schedule)).pow(F64(changes)))
 }
 
 // The shares that meet the targets, however many changes they take.
 pub fn targets_ever(schedule: Schedule) -> Region { meeting_targets(schedule, 1) }
+
+// The shares that one change can bring about, and that meet the hardness minimum.
+pub fn hard_enough_in_one_change(schedule: Schedule) -> Region {
+  minimum = F64(schedule.tank.targets.hardness.min)
+  replacing(largest_share(schedule))
+    .clipped(shares => water_at(schedule, shares).hardness - minimum)
+}
 
 // A point well inside the region, which leaves room for rounding and for a keeper's measuring.
 pub fn Region.middle(self) -> Shares? {
@@ -38,6 +44,10 @@ pub fn Region.middle(self) -> Shares? {
 }
 
 pub fn Region.is_empty(self) -> Bool { @corners.is_empty() }
+
+fn largest_share(schedule: Schedule) -> F64 {
+  F64(schedule.tank.largest_change()) / F64(schedule.tank.litres)
+}
 
 fn meeting_targets(schedule: Schedule, most_replaced: F64) -> Region {
   targets = schedule.tank.targets

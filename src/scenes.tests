@@ -19,3 +19,6 @@ pub const planted = `{"name":"Planted","litres":200,"max_change_fraction":0.25,`
   + `"readings":{"nitrate":40,"hardness":12},`
   + `"tap":{"nitrate":10,"hardness":16},"purified":{"nitrate":0,"hardness":0},`
   + `"targets":{"nitrate":{"min":5,"max":20},"hardness":{"min":6,"max":9}}}`
+
+// That body, with more members, such as `"days_between":7`.
+pub fn planted_with(members: Str) -> Text { planted.replace(`"litres"`, "{members},\"litres\"") }

@@ -1,5 +1,6 @@
 // A tank's water changes, in order. A change can only get into a Schedule through `add`, which
 // refuses an unsafe one, so the safety rules hold however the planner chooses them.
+import server/store
 import ./tank { Tank }
 import ./water { Litres, Part, Readings, Water }
 
@@ -31,6 +32,8 @@ pub type Schedule {
 
   // The proofs about rounding need to know that these floats are of an ordinary size.
   claim -1 <= @water.nitrate <= 100_001 and -1 <= @water.hardness <= 100_001
+
+pub Schedule is store.Row
 
 // The volume-weighted mix of the remaining tank water and the new water, in the spec's words.
 spec fn weighted_mix(tank: Tank, before: Water, recipe: Recipe) -> Water {

@@ -2,13 +2,14 @@
 import server/private_rows { Private }
 import server/saved_state { Tx }
 import server/store
-import ./tank { Tank }
+import ./calendar { Calendar }
+import ./schedule { Schedule }
 
 const max_tanks_per_keeper = 200
 
 pub type TankName = Text where 1 <= it.char_count() <= 200, "must have 1 to 200 characters"
 
-pub data Plan { name: TankName, tank: Tank }
+pub data Plan { name: TankName, schedule: Schedule, calendar: Calendar }
 
 pub type State {
   // By keeper and tank id. A tank has one plan, so two plans can't both call for a change in it.

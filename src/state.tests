@@ -13,7 +13,13 @@ fn is_allowed(user_id: Str, make_edit: fn(edit State)) -> Bool {
   tx.broken_rule is none
 }
 
-fn some_plan() -> Plan { Plan { name: "Reef", tank: examples.planted_tank() } }
+fn some_plan() -> Plan {
+  Plan {
+    name: "Reef",
+    schedule: Schedule(examples.planted_tank()),
+    calendar: examples.every_other_day(),
+  }
+}
 
 fn add_tank(edit state: State, owner: Str, number: Int) {
   state.tanks.put((owner, "{number}"), Private(owner, some_plan()))

@@ -1,34 +1,107 @@
-// The routes for each keeper's tanks.
+// The routes for each keeper's tanks and their plans.
+import error
 import format
 import json { Json }
+import time { Date }
 import server/http { Created, Reply, Request, Response, SignedIn }
 import server/private_rows { Private }
 import server/verbs { Verbs }
 import ./access
+import ./calendar { Calendar, DaysBetween, FirstDay, ZoneName }
+import ./planner { Refusal }
+import ./schedule { Schedule }
 import ./state { database, Plan, TankName }
 import ./tank { Tank }
+import ./water { Litres, Readings }
 
 pub fn add_routes(edit router: http.Router<Text>) {
   router.write("POST /tanks", create)
   router.read("GET /tanks/:id", show)
 }
 
-data TankForm is Json { name: TankName, tank: format.Flat<Tank> }
-data TankResponse is Json { id: Text, name: Text, tank: format.Flat<Tank> }
+data TankForm is Json {
+  name: TankName,
+  tank: format.Flat<Tank>,
+  first_day: FirstDay? = none,  // Tomorrow, if it's left out.
+  days_between: DaysBetween = 2,
+  time_zone: ZoneName = "UTC",
+}
 
-fn response_for(id: Str, plan: Plan) -> TankResponse {
-  TankResponse { id, name: plan.name, tank: format.Flat(plan.tank) }
+data ChangeResponse {
+  day: Date,
+  litres: Litres,
+  tap_litres: Litres,
+  purified_litres: Litres,
+  predicted: Readings,
+}
+
+data TankResponse is Json {
+  id: Text,
+  name: Text,
+  tank: format.Flat<Tank>,
+  calendar: format.Flat<Calendar>,
+  changes: List<ChangeResponse>,
+}
+
+fn create(caller: SignedIn<Text>, request: Request, form: TankForm) -> Response {
+  schedule = schedule_for(request, form.tank.value)
+  database.write(request, caller, (state, tx) => {
+    id = tx.new_id()
+    plan = Plan { name: form.name, schedule, calendar: form.calendar(tx.now) }
+    state.tanks.insert(access.writer_for(tx).key(id), Private(tx.user_id, plan))
+    Created(response_for(id, plan)).respond()
+  })
 }
 
 fn show(caller: SignedIn<Text>, id: Str) -> TankResponse {
   response_for(id, access.plan(database.state(), access.viewer_for(caller), id))
 }
 
-fn create(caller: SignedIn<Text>, request: Request, form: TankForm) -> Response {
-  database.write(request, caller, (state, tx) => {
-    id = tx.new_id()
-    plan = Plan { name: form.name, tank: form.tank.value }
-    state.tanks.insert(access.writer_for(tx).key(id), Private(tx.user_id, plan))
-    Created(response_for(id, plan)).respond()
+// Call this before the change, so that other writers don't wait for the planner.
+fn schedule_for(request: Request, tank: Tank) -> Schedule {
+  request.compute(() => planner.plan(tank) catch refusal {
+    fail error.new(422, explanation(refusal), code: "{refusal}")
   })
+}
+
+fn explanation(refusal: Refusal) -> error.Sentence {
+  match refusal {
+    :tank_too_small => "The largest change that's tolerated is under a hundredth of a litre."
+    :too_soft =>
+      "The tank is below the hardness minimum, and one tolerated change can't lift it there."
+    :out_of_reach => "No mix of these waters brings both nitrate and hardness into range."
+    :too_many_changes => "Reaching the targets would take over {planner.max_changes} changes."
+    :no_plan_found => "No plan was found in hundredths of a litre. Try wider target ranges."
+  }
+}
+
+fn TankForm.calendar(self, now: Moment) -> Calendar {
+  today = calendar.today_in(@time_zone, now)
+  first_day = @first_day else today.plus_days(1) else panic("there's a tomorrow")
+  if first_day < today {
+    fail error.with_field(error.bad_request("has passed"), "first_day")
+  }
+
+  Calendar { first_day, days_between: @days_between, time_zone: @time_zone }
+}
+
+fn response_for(id: Str, plan: Plan) -> TankResponse {
+  var changes = List<ChangeResponse>()
+  for index, change in plan.schedule.changes {
+    changes.push(ChangeResponse {
+      day: plan.calendar.day_of(index),
+      litres: change.litres,
+      tap_litres: change.tap,
+      purified_litres: change.purified,
+      predicted: change.predicted,
+    })
+  }
+
+  TankResponse {
+    id,
+    name: plan.name,
+    tank: format.Flat(plan.schedule.tank),
+    calendar: format.Flat(plan.calendar),
+    changes,
+  }
 }

@@ -1,5 +1,5 @@
 import server/scenarios { anonymous, kill, start, stored_rows }
-import ./scenes { planted, sign_up, with_server }
+import ./scenes { planted, planted_with, sign_up, with_server }
 
 with scenarios
 
@@ -36,6 +36,63 @@ test "a tank that makes no sense is refused" {
       (`"name"`, `"colour":"red","name"`),
     ] {
       expect ann.post("/tanks", planted.replace(good, bad)).status() == 400
+    }
+
+    expect stored_rows("tanks").is_empty()
+  })
+}
+
+test "a new tank comes back with its plan, which starts tomorrow" {
+  with_server(() => {
+    reply = sign_up("ann").post("/tanks", planted)
+    expect reply.int_at("changes.size") == 3
+    recipe = `"litres":45.92,"tap_litres":9.06,"purified_litres":36.86`
+    expect reply.body.contains(
+      `"changes":[`
+        + `{"day":"2027-03-02",`
+        + recipe
+        + `,"predicted":{"nitrate":31.27,"hardness":9.97}},`
+        + `{"day":"2027-03-04",`
+        + recipe
+        + `,"predicted":{"nitrate":24.54,"hardness":8.41}},`
+        + `{"day":"2027-03-06",`
+        + recipe
+        + `,"predicted":{"nitrate":19.36,"hardness":7.20}}]`
+    )
+  })
+}
+
+test "the keeper chooses the days, by their own clock" {
+  with_server(() => {
+    ann = sign_up("ann")
+    weekly = ann.post("/tanks", planted_with(`"first_day":"2028-02-22","days_between":7`))
+    expect weekly.text_at("changes.1.day") == "2028-02-29"
+    expect weekly.text_at("changes.2.day") == "2028-03-07"
+
+    // It's still February in Honolulu.
+    honolulu = `"time_zone":"Pacific/Honolulu"`
+    expect ann.post("/tanks", planted_with(honolulu)).text_at("first_day") == "2027-03-01"
+    february = `"first_day":"2027-02-28"`
+    expect ann.post("/tanks", planted_with("{honolulu},{february}")).status() == 201
+
+    for bad in [february, `"first_day":"9999-12-31"`, `"days_between":0`, `"time_zone":"Mars"`] {
+      refused = ann.post("/tanks", planted_with(bad))
+      expect refused.status() == 400 and bad.contains(refused.text_at("field"))
+    }
+  })
+}
+
+test "a tank with no plan isn't saved, and its keeper is told why" {
+  with_server(() => {
+    ann = sign_up("ann")
+    for (good, bad, code) in [
+      (`"hardness":12`, `"hardness":1`, "too_soft"),
+      (`"min":5,"max":20`, `"min":0,"max":1`, "out_of_reach"),
+      ("0.25", "0.001", "too_many_changes"),
+      (`"litres":200`, `"litres":0.03`, "tank_too_small"),
+    ] {
+      refused = ann.post("/tanks", planted.replace(good, bad))
+      expect refused.status() == 422 and refused.text_at("error") == code
     }
 
     expect stored_rows("tanks").is_empty()

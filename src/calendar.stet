@@ -1,0 +1,25 @@
+// The days that changes fall on, by the keeper's own clock.
+import json { Json }
+import time { Date }
+import tzdata
+import zone
+
+// These limits leave room for the longest plan before the calendar ends, in the year 9999.
+pub type FirstDay = Date where it.year <= 9000, "is too far away"
+pub type DaysBetween = Int where 1 <= it <= 365
+
+pub type ZoneName = Text
+  where tzdata.tzif(it) is not none, "isn't a time zone, such as Europe/London"
+
+pub data Calendar is Json { first_day: FirstDay, days_between: DaysBetween, time_zone: Text }
+
+// The day of a plan's change, counting the first as 0.
+pub fn Calendar.day_of(self, index: Int) -> Date {
+  @first_day.plus_days(index * @days_between) else panic("a plan ends before the year 9999")
+}
+
+pub fn today_in(time_zone: Str, now: Moment) -> Date { zone_named(time_zone).to_local(now).date }
+
+fn zone_named(name: Str) -> zone.Zone {
+  tzdata.load(name) else panic("a zone's name is checked as it comes in")
+}
