@@ -16,7 +16,10 @@ import ./water { Litres, Readings }
 
 pub fn add_routes(edit router: http.Router<Text>) {
   router.write("POST /tanks", create)
+  router.read("GET /tanks", list)
   router.read("GET /tanks/:id", show)
+  router.write("PUT /tanks/:id", replan)
+  router.write("DELETE /tanks/:id", delete)
 }
 
 data TankForm is Json {
@@ -43,6 +46,9 @@ data TankResponse is Json {
   changes: List<ChangeResponse>,
 }
 
+data TankSummary { id: Text, name: Text }
+data TanksResponse is Json { tanks: List<TankSummary> }
+
 fn create(caller: SignedIn<Text>, request: Request, form: TankForm) -> Response {
   schedule = schedule_for(request, form.tank.value)
   database.write(request, caller, (state, tx) => {
@@ -53,8 +59,40 @@ fn create(caller: SignedIn<Text>, request: Request, form: TankForm) -> Response 
   })
 }
 
+fn list(caller: SignedIn<Text>, request: Request) -> TanksResponse {
+  database.read(request, state => {
+    viewer = access.viewer_for(caller)
+    var tanks = List<TankSummary>()
+    for (_, id) in state.tanks.all().under(viewer.keeper()).keys() {
+      tanks.push(TankSummary { id, name: access.plan(state, viewer, id).name })
+    }
+
+    TanksResponse { tanks }
+  })
+}
+
 fn show(caller: SignedIn<Text>, id: Str) -> TankResponse {
   response_for(id, access.plan(database.state(), access.viewer_for(caller), id))
+}
+
+fn replan(caller: SignedIn<Text>, request: Request, id: Str, form: TankForm) -> Response {
+  schedule = schedule_for(request, form.tank.value)
+  database.write(request, caller, (state, tx) => {
+    viewer = access.writer_for(tx)
+    _ = access.plan(state, viewer, id)  // This fails unless the viewer has such a tank.
+    plan = Plan { name: form.name, schedule, calendar: form.calendar(tx.now) }
+    state.tanks.put(viewer.key(id), Private(tx.user_id, plan))
+    http.json_of(200, response_for(id, plan))
+  })
+}
+
+fn delete(caller: SignedIn<Text>, request: Request, id: Str) -> Response {
+  database.write(request, caller, (state, tx) => {
+    viewer = access.writer_for(tx)
+    _ = access.plan(state, viewer, id)  // This fails unless the viewer has such a tank.
+    state.tanks.remove(viewer.key(id))
+    http.empty(204)
+  })
 }
 
 // Call this before the change, so that other writers don't wait for the planner.

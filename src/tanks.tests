@@ -1,3 +1,4 @@
+import tasks
 import server/scenarios { anonymous, kill, start, stored_rows }
 import ./scenes { planted, planted_with, sign_up, with_server }
 
@@ -96,5 +97,51 @@ test "a tank with no plan isn't saved, and its keeper is told why" {
     }
 
     expect stored_rows("tanks").is_empty()
+  })
+}
+
+test "new readings replace a tank's plan, and a refusal leaves it as it was" {
+  with_server(() => {
+    ann = sign_up("ann")
+    id = ann.post("/tanks", planted).text_at("id")
+    replanned = ann.put("/tanks/{id}", planted.replace(`"nitrate":40`, `"nitrate":30`))
+    expect replanned.status() == 200 and replanned.int_at("changes.size") == 2
+
+    expect ann.put("/tanks/{id}", planted.replace("0.25", "0.001")).status() == 422
+    expect ann.get("/tanks/{id}").body == replanned.body
+    expect ann.get("/tanks").body == `{"tanks":[{"id":"` + id + `","name":"Planted"}]}`
+    expect ann.put("/tanks/unknown", planted).status() == 404
+  })
+}
+
+test "a deleted tank stays deleted, even if it's being replanned at that moment" {
+  with_server(() => {
+    ann = sign_up("ann")
+    path = "/tanks/{ann.post("/tanks", planted).text_at("id")}"
+    statuses = simulate(only: [], () => tasks.map_index(3, i => {
+      if i == 0 { ann.put(path, planted).status() } else { ann.delete(path).status() }
+    }))
+
+    expect statuses[0] is 200 | 404 and statuses[1..].sorted() == [204, 404]
+    expect ann.get(path).status() == 404 and ann.get("/tanks").int_at("tanks.size") == 0
+  })
+}
+
+fn add_tank(client: scenarios.TestClient, number: Int) -> scenarios.Reply {
+  client.with_header("idempotency-key", "key-{number}").post("/tanks", planted)
+}
+
+test "whatever fails, an acknowledged tank is kept and a retry doesn't save it twice" {
+  with_server(() => {
+    ann = sign_up("ann")
+    replies = simulate(() => tasks.map_index(3, i => add_tank(ann, i)))
+
+    saved = ann.get("/tanks")
+    for reply in replies {
+      if reply.end is :status(201) { expect saved.contains(reply.text_at("id")) }
+    }
+
+    expect tasks.map_index(3, i => add_tank(ann, i)).all(reply => reply.status() == 201)
+    expect ann.get("/tanks").int_at("tanks.size") == 3
   })
 }
