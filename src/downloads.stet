@@ -1,0 +1,89 @@
+// A tank's schedule, for a spreadsheet and for printing.
+import csv
+import markup
+import server/http { Response, SignedIn }
+import server/page
+import server/sheets
+import server/verbs { Verbs }
+import ./access
+import ./state { database, Plan }
+import ./tank { Target }
+
+pub fn add_routes(edit router: http.Router<Text>) {
+  router.read("GET /tanks/:id/schedule.csv", spreadsheet)
+  router.read("GET /tanks/:id/schedule.html", printable)
+}
+
+const headings: List<Text> = [
+  "Day", "Litres changed", "Tap litres", "Purified litres", "Nitrate after", "Hardness after",
+]
+
+// A row for each change, with a cell for each heading.
+fn rows(plan: Plan) -> List<List<Text>> {
+  var found = List<List<Text>>()
+  for index, change in plan.schedule.changes {
+    found.push([
+      "{plan.calendar.day_of(index)}",
+      "{change.litres}",
+      "{change.tap}",
+      "{change.purified}",
+      "{change.predicted.nitrate}",
+      "{change.predicted.hardness}",
+    ])
+  }
+
+  found
+}
+
+fn spreadsheet(caller: SignedIn<Text>, id: Str) -> Response {
+  plan = access.plan(database.state(), access.viewer_for(caller), id)
+  var sheet = csv.Writer.for_people(',')
+  sheet.write_row(headings)
+  for row in rows(plan) { sheet.write_row(row) }
+
+  sheets.download("water-changes.csv", sheet)
+}
+
+const style: Html = embed "print_style.html"
+
+fn printable(caller: SignedIn<Text>, id: Str) -> Response {
+  plan = access.plan(database.state(), access.viewer_for(caller), id)
+  tank = plan.schedule.tank
+  page.html(200, """
+    <!doctype html>
+    <html lang="en">
+    <meta charset="utf-8">
+    <title>Water changes for {plan.name}</title>
+    {style}
+    <h1>Water changes for {plan.name}</h1>
+    <p>The tank holds {tank.litres} litres. Change at most {tank.largest_change()} litres at once.</p>
+    <table>
+    <tr><th></th><th>Tank at the start</th><th>Tap</th><th>Purified</th><th>Target</th></tr>
+    <tr><th>Nitrate</th><td>{tank.readings.nitrate}</td><td>{tank.tap.nitrate}</td>
+    <td>{tank.purified.nitrate}</td><td>{range_text(tank.targets.nitrate)}</td></tr>
+    <tr><th>Hardness</th><td>{tank.readings.hardness}</td><td>{tank.tap.hardness}</td>
+    <td>{tank.purified.hardness}</td><td>{range_text(tank.targets.hardness)}</td></tr>
+    </table>
+    <h2>Schedule</h2>
+    {changes_html(plan)}
+    </html>
+    """)
+}
+
+fn range_text(target: Target) -> Text { "{target.min} to {target.max}" }
+
+fn changes_html(plan: Plan) -> Html {
+  if plan.schedule.changes.is_empty() {
+    return "<p>The readings are already in range, so no changes are needed.</p>"
+  }
+
+  var header = List<Html>(), body = List<Html>()
+  for heading in headings { header.push("<th>{heading}</th>") }
+  for row in rows(plan) {
+    var cells = List<Html>()
+    for cell in row { cells.push("<td>{cell}</td>") }
+    body.push("<tr>{cells}<td></td></tr>")
+  }
+
+  "<table><thead><tr>{header}<th>Done</th></tr></thead><tbody>{body}</tbody></table>"
+}
