@@ -1,5 +1,5 @@
-import server/scenarios { becomes_true, day, stored_rows, wait }
-import ./scenes { planted, sign_up, with_server }
+import server/scenarios { anonymous, becomes_true, day, stored_rows, wait }
+import ./scenes { mailed_code, planted, sign_up, try_joining, with_server }
 
 with scenarios
 
@@ -11,5 +11,31 @@ test "an old session needs the password to delete the account, and its tanks go 
     expect ann.delete("/me").status() == 403
     expect ann.call("DELETE", "/me", `{"password":"ann password"}`).status() == 204
     expect becomes_true(1m, () => stored_rows("tanks").is_empty())
+  })
+}
+
+test "signing up takes the code that was mailed to that address" {
+  with_server(() => {
+    code = mailed_code("/codes", "ann")
+    expect try_joining("bo", code).status() == 403
+    expect try_joining("ann", "k7qm-2x9d-ht4b").status() == 403
+    expect try_joining("ann", code).status() == 201
+
+    // Without the code, nobody learns that Ann has an account.
+    expect try_joining("ann", "k7qm-2x9d-ht4b").status() == 403
+    expect try_joining("ann", code).status() == 409
+  })
+}
+
+test "a keeper who forgets their password gets back to their tanks" {
+  with_server(() => {
+    ann = sign_up("ann")
+    expect ann.post("/tanks", planted).status() == 201
+    reset = json.object().put("code", mailed_code("/forgot", "ann")).put("password", "a newer one")
+    expect anonymous().post("/reset", reset.finish()).status() == 204
+    expect ann.get("/tanks").status() == 401
+
+    login = anonymous().post("/login", `{"email":"ann@example.com","password":"a newer one"}`)
+    expect ann.with_login(login).get("/tanks").int_at("tanks.size") == 1
   })
 }

@@ -12,12 +12,14 @@ import system
 import server/auth
 import server/config
 import server/http
+import server/mail
 import server/members
 import server/private_rows
 import server/saved_state
 import ./access
 import ./accounts
 import ./downloads
+import ./mailer
 import ./state { database }
 import ./tanks
 
@@ -48,19 +50,24 @@ fn main() {
 
   // Check the settings first, since opening the data may upgrade it, and that can't be undone.
   http_config.validate(host)
-  with saved_state.Store = database.open() {
-    // Up to four cores serve requests. They share what's provided above, and each has its own
-    // copy of anything that's created inside this call.
+  sender = mailer.sender_from_settings()
+  _ = mailer.relay_from_settings()
+
+  options = saved_state.Options { members: members.Options { names: :confirmed_emails } }
+  with saved_state.Store = database.open(options) {
+    // Up to four cores serve requests. They share the store, and each has its own relay.
     cores.each(config.core_count(port), _ => {
-      http.serve(
-        host,
-        port,
-        http_config,
-        sign_in,
-        http.coded_errors,
-        add_routes,
-        store: database.upkeep(),
-      )
+      with mail.Transport = mailer.relay_from_settings(), settings.Given = settings.give(sender) {
+        http.serve(
+          host,
+          port,
+          http_config,
+          sign_in,
+          http.coded_errors,
+          add_routes,
+          store: database.upkeep(),
+        )
+      }
     })
   }
 }

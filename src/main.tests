@@ -1,14 +1,19 @@
 // Tests that try every route, including any that's added later.
+import json
 import server/access_test { Customer }
 import server/request_search
 import server/scenarios { anonymous }
 import server/two_worlds
-import ./scenes { log_in, planted, sign_up, with_server }
+import ./scenes { log_in, mailed_code, planted, sign_up, with_server }
 
 with scenarios
 
 fn set_up_keeper(name: Str) -> Customer {
-  (owner, spare) = (sign_up(name), log_in(name))
+  _ = sign_up(name)
+  reset = json.object().put("code", mailed_code("/forgot", name)).put("password", "{name} password")
+  expect anonymous().post("/reset", reset.finish()).status() == 204
+
+  (owner, spare) = (log_in(name), log_in(name))
   expect owner.post("/tanks", planted.replace("Planted", "{name}'s tank")).status() == 201
   Customer { people: [owner], leavers: [(spare, spare.new_request("POST", "/logout", ""))] }
 }
