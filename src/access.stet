@@ -2,9 +2,10 @@
 // Handlers look inside rows only through these functions.
 import error
 import server/http
+import server/jobs
 import server/private_rows { Private, Reader }
 import server/saved_state { Tx }
-import ./state { Plan, State }
+import ./state { Plan, ReminderMail, State }
 
 // Who is asking. The field is private, so that handlers can't read a row themselves.
 pub check Viewer { reader: Reader }
@@ -38,4 +39,12 @@ pub fn read_plan(viewer: Viewer, stored: Private<Plan>) -> Plan? {
 pub fn plan(state: State, viewer: Viewer, tank_id: Str) -> Plan {
   stored = error.found(state.tanks.get(viewer.key(tank_id)))
   error.found(read_plan(viewer, stored))
+}
+
+// The plan of the tank that a queued reminder is about. Only the queue can supply a job.
+pub fn plan_to_mail(state: State, job: jobs.Job<ReminderMail>) -> Plan? {
+  claim before private_rows.read_as(owner) { owner == job.value.keeper }
+
+  stored = try state.tanks.get((job.value.keeper, job.value.tank_id))
+  stored.read(private_rows.read_as(job.value.keeper))
 }

@@ -18,6 +18,16 @@ pub fn Calendar.day_of(self, index: Int) -> Date {
   @first_day.plus_days(index * @days_between) else panic("a plan ends before the year 9999")
 }
 
+const reminder_time = time.TimeOfDay { hour: 8, minute: 0, second: 0, ms: 0 }
+
+// When the keeper is reminded of that change.
+pub fn Calendar.reminder_at(self, index: Int) -> Moment {
+  match zone_named(@time_zone)
+      .to_moment(zone.LocalTime { date: @day_of(index), time: reminder_time }) {
+    :unique(moment) | :ambiguous(moment, _) | :skipped(_, moment) => moment
+  }
+}
+
 pub fn today_in(time_zone: Str, now: Moment) -> Date { zone_named(time_zone).to_local(now).date }
 
 fn zone_named(name: Str) -> zone.Zone {

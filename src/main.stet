@@ -3,6 +3,7 @@
 // - A change is too large, its litres don't add up, its prediction isn't the mix, or it leaves the
 //   water too soft. The claims in schedule.stet rule those out.
 // - A plan ends outside the target ranges. The claims on `planner.plan` rule that out.
+// - A mail asks for a change from an old plan or a past day. reminders.stet checks as it sends.
 // - Someone reads or changes another keeper's tank. access.stet and `State.rules` refuse that,
 //   whichever route tries.
 
@@ -20,16 +21,22 @@ import ./access
 import ./accounts
 import ./downloads
 import ./mailer
+import ./reminders
 import ./state { database }
 import ./tanks
 
 // A saved plan can only be read for its keeper. That takes this claim and those in access.stet.
-claim never uses private_rows.read_as except [access.viewer_for, access.writer_for]
+claim never uses private_rows.read_as except [
+  access.viewer_for,
+  access.writer_for,
+  access.plan_to_mail,
+]
 
 fn add_routes(edit router: http.Router<Text>) {
   accounts.add_routes(edit router)
   tanks.add_routes(edit router)
   downloads.add_routes(edit router)
+  reminders.add_jobs(edit router)
   router.health("/healthz", () => true)
 }
 

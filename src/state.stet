@@ -1,4 +1,5 @@
 // The stored data, and the rules that it follows.
+import json { Json }
 import server/private_rows { Private }
 import server/saved_state { Tx }
 import server/store
@@ -7,23 +8,64 @@ import ./schedule { Schedule }
 
 const max_tanks_per_keeper = 200
 
-pub type TankName = Text where 1 <= it.char_count() <= 200, "must have 1 to 200 characters"
+// It's one line, since it goes in a mail's subject.
+pub type TankName = Text
+  where 1 <= it.char_count() <= 200
+      and not it.char_list().any(c => c.is_unsafe_to_print() or c is '\n' | '\r' | '\t'),
+    "must be one line of 1 to 200 characters"
 
-pub data Plan { name: TankName, schedule: Schedule, calendar: Calendar }
+// Each new plan for a tank has a new id.
+pub data Plan { id: Text, name: Text, schedule: Schedule, calendar: Calendar }
+
+// The keeper, the tank's id, and the index of the change in its schedule.
+pub type ReminderKey = (Text, Text, Int)
+
+// A reminder that hasn't come due yet.
+pub data Reminder { plan_id: Text, due: Moment }
+pub data ReminderIndexes { due: store.Due }
+
+pub ReminderIndexes is store.Indexes<ReminderKey, Reminder> {
+  fn add_keys(edit self, _key: ReminderKey, reminder: Reminder) { @due.add(reminder.due) }
+}
+
+// A reminder that has come due, and is waiting in the mail queue.
+pub data ReminderMail { keeper: Text, tank_id: Text, plan_id: Text, index: Int }
+pub ReminderMail is Json { is_saved = true }
 
 pub type State {
   // By keeper and tank id. A tank has one plan, so two plans can't both call for a change in it.
   pub tanks: store.Table<(Text, Text), Private<Plan>> = store.Table(),
+  pub reminders: store.Table<ReminderKey, Reminder, store.InMemory, ReminderIndexes> =
+    store.Table(),
 }
 
 pub State is store.Tables
 
 pub const database = saved_state.Database<State>.new()
 
+// Saves a tank's plan with its reminders, in place of any that the tank had.
+pub fn State.save_plan(edit self, key: (Text, Text), plan: Plan) {
+  (keeper, tank_id) = key
+  @remove_tank(key)
+  @tanks.insert(key, Private(keeper, plan))
+  for index in 0..plan.schedule.changes.size {
+    @reminders.insert((keeper, tank_id, index), Reminder {
+      plan_id: plan.id,
+      due: plan.calendar.reminder_at(index),
+    })
+  }
+}
+
+pub fn State.remove_tank(edit self, key: (Text, Text)) {
+  _ = @tanks.remove(key)
+  _ = @reminders.remove_range(:under(key))
+}
+
 // Deletes a removed keeper's rows. The library calls it as that keeper.
 pub fn State.remove_member(edit self, edit tx: Tx, _member_id: Str) {
-  State { tanks: _ } = self  // A new table won't compile until it's listed here.
+  State { tanks: _, reminders: _ } = self  // A new table won't compile until it's listed here.
   _ = @tanks.remove_range(:under(tx.user_id))
+  _ = @reminders.remove_range(:under(tx.user_id))
 }
 
 pub State is saved_state.Stored {
@@ -31,7 +73,7 @@ pub State is saved_state.Stored {
   keeps_jobs = true
 
   fn rules(before: State, after: State, edit tx: Tx) {
-    State { tanks } = after  // A new table won't compile until it's listed here.
+    State { tanks, reminders } = after  // A new table won't compile until it's listed here.
 
     only_own_tanks = tanks.all_changes(before.tanks, ((owner, _), _, _) => owner == tx.user_id)
     tx.guard_rule("a keeper can change only their own tanks", only_own_tanks)
@@ -39,6 +81,12 @@ pub State is saved_state.Stored {
     // A row's owner decides who can read it.
     true_owner = tanks.all_new_values(before.tanks, row => row.owner, id => id == tx.user_id)
     tx.guard_rule("a tank belongs to the keeper who entered it", true_owner)
+
+    only_own_reminders = reminders.all_changes(before.reminders, ((keeper, _, _), was, is_now) => {
+      keeper == tx.user_id or (is_now is none and was is some(reminder) and reminder.due <= tx.now)
+    })
+
+    tx.guard_rule("only its keeper can change a reminder, until it's due", only_own_reminders)
 
     tx.guard_rule(
       "a keeper has at most 200 tanks",

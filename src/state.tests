@@ -1,6 +1,7 @@
 // These tests break each rule in `State.rules` on purpose. The routes never do, so nothing else
 // would notice if a rule were weakened or removed.
 import ./examples
+import ./planner
 
 // Returns whether the rules let `user_id` make this edit, starting from a State in which Ann has
 // one tank.
@@ -15,14 +16,15 @@ fn is_allowed(user_id: Str, make_edit: fn(edit State)) -> Bool {
 
 fn some_plan() -> Plan {
   Plan {
+    id: "plan",
     name: "Reef",
-    schedule: Schedule(examples.planted_tank()),
+    schedule: planner.plan(examples.planted_tank()),
     calendar: examples.every_other_day(),
   }
 }
 
 fn add_tank(edit state: State, owner: Str, number: Int) {
-  state.tanks.put((owner, "{number}"), Private(owner, some_plan()))
+  state.save_plan((owner, "{number}"), some_plan())
 }
 
 test "a keeper can change only their own tanks" {
@@ -36,6 +38,15 @@ test "a tank belongs to the keeper who entered it" {
   expect not is_allowed("bo", state => state.tanks.insert(("bo", "1"), plan))
 }
 
+test "only its keeper can change a reminder, until it's due" {
+  expect is_allowed("ann", state => state.reminders.remove(("ann", "0", 0)))
+  for other in ["bo", ""] {
+    expect not is_allowed(other, state => state.reminders.remove(("ann", "0", 0)))
+    due = Reminder { plan_id: "plan", due: Moment.epoch() }
+    expect not is_allowed(other, state => state.reminders.put(("ann", "0", 9), due))
+  }
+}
+
 test "a keeper has at most 200 tanks" {
   expect is_allowed("ann", state => for i in 1..200 { add_tank(edit state, "ann", i) })
   expect not is_allowed("ann", state => for i in 1..201 { add_tank(edit state, "ann", i) })
@@ -46,4 +57,5 @@ test "a removed keeper's tanks are deleted, and nobody else's are" {
   for owner in ["ann", "bo"] { add_tank(edit state, owner, 0) }
   state.remove_member(edit tx, "ann")
   expect state.tanks.size() == 1 and state.tanks.has(("bo", "0"))
+  expect state.reminders.size() == 3 and state.reminders.count_under("bo") == 3
 }

@@ -4,7 +4,6 @@ import format
 import json { Json }
 import time { Date }
 import server/http { Created, Reply, Request, Response, SignedIn }
-import server/private_rows { Private }
 import server/verbs { Verbs }
 import ./access
 import ./calendar { Calendar, DaysBetween, FirstDay, ZoneName }
@@ -53,8 +52,8 @@ fn create(caller: SignedIn<Text>, request: Request, form: TankForm) -> Response 
   schedule = schedule_for(request, form.tank.value)
   database.write(request, caller, (state, tx) => {
     id = tx.new_id()
-    plan = Plan { name: form.name, schedule, calendar: form.calendar(tx.now) }
-    state.tanks.insert(access.writer_for(tx).key(id), Private(tx.user_id, plan))
+    plan = Plan { id: tx.new_id(), name: form.name, schedule, calendar: form.calendar(tx.now) }
+    state.save_plan(access.writer_for(tx).key(id), plan)
     Created(response_for(id, plan)).respond()
   })
 }
@@ -80,8 +79,8 @@ fn replan(caller: SignedIn<Text>, request: Request, id: Str, form: TankForm) -> 
   database.write(request, caller, (state, tx) => {
     viewer = access.writer_for(tx)
     _ = access.plan(state, viewer, id)  // This fails unless the viewer has such a tank.
-    plan = Plan { name: form.name, schedule, calendar: form.calendar(tx.now) }
-    state.tanks.put(viewer.key(id), Private(tx.user_id, plan))
+    plan = Plan { id: tx.new_id(), name: form.name, schedule, calendar: form.calendar(tx.now) }
+    state.save_plan(viewer.key(id), plan)
     http.json_of(200, response_for(id, plan))
   })
 }
@@ -90,7 +89,7 @@ fn delete(caller: SignedIn<Text>, request: Request, id: Str) -> Response {
   database.write(request, caller, (state, tx) => {
     viewer = access.writer_for(tx)
     _ = access.plan(state, viewer, id)  // This fails unless the viewer has such a tank.
-    state.tanks.remove(viewer.key(id))
+    state.remove_tank(viewer.key(id))
     http.empty(204)
   })
 }

@@ -34,6 +34,7 @@ test "a tank that makes no sense is refused" {
       (`"nitrate":40`, `"nitrate":40.001`),
       (`"min":6`, `"min":10`),
       ("Planted", ""),
+      ("Planted", `Reef\r\nBcc: bo@example.com`),
       (`"name"`, `"colour":"red","name"`),
     ] {
       expect ann.post("/tanks", planted.replace(good, bad)).status() == 400

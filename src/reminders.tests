@@ -1,0 +1,122 @@
+import server/scenarios {
+  Checkpoint, becomes_true, checkpoint, day, kill, last_as_reply, move_clock, set_peer, start,
+  stored_rows, wait,
+}
+import ./scenes { planted, planted_with, sign_up, with_server }
+
+with scenarios
+
+fn subjects(since: Checkpoint) -> List<Text> {
+  since.outgoing_calls("MAIL ann@example.com")
+    .map(call => Text(last_as_reply([call]).header("subject")))
+}
+
+// Moves the clock, and gives any mail that's then due some time to arrive.
+fn skip(time: Duration) {
+  move_clock(time)
+  wait(10s)
+}
+
+test "a keeper gets one mail on each change day, and none on the others" {
+  with_server(() => {
+    expect sign_up("ann").post("/tanks", planted).status() == 201
+    since = checkpoint()
+    var counts = List<Int>()
+    for _ in 0..7 {
+      skip(day)
+      counts.push(since.outgoing_calls("MAIL").size)
+    }
+
+    expect counts == [1, 1, 2, 2, 3, 3, 3]
+    expect subjects(since) == [1, 2, 3].map(number => "Water change {number} of 3 for Planted")
+    expect last_as_reply(since.outgoing_calls("MAIL")).body.lines()[..7] == [
+      "Planted is due a water change on 2027-03-06.",
+      "",
+      "Take out 45.92 litres, and replace them with:",
+      "- 9.06 litres of tap water",
+      "- 36.86 litres of purified water",
+      "",
+      "Afterwards, expect nitrate of 19.36 and hardness of 7.20.",
+    ]
+  })
+}
+
+test "the mail comes at 8 by the keeper's clock, even when that changes" {
+  with_server(() => {
+    timing = `"time_zone":"America/New_York","first_day":"2027-03-13","days_between":1`
+    expect sign_up("ann").post("/tanks", planted_with(timing)).status() == 201
+    since = checkpoint()
+
+    // 8 in New York is 13:00 UTC on the 13th, and 12:00 UTC on the 14th.
+    for (time, count) in [(day * 12 + 3h + 55m, 0), (10m, 1), (22h + 50m, 1), (10m, 2)] {
+      skip(time)
+      expect subjects(since).size == count
+    }
+  })
+}
+
+test "a change that's planned for today is mailed at once" {
+  with_server(() => {
+    ann = sign_up("ann")
+    since = checkpoint()
+    expect ann.post("/tanks", planted_with(`"first_day":"2027-03-01"`)).status() == 201
+    expect becomes_true(10s, () => subjects(since).size == 1)
+  })
+}
+
+test "a day that passes while the server or the relay is down is never mailed" {
+  is_relay = each(false, true)
+  with_server(() => {
+    expect sign_up("ann").post("/tanks", planted).status() == 201
+    since = checkpoint()
+    if is_relay { set_peer("smtp", :down) } else { kill() }
+    for _ in 0..3 { skip(day) }
+
+    if is_relay { set_peer("smtp", :ok) } else { start([]) }
+    wait(15m, jumps: 30)
+    expect subjects(since) == ["Water change 2 of 3 for Planted"]
+  })
+}
+
+type Ending = replanned | deleted | left
+
+test "a plan that has ended sends no more mail, even one that's waiting for the relay" {
+  ending = each(Ending.all)
+  with_server(() => {
+    ann = sign_up("ann")
+    path = "/tanks/{ann.post("/tanks", planted).text_at("id")}"
+    since = checkpoint()
+    set_peer("smtp", :down)
+    skip(day)
+
+    shorter = planted.replace(`"nitrate":40`, `"nitrate":30`)
+    reply = match ending {
+      :replanned => ann.put(path, shorter)
+      :deleted => ann.delete(path)
+      :left => ann.call("DELETE", "/me", `{"password":"ann password"}`)
+    }
+
+    expect reply.status() == if ending is :replanned { 200 } else { 204 }
+
+    set_peer("smtp", :ok)
+    wait(2m)
+    expect stored_rows("reminders").size == if ending is :replanned { 2 } else { 0 }
+    for _ in 0..5 { skip(day) }
+
+    new_plan = [1, 2].map(number => "Water change {number} of 2 for Planted")
+    expect subjects(since) == if ending is :replanned { new_plan } else { [] }
+  })
+}
+
+test "whatever fails, the day's mail arrives, and a second copy is marked as the same mail" {
+  set_time_limit(2m)
+  with_server(() => {
+    expect sign_up("ann").post("/tanks", planted).status() == 201
+    since = checkpoint()
+    simulate(() => skip(day))
+
+    expect becomes_true(15m, () => not subjects(since).is_empty())
+    ids = since.outgoing_calls("MAIL").map(call => Text(last_as_reply([call]).header("message-id")))
+    expect Set.of(ids).size == 1
+  })
+}
