@@ -33,5 +33,7 @@ test "nobody else can tell that Ann has entered a tank" {
   two_worlds.run(with_server, worlds => {
     (ann, bo) = (set_up_keeper("ann").people[0], set_up_keeper("bo").people[0])
     _ = worlds.secretly(owner: ann, outsiders: [bo, anonymous()], () => ann.post("/tanks", planted))
+    own_id = bo.get("/tanks").text_at("tanks.0.id")
+    expect bo.put("/tanks/{own_id}", planted).status() == 200
   })
 }

@@ -108,6 +108,17 @@ test "a plan that has ended sends no more mail, even one that's waiting for the 
   })
 }
 
+test "a relay that's slow to confirm a mail isn't sent it twice" {
+  with_server(() => {
+    ann = sign_up("ann")
+    set_peer("smtp", :slow(90s))
+    since = checkpoint()
+    expect ann.post("/tanks", planted_with(`"first_day":"2027-03-01"`)).status() == 201
+    wait(5m)
+    expect subjects(since).size == 1
+  })
+}
+
 test "whatever fails, the day's mail arrives, and a second copy is marked as the same mail" {
   set_time_limit(2m)
   with_server(() => {

@@ -108,7 +108,7 @@ fn explanation(refusal: Refusal) -> error.Sentence {
       "The tank is below the hardness minimum, and one tolerated change can't lift it there."
     :out_of_reach => "No mix of these waters brings both nitrate and hardness into range."
     :too_many_changes => "Reaching the targets would take over {planner.max_changes} changes."
-    :no_plan_found => "No plan was found in hundredths of a litre. Try wider target ranges."
+    :no_plan_found => "No safe plan was found that ends inside both ranges. Try wider ones."
   }
 }
 
