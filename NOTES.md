@@ -13,3 +13,13 @@
 5. A plan that I'm given ends with nitrate and hardness in my target ranges.
 6. I get a mail on each change day, and never one for a day that has passed or a plan that I've replaced or deleted.
 7. Nobody else can see or change my tanks.
+
+## Other rules that a keeper would notice
+- The tolerated litres are rounded down to a hundredth.
+- Predictions are shown to the nearest hundredth, and that's what is held against the targets and the hardness minimum. Each is worked out from the unrounded one before it.
+- A tank that's already in range gets a plan with no changes. Both ends of a range count as inside it.
+- A refused request changes nothing, so after a refused replan the old plan and its mails go on.
+- The service doesn't know which changes were really made. A new plan that starts today is mailed even if the old one had a change today.
+- A mail that can't be sent on its day is dropped, since a late one could lead to two changes in a day.
+- A mail can arrive twice if the server stops as it's sent. Both copies have the same Message-ID.
+- Someone else's tank gets 404, as if it didn't exist.

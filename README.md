@@ -1,3 +1,69 @@
 # Aquarium Water Change Planner
 
-An HTTP service that plans partial water changes. So far, a keeper can sign up and enter a tank.
+An HTTP service that plans partial water changes. Give it a tank's volume and readings, the readings of your tap and purified water, your target ranges and the fraction that your livestock tolerates. It answers with dated changes, the litres of each water and the predicted readings. You can print the schedule or open it in a spreadsheet, and you get a mail at 8 in the morning on each change day.
+
+It looks for the fewest changes that reach both ranges, and aims well inside them where it can. The changes are usually all alike.
+
+## Running it
+
+    stet build
+    SMTP=log MAIL_FROM=planner@example.org tmp/main
+
+| Setting | Meaning |
+|-|-|
+| `SMTP` | The mail relay's HOST:PORT, which has to offer TLS. `log` prints each mail instead |
+| `SMTP_LOGIN` | user:password@HOST, if the relay needs a login |
+| `MAIL_FROM` | The address that mail comes from |
+| `HOST`, `PORT`, `DATA` | Where it listens and keeps its data: 127.0.0.1, 8080 and data/ by default |
+
+Sign up with the CODE that's mailed to you, and then use the TOKEN and the tank's ID that come back:
+
+    curl 127.0.0.1:8080/codes --json '{"email": "ann@example.com"}'
+    curl 127.0.0.1:8080/join --json '{"email": "ann@example.com", "password": "a long password", "code": "CODE"}'
+    curl 127.0.0.1:8080/tanks -H 'Authorization: Bearer TOKEN' --json '{
+      "name": "Planted", "litres": 200, "max_change_fraction": 0.25,
+      "readings": {"nitrate": 40, "hardness": 12},
+      "tap": {"nitrate": 10, "hardness": 16},
+      "purified": {"nitrate": 0, "hardness": 0},
+      "targets": {"nitrate": {"min": 5, "max": 20}, "hardness": {"min": 6, "max": 9}},
+      "days_between": 3, "time_zone": "Europe/London"}'
+    curl 127.0.0.1:8080/tanks/ID/schedule.csv -H 'Authorization: Bearer TOKEN'
+
+That plan has three changes of 9.06 litres of tap water and 36.86 of purified, and ends at nitrate 19.36 and hardness 7.20.
+
+## Routes
+
+| Route | What it does |
+|-|-|
+| `POST /tanks` | Saves a tank, and returns it with its `changes` |
+| `GET /tanks`, `GET /tanks/:id` | Lists your tanks, or returns one with its plan |
+| `PUT /tanks/:id` | Takes the whole body again, with new readings, and replaces the plan and its mails |
+| `DELETE /tanks/:id` | Deletes the tank, and stops its mails |
+| `GET /tanks/:id/schedule.csv`, `GET /tanks/:id/schedule.html` | The schedule, for a spreadsheet or to print |
+| `POST /codes`, `POST /join` | Sign up, as above |
+| `POST /login`, `POST /logout` | Log in with `email` and `password`, or log out |
+| `POST /forgot`, `POST /reset` | Mail a code to `email`, and then send that `code` with a new `password` |
+| `DELETE /me` | Deletes your account and tanks. Send your `password` |
+| `GET /healthz` | Says whether the server is up |
+
+- Readings may be in any unit, as long as each kind uses the same one throughout. They go up to 100,000 and litres up to 1,000,000, both with two decimal places at most. The fraction may have four.
+- `first_day` (tomorrow, and never in the past), `days_between` (2, and 1 to 365) and `time_zone` (UTC) are optional.
+- A keeper may have 200 tanks, and a plan 365 changes.
+- A tank with no plan gets 422 and a message. Its `error` is `out_of_reach` (no mix of these waters meets both ranges), `too_soft` (one change can't lift hardness to the minimum), `too_many_changes`, `tank_too_small` or `no_plan_found` (usually a range too narrow to hit in hundredths of a litre).
+
+## What's proved, and what's tested
+
+**Proved,** for every schedule that's planned or stored:
+- No change replaces more than the tolerated fraction of the tank.
+- In each change, the tap and purified litres add up to the litres changed, and neither is negative.
+- No predicted hardness is below the target minimum.
+
+It's also proved that each change's prediction, as it's added, is the volume-weighted mix to the nearest hundredth, that a plan ends in both target ranges, and that a tank already in range gets no changes. The hardness minimum, the size of a change and the ending hold because each is checked as a plan is made, and what fails is turned down. A stored plan is proved to be read only for the keeper who's signed in, or whose reminder is being sent.
+
+**Checked on every write:** a keeper changes only their own tanks, and has at most 200.
+
+**Only tested:**
+- That a plan is found when one exists, with no more changes than needed, and that a refusal gives the right reason. The planner is compared with 20,000 known plans. For a very narrow range it may take an extra few changes.
+- The dates, and that the JSON, the CSV, the page and the mail show the plan's numbers. The built server's plans are checked again in exact fractions, at the largest sizes.
+- That mail goes to the right keeper on each change day, and not for a past day or an old plan, through crashes and relay outages. A mail is checked once more just before the relay takes it, and no test reaches a change of plan in that moment.
+- Signing up, and that saved tanks survive a crash.
