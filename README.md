@@ -65,5 +65,5 @@ It's also proved that each change's prediction, as it's added, is the volume-wei
 **Only tested:**
 - That a plan is found when one exists, with no more changes than needed, and that a refusal gives the right reason. The planner is compared with 20,000 known plans. For a very narrow range it may take an extra few changes.
 - The dates, and that the JSON, the CSV, the page and the mail show the plan's numbers. The built server's plans are checked again in exact fractions, at the largest sizes.
-- That mail goes to the right keeper on each change day, and not for a past day or an old plan, through crashes and relay outages. A mail is checked once more just before the relay takes it, and no test reaches a change of plan in that moment.
+- That mail goes to the right keeper on each change day, and not for a past day or an old plan, through crashes and relay outages. A mail is withdrawn if its plan, its keeper's account or its day ends while the relay is taking it.
 - Signing up, and that saved tanks survive a crash.

@@ -53,9 +53,12 @@ fn send(relay: mail.Relay, job: jobs.Job<ReminderMail>) {
   )
 }
 
-// Returns none if the plan was replaced or deleted, or the change's day has passed. A late mail
-// could arrive beside the next one, and so ask for two changes in one day.
+// Returns none if the keeper has left, the plan was replaced or deleted, or the change's day has
+// passed. A late mail could arrive beside the next one, and so ask for two changes in one day.
 fn plan_if_wanted(job: jobs.Job<ReminderMail>) -> Plan? {
+  // A keeper's tanks are only deleted some time after their account.
+  if database.members().get(job.value.keeper) is none { return none }
+
   plan = try access.plan_to_mail(database.state(), job)
   if plan.id != job.value.plan_id { return none }
 

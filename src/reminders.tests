@@ -1,6 +1,6 @@
 import server/scenarios {
-  Checkpoint, becomes_true, checkpoint, day, kill, last_as_reply, move_clock, set_peer, start,
-  stored_rows, wait,
+  Checkpoint, TestClient, listen_at, write, becomes_true, checkpoint, day, kill, last_as_reply,
+  move_clock, set_peer, start, stored_rows, wait,
 }
 import ./scenes { planted, planted_with, sign_up, with_server }
 
@@ -80,6 +80,17 @@ test "a day that passes while the server or the relay is down is never mailed" {
 
 type Ending = replanned | deleted | left
 
+// Ends Ann's plan for the tank at `path`. A new plan has two changes, and starts tomorrow.
+fn end_plan(ann: TestClient, path: Str, ending: Ending) {
+  reply = match ending {
+    :replanned => ann.put(path, planted.replace(`"nitrate":40`, `"nitrate":30`))
+    :deleted => ann.delete(path)
+    :left => ann.call("DELETE", "/me", `{"password":"ann password"}`)
+  }
+
+  expect reply.status() == if ending is :replanned { 200 } else { 204 }
+}
+
 test "a plan that has ended sends no more mail, even one that's waiting for the relay" {
   ending = each(Ending.all)
   with_server(() => {
@@ -89,14 +100,7 @@ test "a plan that has ended sends no more mail, even one that's waiting for the 
     set_peer("smtp", :down)
     skip(day)
 
-    shorter = planted.replace(`"nitrate":40`, `"nitrate":30`)
-    reply = match ending {
-      :replanned => ann.put(path, shorter)
-      :deleted => ann.delete(path)
-      :left => ann.call("DELETE", "/me", `{"password":"ann password"}`)
-    }
-
-    expect reply.status() == if ending is :replanned { 200 } else { 204 }
+    end_plan(ann, path, ending)
 
     set_peer("smtp", :ok)
     wait(2m)
@@ -106,6 +110,47 @@ test "a plan that has ended sends no more mail, even one that's waiting for the 
     new_plan = [1, 2].map(number => "Water change {number} of 2 for Planted")
     expect subjects(since) == if ending is :replanned { new_plan } else { [] }
   })
+}
+
+// Says a line as the relay, and returns what the server answers.
+fn relay_says(line: Str) -> Text {
+  write("relay", "{line}\r\n", 5s).map(reply => Text(reply.body)).join("")
+}
+
+// Plays the relay by hand for Ann's first reminder, and calls `meanwhile` with her tank's path once
+// the server has asked to send its text. Returns whether the server then completed the mail.
+fn is_handed_over(meanwhile: fn(TestClient, Str)) -> Bool {
+  ann = sign_up("ann")
+  kill()
+  listen_at("relay", 465)
+  start(["SMTP=127.0.0.1:465"])
+  id = ann.post("/tanks", planted_with(`"first_day":"2027-03-01"`)).text_at("id")
+
+  expect relay_says("220 ready").starts_with("EHLO")
+  expect relay_says("250 hello").starts_with("MAIL FROM:<planner@example.org>")
+  expect relay_says("250 ok").starts_with("RCPT TO:<ann@example.com>")
+  expect relay_says("250 ok").starts_with("DATA")
+  meanwhile(ann, "/tanks/{id}")
+
+  // A relay discards a mail that doesn't end with a dot on a line of its own.
+  sent = relay_says("354 go on")
+  expect sent.contains("Subject: Water change 1 of 3")
+  sent.ends_with("\r\n.\r\n")
+}
+
+test "a mail that's still wanted is handed to a slow relay" {
+  with_server(() => { expect is_handed_over((_, _) => wait(10s)) })
+}
+
+test "a mail is withdrawn if its plan ends while the relay is taking it" {
+  ending = each(Ending.all)
+  with_server(() => {
+    expect not is_handed_over((ann, path) => end_plan(ann, path, ending))
+  })
+}
+
+test "a mail is withdrawn if its day ends while the relay is taking it" {
+  with_server(() => { expect not is_handed_over((_, _) => move_clock(15h)) })
 }
 
 test "a relay that's slow to confirm a mail isn't sent it twice" {
