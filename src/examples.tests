@@ -1,8 +1,9 @@
 // Data that several modules' tests share.
+import random
 import time { Date }
 import ./calendar { Calendar }
 import ./tank { Tank, Target, Targets }
-import ./water { Reading, Readings }
+import ./water { Concentration, Reading, Readings }
 
 // A planted tank with too much nitrate, and hard tap water.
 pub fn planted_tank() -> Tank {
@@ -20,6 +21,13 @@ pub fn targets(nitrate: (Reading, Reading), hardness: (Reading, Reading)) -> Tar
   Targets {
     nitrate: Target { min: nitrate.0, max: nitrate.1 },
     hardness: Target { min: hardness.0, max: hardness.1 },
+  }
+}
+
+pub fn some_readings(edit rng: random.Rng, most_nitrate: Int, most_hardness: Int) -> Readings {
+  Readings {
+    nitrate: Concentration.units(rng.below(most_nitrate * 100)),
+    hardness: Concentration.units(rng.below(most_hardness * 100)),
   }
 }
 

@@ -1,43 +1,57 @@
 // A planner that refused every tank would keep all the safety rules. So these tests make up some
 // changes, set the targets around where they lead, and expect the planner to do as well.
 import random
-import ./examples { targets }
+import ./examples { some_readings, targets }
 import ./planner
 import ./tank { Share, Tank }
-import ./water { Concentration, Reading, Readings, Volume }
+import ./water { Concentration, Reading, Volume }
 
 data Known { tank: Tank, changes: Int }
 
-fn some_readings(edit rng: random.Rng, most_nitrate: Int, most_hardness: Int) -> Readings {
-  Readings {
-    nitrate: Concentration.units(rng.below(most_nitrate * 100)),
-    hardness: Concentration.units(rng.below(most_hardness * 100)),
-  }
-}
-
-// The hundredths around these levels, with a margin on each side.
+// The hundredths around these levels, with a margin on each side. With no margin, they're the
+// nearest hundredths, so the range for one level has equal ends.
 fn around(low: F64, high: F64, margin: Int) -> (Reading, Reading) {
-  (below, above) = ((low * 100).floor().to_int(), (high * 100).ceil().to_int())
+  (below, above) = if margin == 0 {
+    ((low * 100).round(), (high * 100).round())
+  } else {
+    ((low * 100).floor(), (high * 100).ceil())
+  }
+
   (
-    Concentration.units(max((below else panic("it's finite")) - margin, 0)),
-    Concentration.units((above else panic("it's finite")) + margin),
+    Concentration.units(max((below.to_int() else panic("it's finite")) - margin, 0)),
+    Concentration.units((above.to_int() else panic("it's finite")) + margin),
   )
 }
 
-// Returns a tank of 5 to 2,000 litres, whose targets are met by up to 12 changes with any mixes.
-// Each range has `margin` hundredths to spare. This calls none of the planner's arithmetic.
-fn known_plan(edit rng: random.Rng, margin: Int) -> Known {
-  volume = 500 + rng.below([2_000, 20_000, 199_500][rng.below(3)])
-  percent = 5 + rng.below(56)
+// `steady` changes are all as large as is tolerated and have one mix, which may be `one_water`.
+// Those end on the very edge of what a tank can reach.
+type Style = any_mixes | steady | one_water
+
+// Returns a tank of `volume` hundredths of a litre, whose targets are met by that many `changes` of
+// up to `share` ten-thousandths. Each range has `margin` hundredths to spare. This calls none of
+// the planner's arithmetic.
+fn known_plan(
+  edit rng: random.Rng,
+  volume: Int,
+  share: Int,
+  changes: Int,
+  style: Style,
+  margin: Int,
+) -> Known {
   readings = some_readings(edit rng, 100, 25)
   (tap, purified) = (some_readings(edit rng, 40, 25), some_readings(edit rng, 2, 1))
+  largest = volume * share / 10_000
+  steady_tap = if style is :one_water { largest * rng.below(2) } else { rng.below(largest + 1) }
 
-  changes = 1 + rng.below(12)
   var nitrate = F64(readings.nitrate), hardness = F64(readings.hardness), softest = F64.infinity()
   for _ in 0..changes {
-    largest = volume * percent / 100
-    changed = if rng.below(2) == 0 { largest } else { 1 + rng.below(largest) }
-    from_tap = rng.below(changed + 1)
+    changed = if style is :any_mixes and rng.below(2) == 0 {
+      1 + rng.below(largest)
+    } else {
+      largest
+    }
+
+    from_tap = if style is :any_mixes { rng.below(changed + 1) } else { steady_tap }
     (tap_share, purified_share) =
       (F64(from_tap) / F64(volume), F64(changed - from_tap) / F64(volume))
     nitrate += (F64(tap.nitrate) - nitrate) * tap_share
@@ -49,7 +63,7 @@ fn known_plan(edit rng: random.Rng, margin: Int) -> Known {
 
   tank = Tank {
     litres: Volume.units(volume),
-    max_change_fraction: Share.units(percent * 100),
+    max_change_fraction: Share.units(share),
     readings,
     tap,
     purified,
@@ -59,19 +73,99 @@ fn known_plan(edit rng: random.Rng, margin: Int) -> Known {
   Known { tank, changes }
 }
 
+// From 5 to 2,000 litres, in hundredths.
+fn some_volume(edit rng: random.Rng) -> Int {
+  500 + rng.below([2_000, 20_000, 199_500][rng.below(3)])
+}
+
+// Up to 12 changes, of up to 60% of the tank.
+fn short_plan(edit rng: random.Rng, volume: Int, style: Style, margin: Int) -> Known {
+  (share, changes) = (100 * (5 + rng.below(56)), 1 + rng.below(12))
+  known_plan(edit rng, volume, share, changes, style, margin)
+}
+
+// From 13 to 365 changes, which are small enough that the last ones still make a difference.
+fn long_plan(edit rng: random.Rng, volume: Int, style: Style, margin: Int) -> Known {
+  changes = 13 + rng.below(353)
+  share = 20 + rng.below(30_000 / changes)
+  known_plan(edit rng, volume, share, changes, style, margin)
+}
+
 test "where a plan is known, the planner's has no more changes" {
+  style = each(Style.all)
   var rng = random.new(1)
   for _ in 0..10_000 {
-    known = known_plan(edit rng, margin: [20, 200][rng.below(2)])
+    (volume, margin) = (some_volume(edit rng), [20, 200][rng.below(2)])
+    known = short_plan(edit rng, volume, style, margin)
     expect planner.plan(known.tank).changes.size <= known.changes
   }
+}
+
+test "where a long plan is known, the planner's has no more changes" {
+  style = each(Style.all)
+  var rng = random.new(3), longest = 0
+  for _ in 0..1_000 {
+    (volume, margin) = (some_volume(edit rng), [20, 200][rng.below(2)])
+    known = long_plan(edit rng, volume, style, margin)
+    changes = planner.plan(known.tank).changes.size
+    expect changes <= known.changes
+    longest = max(longest, changes)
+  }
+
+  // Any mixes waste changes, so the planner needs fewer.
+  expect longest > if style is :any_mixes { 250 } else { 350 }
 }
 
 // In a small tank, a hundredth of a litre can step right over these, so it may take extra changes.
 test "a plan is found even for ranges that are a few hundredths wide" {
   var rng = random.new(2)
   for _ in 0..10_000 {
-    known = known_plan(edit rng, margin: 2)
+    volume = some_volume(edit rng)
+    known = short_plan(edit rng, volume, :any_mixes, margin: 2)
     expect planner.plan(known.tank).is_on_target()
   }
+}
+
+// Every tenth is a long one. The ends of the nitrate range are equal, and so are those of the
+// hardness range if the last change leaves the water at its softest.
+fn plans_with_equal_ends(style: Style, least_volume: Int, most_volume: Int) -> List<Known> {
+  var rng = random.new(4), found = List<Known>()
+  for index in 0..2_000 {
+    volume = least_volume + rng.below(most_volume - least_volume)
+    found.push(
+      if index % 10 == 0 {
+        long_plan(edit rng, volume, style, margin: 0)
+      } else {
+        short_plan(edit rng, volume, style, margin: 0)
+      }
+    )
+  }
+
+  expect found.count(known => known.tank.targets.hardness.min == known.tank.targets.hardness.max)
+    > 500
+  found
+}
+
+// With one water, the mixes that hit the range can be a sliver that's under a hundredth of a litre
+// wide, and the planner may need one more change to land in it.
+test "a range whose ends are equal is hit in a tank of 200 litres or more" {
+  style = each(Style.all)
+  extra = plans_with_equal_ends(style, 20_000, 200_000)
+    .map(known => planner.plan(known.tank).changes.size - known.changes)
+    .filter(count => count > 0)
+  expect extra.sum() <= if style is :one_water { 1 } else { 0 }
+}
+
+// Here a hundredth of a litre can move a reading by many hundredths. Few plans hit the range, and
+// the planner doesn't try them all. But it mustn't tell the keeper that there's none.
+test "a range whose ends are equal is seldom missed in a small tank, and never called unreachable" {
+  var misses = 0
+  for known in plans_with_equal_ends(each(Style.all), 500, 20_000) {
+    _ = planner.plan(known.tank) catch refusal {
+      expect refusal is :no_plan_found
+      misses += 1
+    }
+  }
+
+  expect misses <= 3
 }

@@ -124,7 +124,7 @@ fn with_next_change(schedule: Schedule, remaining: Int) -> Schedule? {
 
 // The recipes for the first of `count` equal changes that lead to the middle of what's in reach.
 fn recipes_toward_targets(schedule: Schedule, count: Int) -> List<Recipe> {
-  aim = reach.targets_within(schedule, count).middle() else return []
+  aim = reach.aim_within(schedule, count) else return []
   replaced = aim.tap + aim.purified
   if replaced == 0 { return [] }
 

@@ -1,5 +1,5 @@
 import ./examples { planted_tank, targets }
-import ./water { Readings }
+import ./water { Reading, Readings }
 
 fn recipes(schedule: Schedule) -> List<Recipe> {
   schedule.changes.map(change => Recipe { tap: change.tap, purified: change.purified })
@@ -55,7 +55,35 @@ test "a plan may have 365 changes, and no more" {
     targets: targets((0, 103), (0, 9)),
   }).changes.size == 365
 
-  expect plan(Tank { ..slow, targets: targets((0, 1.02), (0, 9)) }) fails :too_many_changes
+  expect plan(Tank { ..slow, targets: targets((0, 1.02), (0, 9)) }).changes.size == 365
+  expect plan(Tank { ..slow, targets: targets((0, 1.01), (0, 9)) }) fails :too_many_changes
+}
+
+test "a target that's only met once the prediction is rounded isn't refused" {
+  // 50 litres of tap water take hardness from 4 to 6.9975, which shows as 7.00.
+  soft = Tank {
+    ..planted_tank(),
+    readings: Readings { nitrate: 10, hardness: 4 },
+    tap: Readings { nitrate: 10, hardness: 15.99 },
+    targets: targets((5, 20), (7, 9)),
+  }
+
+  expect plan(soft).changes.map(change => change.predicted.hardness) == [7]
+
+  // 50 litres of purified water leave 30.0075 and 9.0075. No mix gives exactly 30.01 and 9.01.
+  exact = Tank {
+    ..planted_tank(),
+    readings: Readings { nitrate: 40.01, hardness: 12.01 },
+    tap: Readings { nitrate: 0, hardness: 0 },
+    targets: targets((30.01, 30.01), (9.01, 9.01)),
+  }
+
+  expect plan(exact).changes.size == 1
+}
+
+test "hardness can be held at one level while nitrate comes down" {
+  tank = Tank { ..planted_tank(), targets: targets((0, 10), (12, 12)) }
+  expect plan(tank).changes.map(change => change.predicted.hardness) == List.filled(9, Reading(12))
 }
 
 test "a tank that starts too soft is lifted by its first change, or has no plan" {

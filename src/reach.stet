@@ -18,19 +18,33 @@ pub type Region { pub readonly corners: List<Shares> }
 // losing those, and is far too small to show in a reading.
 const slack = 1e-7
 
+// Predictions are held against the targets once they're rounded, so water that's this far outside a
+// range still meets it.
+const rounding = 0.005
+
 // The shares that meet the targets, and take at most this many more changes.
 pub fn targets_within(schedule: Schedule, changes: Int) -> Region {
-  meeting_targets(schedule, 1 - (1 - largest_share(schedule)).pow(F64(changes)))
+  meeting_targets(schedule, most_replaced_by(schedule, changes), rounding)
+}
+
+// The middle of those shares. It only counts on the rounding if it has to.
+pub fn aim_within(schedule: Schedule, changes: Int) -> Shares? {
+  meeting_targets(schedule, most_replaced_by(schedule, changes), leeway: 0).middle()
+    else targets_within(schedule, changes).middle()
 }
 
 // The shares that meet the targets, however many changes they take.
-pub fn targets_ever(schedule: Schedule) -> Region { meeting_targets(schedule, 1) }
+pub fn targets_ever(schedule: Schedule) -> Region { meeting_targets(schedule, 1, rounding) }
 
-// The shares that one change can bring about, and that meet the hardness minimum.
+// Shares that one change can bring about, and that meet the hardness minimum. It only counts on the
+// rounding if it has to.
 pub fn hard_enough_in_one_change(schedule: Schedule) -> Region {
   minimum = F64(schedule.tank.targets.hardness.min)
-  replacing(largest_share(schedule))
-    .clipped(shares => water_at(schedule, shares).hardness - minimum)
+  one_change = replacing(largest_share(schedule))
+  exactly = one_change.clipped(shares => water_at(schedule, shares).hardness - minimum)
+  if not exactly.is_empty() { return exactly }
+
+  one_change.clipped(shares => water_at(schedule, shares).hardness - minimum + rounding)
 }
 
 // A point well inside the region, which leaves room for rounding and for a keeper's measuring.
@@ -49,13 +63,18 @@ fn largest_share(schedule: Schedule) -> F64 {
   F64(schedule.tank.largest_change()) / F64(schedule.tank.litres)
 }
 
-fn meeting_targets(schedule: Schedule, most_replaced: F64) -> Region {
+fn most_replaced_by(schedule: Schedule, changes: Int) -> F64 {
+  1 - (1 - largest_share(schedule)).pow(F64(changes))
+}
+
+// Each end of each range is moved outward by `leeway`.
+fn meeting_targets(schedule: Schedule, most_replaced: F64, leeway: F64) -> Region {
   targets = schedule.tank.targets
   replacing(most_replaced)
-    .clipped(shares => water_at(schedule, shares).nitrate - F64(targets.nitrate.min))
-    .clipped(shares => F64(targets.nitrate.max) - water_at(schedule, shares).nitrate)
-    .clipped(shares => water_at(schedule, shares).hardness - F64(targets.hardness.min))
-    .clipped(shares => F64(targets.hardness.max) - water_at(schedule, shares).hardness)
+    .clipped(shares => water_at(schedule, shares).nitrate - F64(targets.nitrate.min) + leeway)
+    .clipped(shares => F64(targets.nitrate.max) - water_at(schedule, shares).nitrate + leeway)
+    .clipped(shares => water_at(schedule, shares).hardness - F64(targets.hardness.min) + leeway)
+    .clipped(shares => F64(targets.hardness.max) - water_at(schedule, shares).hardness + leeway)
 }
 
 // Every way to replace up to this share of the tank.
