@@ -63,7 +63,7 @@ It's also proved that each change's prediction, as it's added, is the volume-wei
 **Checked on every write:** a keeper changes only their own tanks, and has at most 200.
 
 **Only tested:**
-- That a plan is found when one exists, with no more changes than needed, and that a refusal gives the right reason. The planner is compared with 55,000 known plans of up to 365 changes, including ranges whose ends are equal. For a very narrow range it may take extra changes, and in a small tank it may give `no_plan_found` though a plan exists.
+- That a plan is found when one exists, with no more changes than needed, and that a refusal gives the right reason. The planner is compared with 55,000 known plans of up to 365 changes, including ranges whose ends are equal, and the reasons are worked out another way for 20,000 tanks. For a very narrow range it may take extra changes, and in a small tank it may give `no_plan_found` though a plan exists.
 - The dates, and that the JSON, the CSV, the page and the mail show the plan's numbers. The built server's plans are checked again in exact fractions, at the largest sizes.
 - That mail goes to the right keeper on each change day, and not for a past day or an old plan, through crashes and relay outages. A mail is withdrawn if its plan, its keeper's account or its day ends while the relay is taking it.
 - Signing up, and that saved tanks survive a crash.

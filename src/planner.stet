@@ -25,6 +25,11 @@ pub fn plan(tank: Tank) -> Schedule {
   // A tank that's already in range is left alone.
   claim if tank.targets.are_met_by(tank.readings) { succeeds and result.changes.is_empty() }
 
+  // Any other is told that it's too small just when it tolerates under a hundredth of a litre.
+  claim if not tank.targets.are_met_by(tank.readings) {
+    (fails Refusal.tank_too_small) == (tank.litres.units * tank.max_change_fraction.units < 10_000)
+  }
+
   start = Schedule(tank)
   if start.is_on_target() { return start }
   if tank.largest_change() == 0 { fail Refusal.tank_too_small }

@@ -1,0 +1,102 @@
+// A refusal tells the keeper what to change, so its reason has to be true. This works out the
+// reason another way than reach.stet does, and compares the two on many tanks.
+import random
+import ./examples { some_readings, targets }
+import ./planner { Refusal }
+import ./tank { Share, Tank, Target }
+import ./water { Concentration, Reading, Readings, Volume }
+
+// Nitrate and hardness.
+type Point = (F64, F64)
+
+// The water once this share of the tank has been replaced by `source`.
+fn diluted(tank: Tank, source: Readings, share: F64) -> Point {
+  (
+    F64(tank.readings.nitrate) * (1 - share) + F64(source.nitrate) * share,
+    F64(tank.readings.hardness) * (1 - share) + F64(source.hardness) * share,
+  )
+}
+
+// The lowest and highest levels that show as in range. A tie counts as in.
+fn ends(target: Target) -> List<F64> {
+  [F64(target.min) - 0.005_000_1, F64(target.max) + 0.005_000_1]
+}
+
+// Replacing up to this share gives a triangle of waters, and the targets are a box. Those meet
+// unless a line that's parallel to a side of one of them lies between the two.
+fn can_meet_targets(tank: Tank, share: F64) -> Bool {
+  triangle = [
+    diluted(tank, tank.tap, 0),
+    diluted(tank, tank.tap, share),
+    diluted(tank, tank.purified, share),
+  ]
+  box = ends(tank.targets.nitrate).flat_map(x => ends(tank.targets.hardness).map(y => (x, y)))
+
+  var sides: List<Point> = [(1, 0), (0, 1)]
+  for index, (x, y) in triangle {
+    (next_x, next_y) = triangle[(index + 1) % 3]
+    sides.push((next_x - x, next_y - y))
+  }
+
+  not sides.any(((dx, dy)) => {
+    (waters, wanted) =
+      (triangle.map(((x, y)) => x * dy - y * dx), box.map(((x, y)) => x * dy - y * dx))
+    waters.all(a => wanted.all(b => a < b)) or waters.all(a => wanted.all(b => a > b))
+  })
+}
+
+// The first reason that's true of the tank, or none if nothing rules a plan out.
+fn true_reason(tank: Tank) -> Refusal? {
+  if can_meet_targets(tank, 0) { return none }
+
+  largest = tank.litres.units * tank.max_change_fraction.units / 10_000
+  share = F64(largest) / F64(tank.litres.units)
+  hardest = [tank.readings, tank.tap, tank.purified].map(source => diluted(tank, source, share).1)
+
+  if largest == 0 { return :tank_too_small }
+  if not can_meet_targets(tank, 1) { return :out_of_reach }
+  if hardest.all(level => level < ends(tank.targets.hardness)[0]) { return :too_soft }
+  if not can_meet_targets(tank, 1 - (1 - share).powi(365)) { return :too_many_changes }
+
+  none
+}
+
+fn some_range(edit rng: random.Rng, most: Int) -> (Reading, Reading) {
+  low = rng.below(most * 100)
+  width = [0, rng.below(100), rng.below(1_000)][rng.below(3)]
+  (Concentration.units(low), Concentration.units(low + width))
+}
+
+fn some_tank(edit rng: random.Rng) -> Tank {
+  Tank {
+    litres: Volume.units(1 + rng.below([500, 200_000, 200_000][rng.below(3)])),
+    max_change_fraction: Share.units(1 + rng.below([100, 10_000][rng.below(2)])),
+    readings: some_readings(edit rng, 100, 25),
+    tap: some_readings(edit rng, 40, 25),
+    purified: some_readings(edit rng, 2, 1),
+    targets: targets(some_range(edit rng, 30), some_range(edit rng, 15)),
+  }
+}
+
+fn refusal_of(tank: Tank) -> Refusal? {
+  _ = planner.plan(tank) catch refusal { return refusal }
+  none
+}
+
+test "each reason is given when it's true, and only then" {
+  var rng = random.new(5), seen = Set<Refusal?>()
+  for _ in 0..20_000 {
+    tank = some_tank(edit rng)
+    given = refusal_of(tank)
+    seen.add(given)
+
+    if given is some(:no_plan_found) {
+      // Nothing rules a plan out, but a hundredth of a litre is too coarse for this tank.
+      expect true_reason(tank) is none and tank.litres <= 5
+    } else {
+      expect given == true_reason(tank)
+    }
+  }
+
+  expect seen.size == Refusal.all.size + 1
+}
