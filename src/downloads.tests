@@ -1,5 +1,5 @@
 import server/scenarios
-import ./scenes { planted, sign_up, with_server }
+import ./scenes { nano, nano_rows, planted, sign_up, with_server }
 
 with scenarios
 
@@ -30,6 +30,40 @@ test "the printed page has each change, and shows the tank's name as text" {
     expect printed.contains(
       "<td>2027-03-06</td><td>45.92</td><td>9.06</td><td>36.86</td><td>19.36</td><td>7.20</td>"
     )
+  })
+}
+
+// The text of each cell in each row of the page's first or second table.
+fn table_cells(printed: Str, index: Int) -> List<List<Text>> {
+  table_html = printed.split_text("<table>").get(index + 1) else panic("the page has two tables")
+  rows_html = table_html.replace("<th>", "<td>").split_text("<tr>").list()
+  rows_html[1..].map(row => row.split_text("<td>").list()[1..].map(cell => Text(cell.cut('<').0)))
+}
+
+test "changes that all differ are each shown in their own row" {
+  with_server(() => {
+    ann = sign_up("ann")
+    path = "/tanks/{ann.post("/tanks", nano).text_at("id")}"
+    sheet = ann.get("{path}/schedule.csv").body.lines()
+    expect sheet[1..].join("\n") == nano_rows.map(row => row.join(",")).join("\n")
+
+    printed = table_cells(ann.get("{path}/schedule.html").body, 1)
+    expect printed[0].join(",")
+      == "Day,Litres changed,Tap litres,Purified litres,Nitrate after,Hardness after,Done"
+    expect printed[1..] == nano_rows.map(row => row + [""])
+  })
+}
+
+test "the printed page has the starting, tap, purified and target readings" {
+  with_server(() => {
+    ann = sign_up("ann")
+    printed = ann.get("/tanks/{ann.post("/tanks", nano).text_at("id")}/schedule.html").body
+    expect printed.contains("The tank holds 10.00 litres. Change at most 3.00 litres at once.")
+    expect table_cells(printed, 0) == [
+      ["", "Tank at the start", "Tap", "Purified", "Target"],
+      ["Nitrate", "42.00", "11.00", "0.50", "18.80 to 18.81"],
+      ["Hardness", "4.00", "17.00", "0.20", "7.00 to 7.50"],
+    ]
   })
 }
 

@@ -2,7 +2,7 @@ import server/scenarios {
   Checkpoint, TestClient, listen_at, write, becomes_true, checkpoint, day, kill, last_as_reply,
   move_clock, set_peer, start, stored_rows, wait,
 }
-import ./scenes { planted, planted_with, sign_up, with_server }
+import ./scenes { nano, nano_rows, planted, planted_with, sign_up, with_server }
 
 with scenarios
 
@@ -38,6 +38,42 @@ test "a keeper gets one mail on each change day, and none on the others" {
       "",
       "Afterwards, expect nitrate of 19.36 and hardness of 7.20.",
     ]
+  })
+}
+
+test "each day's mail has that day's change" {
+  with_server(() => {
+    expect sign_up("ann").post("/tanks", nano).status() == 201
+    for index, row in nano_rows {
+      since = checkpoint()
+      skip(day)
+      expect subjects(since) == ["Water change {index + 1} of 3 for Nano"]
+      expect last_as_reply(since.outgoing_calls("MAIL")).body.lines()[..7] == [
+        "Nano is due a water change on {row[0]}.",
+        "",
+        "Take out {row[1]} litres, and replace them with:",
+        "- {row[2]} litres of tap water",
+        "- {row[3]} litres of purified water",
+        "",
+        "Afterwards, expect nitrate of {row[4]} and hardness of {row[5]}.",
+      ]
+    }
+  })
+}
+
+test "tanks that are due at the same moment are each mailed to their own keeper" {
+  with_server(() => {
+    (ann, bo) = (sign_up("ann"), sign_up("bo"))
+    for (keeper, name) in [(ann, "Hall"), (bo, "Shed"), (ann, "Loft")] {
+      expect keeper.post("/tanks", planted.replace("Planted", name)).status() == 201
+    }
+
+    since = checkpoint()
+    simulate(only: [], () => skip(day))
+    expect since.outgoing_calls("MAIL").size == 3
+    expect subjects(since).sorted()
+      == ["Hall", "Loft"].map(name => "Water change 1 of 3 for {name}")
+    expect since.places_reached("Shed") == [:mail("bo@example.com")]
   })
 }
 

@@ -49,3 +49,17 @@ pub const planted = `{"name":"Planted","litres":200,"max_change_fraction":0.25,`
 
 // That body, with more members, such as `"days_between":7`.
 pub fn planted_with(members: Str) -> Text { planted.replace(`"litres"`, "{members},\"litres\"") }
+
+// A small, soft tank with a narrow range. No two of its numbers are the same, and nor are any two
+// in its plan, so one that's shown in the wrong place is noticed.
+pub const nano = `{"name":"Nano","litres":10,"max_change_fraction":0.3,"days_between":1,`
+  + `"readings":{"nitrate":42,"hardness":4},`
+  + `"tap":{"nitrate":11,"hardness":17},"purified":{"nitrate":0.5,"hardness":0.2},`
+  + `"targets":{"nitrate":{"min":18.8,"max":18.81},"hardness":{"min":7,"max":7.5}}}`
+
+// Its plan: each change's day, litres, tap litres, purified litres, nitrate and hardness.
+pub const nano_rows: List<List<Text>> = [
+  ["2027-03-02", "2.77", "2.59", "0.18", "33.22", "7.30"],
+  ["2027-03-03", "2.98", "1.21", "1.77", "24.74", "7.22"],
+  ["2027-03-04", "2.96", "1.18", "1.78", "18.81", "7.12"],
+]

@@ -1,6 +1,6 @@
 import tasks
 import server/scenarios { anonymous, kill, start, stored_rows }
-import ./scenes { planted, planted_with, sign_up, with_server }
+import ./scenes { nano, nano_rows, planted, planted_with, sign_up, with_server }
 
 with scenarios
 
@@ -61,6 +61,18 @@ test "a new tank comes back with its plan, which starts tomorrow" {
         + recipe
         + `,"predicted":{"nitrate":19.36,"hardness":7.20}}]`
     )
+  })
+}
+
+test "changes that all differ each come back with their own numbers" {
+  with_server(() => {
+    reply = sign_up("ann").post("/tanks", nano)
+    expect reply.int_at("changes.size") == nano_rows.size
+    fields = ["litres", "tap_litres", "purified_litres", "predicted.nitrate", "predicted.hardness"]
+    for index, row in nano_rows {
+      expect reply.text_at("changes.{index}.day") == row[0]
+      expect fields.map(field => reply.json_at("changes.{index}.{field}")) == row[1..]
+    }
   })
 }
 
