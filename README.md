@@ -56,9 +56,10 @@ That plan has three changes of 9.06 litres of tap water and 36.86 of purified, a
 **Proved,** for every schedule that's planned or stored:
 - No change replaces more than the tolerated fraction of the tank.
 - In each change, the tap and purified litres add up to the litres changed, and neither is negative.
+- Each prediction is the volume-weighted mix that follows from the tank's first readings and the changes up to it, to the nearest hundredth.
 - No predicted hardness is below the target minimum.
 
-It's also proved that each change's prediction, as it's added, is the volume-weighted mix to the nearest hundredth, that a plan ends in both target ranges, and that a tank already in range gets no changes. The hardness minimum, the size of a change and the ending hold because each is checked as a plan is made, and what fails is turned down. A stored plan is proved to be read only for the keeper who's signed in, or whose reminder is being sent.
+It's also proved that a plan ends in both target ranges, and that a tank already in range gets no changes. The hardness minimum, the size of a change and the ending hold because each is checked as a plan is made, and what fails is turned down. A stored plan is proved to be read only for the keeper who's signed in, or whose reminder is being sent.
 
 **Checked on every write:** a keeper changes only their own tanks, and has at most 200.
 

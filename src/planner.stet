@@ -4,7 +4,7 @@
 // goes there in equal changes. That's a straight line, so hardness doesn't dip on the way. A tank
 // that starts below the hardness minimum may need a first change of its own, to lift it.
 import ./reach
-import ./schedule { Recipe, Schedule }
+import ./schedule { Recipe, Schedule, is_near, water_after }
 import ./tank { Tank }
 import ./water { Litres, Volume }
 
@@ -20,6 +20,14 @@ pub fn plan(tank: Tank) -> Schedule {
   claim if succeeds {
     tank.targets.nitrate.min <= result.final_readings().nitrate <= tank.targets.nitrate.max
       and tank.targets.hardness.min <= result.final_readings().hardness <= tank.targets.hardness.max
+  }
+
+  // Each prediction is the mix of the first readings and the changes up to it, to the nearest
+  // hundredth.
+  claim if succeeds {
+    every index, change in result.changes {
+      is_near(change.predicted.water(), water_after(tank, result.changes[..index + 1]), 0.005_1)
+    }
   }
 
   // A tank that's already in range is left alone.
@@ -47,7 +55,9 @@ pub fn plan(tank: Tank) -> Schedule {
     if best is not some(other) or done.changes.size < other.changes.size { best = done }
   }
 
-  best else fail Refusal.no_plan_found
+  found = best else fail Refusal.no_plan_found
+  proof found.drift_is_small()
+  found
 }
 
 spec fn is_plan_for(tank: Tank, schedule: Schedule) -> Bool {

@@ -1,5 +1,7 @@
 // A tank's water changes, in order. A change can only get into a Schedule through `add`, which
 // refuses an unsafe one, so the safety rules hold however the planner chooses them.
+part predictions, proofs/predictions
+
 import server/store
 import ./tank { Tank }
 import ./water { Litres, Part, Readings, Water }
@@ -30,26 +32,13 @@ pub type Schedule {
   // Hardness is never predicted below the target minimum.
   claim every change in @changes { change.predicted.hardness >= @tank.targets.hardness.min }
 
+  // Every prediction follows from the tank's first readings and the changes up to it.
+  claim predictions_follow(@tank, @changes, @water)
+
   // The proofs about rounding need to know that these floats are of an ordinary size.
   claim -1 <= @water.nitrate <= 100_001 and -1 <= @water.hardness <= 100_001
 
 pub Schedule is store.Row
-
-// The volume-weighted mix of the remaining tank water and the new water, in the spec's words.
-spec fn weighted_mix(tank: Tank, before: Water, recipe: Recipe) -> Water {
-  (volume, tap, purified) = (F64(tank.litres), F64(recipe.tap), F64(recipe.purified))
-  remaining = volume - tap - purified
-  Water {
-    nitrate: (
-      before.nitrate * remaining + F64(tank.tap.nitrate) * tap
-        + F64(tank.purified.nitrate) * purified
-    ) / volume,
-    hardness: (
-      before.hardness * remaining + F64(tank.tap.hardness) * tap
-        + F64(tank.purified.hardness) * purified
-    ) / volume,
-  }
-}
 
 pub fn Schedule.new(tank: Tank) -> Schedule {
   claim result.tank == tank and result.changes.is_empty()
@@ -96,16 +85,25 @@ pub fn Schedule.add(edit self, recipe: Recipe) -> Bool {
   if not (0 < tap + purified <= @tank.largest_change()) { return false }
   litres: Litres = tap + purified
 
-  mixed = water.mix(
-    Part { litres: @tank.litres - litres, water: @water },
-    Part { litres: tap, water: @tank.tap.water() },
-    Part { litres: purified, water: @tank.purified.water() },
-  )
-
+  mixed = after_change(@tank, @water, recipe)
   predicted = mixed.rounded()
   if predicted.hardness < @tank.targets.hardness.min { return false }
 
-  @changes.push(Change { litres, tap, purified, predicted })
+  change = Change { litres, tap, purified, predicted }
+  proof one_more_follows(@tank, @changes, @water, change, mixed)
+  @changes.push(change)
   @water = mixed
   true
+}
+
+fn after_change(tank: Tank, before: Water, recipe: Recipe) -> Water {
+  proved require recipe.tap + recipe.purified <= tank.litres and is_ordinary(before)
+
+  claim is_near(result, weighted_mix(tank, before, recipe), 1e-8)
+
+  water.mix(
+    Part { litres: tank.litres - recipe.tap - recipe.purified, water: before },
+    Part { litres: recipe.tap, water: tank.tap.water() },
+    Part { litres: recipe.purified, water: tank.purified.water() },
+  )
 }

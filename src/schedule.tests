@@ -47,3 +47,19 @@ test "no tank or recipe makes a change panic" (tank: Tank, recipes: List<Recipe>
   var schedule = Schedule(tank)
   for recipe in recipes { _ = schedule.add(recipe) }
 }
+
+// The proofs would still pass if this rule allowed too much.
+test "a prediction that's a hundredth out, or a change that's left out, breaks the mix rule" {
+  var schedule = Schedule(planted_tank())
+  for _ in 0..3 { expect schedule.add(Recipe { tap: 10, purified: 40 }) }
+
+  Schedule { tank, changes, water: at_end } = schedule
+  expect predictions_follow(tank, changes, at_end)
+  expect not predictions_follow(tank, changes[1..], at_end)
+  expect not predictions_follow(tank, changes[..2], at_end)
+
+  var wrong = copy changes
+  edit predicted = wrong[each(0..3)].predicted
+  if each(true, false) { predicted.nitrate += 0.01 } else { predicted.hardness -= 0.01 }
+  expect not predictions_follow(tank, wrong, at_end)
+}

@@ -1,0 +1,62 @@
+// What a schedule's predictions have to be. This judges them and never makes one, so it has its own
+// arithmetic: don't merge it with `water.mix`.
+part of schedule
+
+// The volume-weighted mix of the remaining tank water and the new water, in the spec's words.
+fn weighted_mix(tank: Tank, before: Water, recipe: Recipe) -> Water {
+  (volume, tap, purified) = (F64(tank.litres), F64(recipe.tap), F64(recipe.purified))
+  remaining = volume - tap - purified
+  Water {
+    nitrate: (
+      before.nitrate * remaining + F64(tank.tap.nitrate) * tap
+        + F64(tank.purified.nitrate) * purified
+    ) / volume,
+    hardness: (
+      before.hardness * remaining + F64(tank.tap.hardness) * tap
+        + F64(tank.purified.hardness) * purified
+    ) / volume,
+  }
+}
+
+// The water that these changes leave, starting from the tank's first readings.
+pub spec fn water_after(tank: Tank, changes: [Change]) -> Water {
+  last = changes.last() else return tank.readings.water()
+  weighted_mix(tank, water_after(tank, changes[..changes.size - 1]), last.recipe())
+}
+
+// Whether that change's prediction is the water that it leaves, to the nearest hundredth.
+spec fn is_predicted(tank: Tank, changes: [Change], index: Int) -> Bool {
+  change = changes.get(index) else return false
+  mixed = water_after(tank, changes[..index + 1])
+  is_near(change.predicted.water(), mixed, 0.005_002 + drift(index + 1))
+}
+
+// This isn't a spec function, since each schedule that's read from the disk is tested by it.
+fn predictions_follow(tank: Tank, changes: [Change], at_end: Water) -> Bool {
+  claim result
+    == (is_near(at_end, water_after(tank, changes), drift(changes.size))
+      and every index in 0..changes.size { is_predicted(tank, changes, index) })
+
+  var mixed = tank.readings.water()
+  for index, change in changes {
+    invariant identical(mixed, water_after(tank, changes[..index]))
+    invariant every earlier in 0..index { is_predicted(tank, changes, earlier) }
+
+    mixed = weighted_mix(tank, mixed, change.recipe())
+    if not is_near(change.predicted.water(), mixed, 0.005_002 + drift(index + 1)) {
+      prove not is_predicted(tank, changes, index)
+      return false
+    }
+  }
+
+  is_near(at_end, mixed, drift(changes.size))
+}
+
+// How far the floats' own rounding may have moved a reading, after this many changes.
+fn drift(changes: Int) -> F64 { F64(changes) * 2e-7 }
+
+pub fn is_near(a: Water, b: Water, error: F64) -> Bool {
+  (a.nitrate - b.nitrate).abs() <= error and (a.hardness - b.hardness).abs() <= error
+}
+
+fn Change.recipe(self) -> Recipe { Recipe { tap: @tap, purified: @purified } }

@@ -1,0 +1,114 @@
+// Why a schedule's predictions still follow from its first readings once a change is added.
+part of schedule
+
+spec fn is_ordinary(levels: Water) -> Bool {
+  -1 <= levels.nitrate <= 100_001 and -1 <= levels.hardness <= 100_001
+}
+
+// Two levels that get the same change end up no further apart, but for the floats' rounding.
+proof fn mixing_keeps_levels_near(
+  a: F64,
+  b: F64,
+  error: F64,
+  volume: F64,
+  remaining: F64,
+  tap: F64,
+  purified: F64,
+  in_tap: F64,
+  in_purified: F64,
+) {
+  require a.abs() <= 1e6, b.abs() <= 6.1e7, 0 <= error <= 6e7, (a - b).abs() <= error
+  require 0.009 <= volume <= 1e6,
+    remaining.abs() <= volume,
+    0 <= tap <= volume,
+    0 <= purified <= volume
+  require 0 <= in_tap <= 1e5, 0 <= in_purified <= 1e5
+
+  claim (
+    (a * remaining + in_tap * tap + in_purified * purified) / volume
+      - (b * remaining + in_tap * tap + in_purified * purified) / volume
+  ).abs() <= error + 1.2e-7
+}
+
+proof fn mixing_keeps_waters_near(tank: Tank, a: Water, b: Water, recipe: Recipe, error: F64) {
+  require recipe.tap + recipe.purified <= tank.litres
+  require is_ordinary(a), 0 <= error <= 6e7, is_near(a, b, error)
+
+  claim is_near(weighted_mix(tank, a, recipe), weighted_mix(tank, b, recipe), error + 1.2e-7)
+
+  (volume, tap, purified) = (F64(tank.litres), F64(recipe.tap), F64(recipe.purified))
+  remaining = volume - tap - purified
+  mixing_keeps_levels_near(
+    a.nitrate,
+    b.nitrate,
+    error,
+    volume,
+    remaining,
+    tap,
+    purified,
+    F64(tank.tap.nitrate),
+    F64(tank.purified.nitrate),
+  )
+  mixing_keeps_levels_near(
+    a.hardness,
+    b.hardness,
+    error,
+    volume,
+    remaining,
+    tap,
+    purified,
+    F64(tank.tap.hardness),
+    F64(tank.purified.hardness),
+  )
+}
+
+proof fn one_more_follows(
+  tank: Tank,
+  changes: [Change],
+  before: Water,
+  change: Change,
+  after: Water,
+) {
+  require changes.size <= 1 << 48, change.tap + change.purified <= tank.litres
+  require is_ordinary(before), is_ordinary(after)
+  require is_near(before, water_after(tank, changes), drift(changes.size))
+  require every index in 0..changes.size { is_predicted(tank, changes, index) }
+  require is_near(after, weighted_mix(tank, before, change.recipe()), 1e-8)
+  require is_near(change.predicted.water(), after, 0.005_001)
+
+  claim is_near(after, water_after(tank, changes + [change]), drift(changes.size + 1))
+  claim every index in 0..changes.size + 1 { is_predicted(tank, changes + [change], index) }
+
+  mixing_keeps_waters_near(
+    tank,
+    before,
+    water_after(tank, changes),
+    change.recipe(),
+    drift(changes.size),
+  )
+  longer = changes + [change]
+  prove is_near(after, water_after(tank, longer), drift(changes.size + 1))
+  prove is_near(
+    change.predicted.water(),
+    water_after(tank, longer),
+    0.005_002 + drift(changes.size + 1),
+  )
+  prove longer[..changes.size + 1] == longer
+  prove is_predicted(tank, longer, changes.size)
+  prove every index in 0..changes.size { is_predicted(tank, longer, index) } by {
+    prove longer[..index + 1] == changes[..index + 1]
+    prove is_predicted(tank, changes, index)
+  }
+}
+
+// In a year of changes, the floats' rounding adds under a ten-thousandth.
+pub proof fn Schedule.drift_is_small(self) {
+  require @changes.size <= 365
+
+  claim every index, change in @changes {
+    is_near(change.predicted.water(), water_after(@tank, @changes[..index + 1]), 0.005_1)
+  } by {
+    prove is_predicted(@tank, @changes, index)
+    prove 0.005_002 + drift(index + 1) <= 0.005_1
+  }
+}
