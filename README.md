@@ -61,7 +61,9 @@ That plan has three changes of 9.06 litres of tap water and 36.86 of purified, a
 
 It's also proved that a plan ends in both target ranges, and that a tank already in range gets no changes. The hardness minimum, the size of a change and the ending hold because each is checked as a plan is made, and what fails is turned down. A stored plan is proved to be read only for the keeper who's signed in, or whose reminder is being sent.
 
-**Checked on every write:** a keeper changes only their own tanks, and has at most 200.
+It's proved of every route and job that a keeper changes only their own tanks.
+
+**Checked on every write:** a keeper has at most 200 tanks.
 
 **Only tested:**
 - That a plan is found when one exists, with no more changes than needed, and that a refusal gives the right reason. The planner is compared with 55,000 known plans of up to 365 changes, including ranges whose ends are equal, and the reasons are worked out another way for 20,000 tanks. For a very narrow range it may take extra changes, and in a small tank it may give `no_plan_found` though a plan exists.

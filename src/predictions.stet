@@ -33,9 +33,14 @@ spec fn is_predicted(tank: Tank, changes: [Change], index: Int) -> Bool {
 
 // This isn't a spec function, since each schedule that's read from the disk is tested by it.
 fn predictions_follow(tank: Tank, changes: [Change], at_end: Water) -> Bool {
-  claim result
-    == (is_near(at_end, water_after(tank, changes), drift(changes.size))
-      and every index in 0..changes.size { is_predicted(tank, changes, index) })
+  claim if result { is_ordinary(at_end) }
+  claim if is_ordinary(at_end) {
+    result
+      == (is_near(at_end, water_after(tank, changes), drift(changes.size))
+        and every index in 0..changes.size { is_predicted(tank, changes, index) })
+  }
+
+  if not is_ordinary(at_end) { return false }
 
   var mixed = tank.readings.water()
   for index, change in changes {
@@ -50,6 +55,11 @@ fn predictions_follow(tank: Tank, changes: [Change], at_end: Water) -> Bool {
   }
 
   is_near(at_end, mixed, drift(changes.size))
+}
+
+// The proofs about rounding need to know that these floats are of an ordinary size.
+fn is_ordinary(levels: Water) -> Bool {
+  -1 <= levels.nitrate <= 100_001 and -1 <= levels.hardness <= 100_001
 }
 
 // How far the floats' own rounding may have moved a reading, after this many changes.

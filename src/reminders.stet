@@ -9,7 +9,7 @@ import server/saved_state { Tx }
 import ./access
 import ./calendar
 import ./mailer
-import ./state { database, Plan, ReminderKey, ReminderMail, State }
+import ./state { database, Plan, Reminder, ReminderKey, ReminderMail, State }
 
 data ReminderMails {}
 
@@ -30,7 +30,9 @@ pub fn add_jobs(edit router: http.Router<Text>) {
 
 fn queue_mail(edit state: State, edit tx: Tx, key: ReminderKey) {
   (keeper, tank_id, index) = key
-  plan_id = state.reminders.get(key)?.plan_id else panic("a row that's due is there")
+  Reminder { plan_id, due } = state.reminders.get(key) else panic("a row that's due is there")
+  if due > tx.now { panic("a step only runs once its row is due") }
+
   ReminderMails {}.add(edit tx, keeper, ReminderMail { keeper, tank_id, plan_id, index })
   state.reminders.remove(key)
 }

@@ -32,11 +32,10 @@ pub type Schedule {
   // Hardness is never predicted below the target minimum.
   claim every change in @changes { change.predicted.hardness >= @tank.targets.hardness.min }
 
-  // Every prediction follows from the tank's first readings and the changes up to it.
+  // Every prediction follows from the tank's first readings and the changes up to it. Keep any
+  // claim about floats inside that function: with one here, no rule about the tanks' table is
+  // proved.
   claim predictions_follow(@tank, @changes, @water)
-
-  // The proofs about rounding need to know that these floats are of an ordinary size.
-  claim -1 <= @water.nitrate <= 100_001 and -1 <= @water.hardness <= 100_001
 
 pub Schedule is store.Row
 
@@ -85,6 +84,7 @@ pub fn Schedule.add(edit self, recipe: Recipe) -> Bool {
   if not (0 < tap + purified <= @tank.largest_change()) { return false }
   litres: Litres = tap + purified
 
+  prove is_ordinary(@water)
   mixed = after_change(@tank, @water, recipe)
   predicted = mixed.rounded()
   if predicted.hardness < @tank.targets.hardness.min { return false }

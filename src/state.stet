@@ -76,17 +76,21 @@ pub State is saved_state.Stored {
     State { tanks, reminders } = after  // A new table won't compile until it's listed here.
 
     only_own_tanks = tanks.all_changes(before.tanks, ((owner, _), _, _) => owner == tx.user_id)
-    tx.guard_rule("a keeper can change only their own tanks", only_own_tanks)
+    kept_only_own_tanks = tx.keeps_rule("a keeper can change only their own tanks", only_own_tanks)
+    proved require kept_only_own_tanks
 
     // A row's owner decides who can read it.
     true_owner = tanks.all_new_values(before.tanks, row => row.owner, id => id == tx.user_id)
-    tx.guard_rule("a tank belongs to the keeper who entered it", true_owner)
+    kept_true_owner = tx.keeps_rule("a tank belongs to the keeper who entered it", true_owner)
+    proved require kept_true_owner
 
     only_own_reminders = reminders.all_changes(before.reminders, ((keeper, _, _), was, is_now) => {
       keeper == tx.user_id or (is_now is none and was is some(reminder) and reminder.due <= tx.now)
     })
 
-    tx.guard_rule("only its keeper can change a reminder, until it's due", only_own_reminders)
+    kept_only_own_reminders =
+      tx.keeps_rule("only its keeper can change a reminder, until it's due", only_own_reminders)
+    proved require kept_only_own_reminders
 
     tx.guard_rule(
       "a keeper has at most 200 tanks",

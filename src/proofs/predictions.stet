@@ -1,10 +1,6 @@
 // Why a schedule's predictions still follow from its first readings once a change is added.
 part of schedule
 
-spec fn is_ordinary(levels: Water) -> Bool {
-  -1 <= levels.nitrate <= 100_001 and -1 <= levels.hardness <= 100_001
-}
-
 // Two levels that get the same change end up no further apart, but for the floats' rounding.
 proof fn mixing_keeps_levels_near(
   a: F64,
