@@ -9,7 +9,7 @@ import server/saved_state { Tx }
 import ./access
 import ./calendar
 import ./mailer
-import ./state { database, Plan, Reminder, ReminderKey, ReminderMail, State }
+import ./state { database, Plan, ReminderKey, ReminderMail, State }
 
 data ReminderMails {}
 
@@ -30,11 +30,8 @@ pub fn add_jobs(edit router: http.Router<Text>) {
 
 fn queue_mail(edit state: State, edit tx: Tx, key: ReminderKey) {
   (keeper, tank_id, index) = key
-  Reminder { plan_id, due } = state.reminders.get(key) else panic("a row that's due is there")
-  if due > tx.now { panic("a step only runs once its row is due") }
-
+  plan_id = state.take_due_reminder(key, tx.now).plan_id
   ReminderMails {}.add(edit tx, keeper, ReminderMail { keeper, tank_id, plan_id, index })
-  state.reminders.remove(key)
 }
 
 fn send(relay: mail.Relay, job: jobs.Job<ReminderMail>) {

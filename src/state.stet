@@ -1,4 +1,6 @@
 // The stored data, and the rules that it follows.
+part reminder_rule
+
 import json { Json }
 import server/private_rows { Private }
 import server/saved_state { Tx }
@@ -32,10 +34,11 @@ pub ReminderIndexes is store.Indexes<ReminderKey, Reminder> {
 pub data ReminderMail { keeper: Text, tank_id: Text, plan_id: Text, index: Int }
 pub ReminderMail is Json { is_saved = true }
 
+// Only this module edits the tables.
 pub type State {
   // By keeper and tank id. A tank has one plan, so two plans can't both call for a change in it.
-  pub tanks: store.Table<(Text, Text), Private<Plan>> = store.Table(),
-  pub reminders: store.Table<ReminderKey, Reminder, store.InMemory, ReminderIndexes> =
+  pub readonly tanks: store.Table<(Text, Text), Private<Plan>> = store.Table(),
+  pub readonly reminders: store.Table<ReminderKey, Reminder, store.InMemory, ReminderIndexes> =
     store.Table(),
 }
 
@@ -45,15 +48,53 @@ pub const database = saved_state.Database<State>.new()
 
 // Saves a tank's plan with its reminders, in place of any that the tank had.
 pub fn State.save_plan(edit self, key: (Text, Text), plan: Plan) {
+  claim @tanks.differs_only_at(old @tanks, key)
+  claim @tanks.row(key) is some(stored) and stored.owner == key.0
+  claim every other: ReminderKey {
+    if (other.0, other.1) == key {
+      is_as_planned(@reminders.row(other), @tanks.row(key), other.2)
+    } else {
+      @reminders.row(other) == (old @reminders).row(other)
+    }
+  }
+
+  // Each is due when its own change's day says.
+  claim every other: ReminderKey {
+    if (other.0, other.1) == key and @reminders.row(other) is some(saved) {
+      saved.due == plan.calendar.reminder_at(other.2)
+    }
+  }
+
   (keeper, tank_id) = key
   @remove_tank(key)
   @tanks.insert(key, Private(keeper, plan))
   for index in 0..plan.schedule.changes.size {
+    invariant every other: ReminderKey {
+      if (other.0, other.1) != key {
+        @reminders.row(other) == (old @reminders).row(other)
+      } else if 0 <= other.2 < index {
+        @reminders.row(other) is some(saved)
+          and saved.plan_id == plan.id
+          and saved.due == plan.calendar.reminder_at(other.2)
+      } else {
+        @reminders.row(other) is none
+      }
+    }
+
     @reminders.insert((keeper, tank_id, index), Reminder {
       plan_id: plan.id,
       due: plan.calendar.reminder_at(index),
     })
   }
+}
+
+// Removes a reminder that has come due, so that it can be mailed.
+pub fn State.take_due_reminder(edit self, key: ReminderKey, now: Moment) -> Reminder {
+  reminder = @reminders.get(key) else panic("a row that's due is there")
+  if reminder.due > now { panic("a reminder is only taken once it's due") }
+
+  @reminders.remove(key)
+  reminder
 }
 
 pub fn State.remove_tank(edit self, key: (Text, Text)) {
@@ -97,5 +138,10 @@ pub State is saved_state.Stored {
       tanks.count_under(tx.user_id) <= max_tanks_per_keeper,
       message: "You have too many tanks.",
     )
+
+    // The tests skip this proof, since they break rules on purpose.
+    if not tx.skips_proof {
+      proved require reminders_follow_plans(before, after, tx.now)
+    }
   }
 }

@@ -2,6 +2,7 @@
 // would notice if a rule were weakened or removed.
 import ./examples
 import ./planner
+import ./tank { Tank }
 
 // Returns whether the rules let `user_id` make this edit, starting from a State in which Ann has
 // one tank.
@@ -58,4 +59,15 @@ test "a removed keeper's tanks are deleted, and nobody else's are" {
   state.remove_member(edit tx, "ann")
   expect state.tanks.size() == 1 and state.tanks.has(("bo", "0"))
   expect state.reminders.size() == 3 and state.reminders.count_under("bo") == 3
+}
+
+test "a new plan's reminders take the place of the old one's, one on each of its days" {
+  var state = State {}
+  for number in [0, 1] { add_tank(edit state, "ann", number) }
+
+  easier = Tank { ..examples.planted_tank(), targets: examples.targets((5, 25), (6, 9)) }
+  state.save_plan(("ann", "0"), Plan { ..some_plan(), id: "new", schedule: planner.plan(easier) })
+  expect state.reminders.all().under(("ann", "0")).values().map(row => "{row.plan_id} {row.due}")
+    == ["new 2027-03-02T08:00:00.000Z", "new 2027-03-04T08:00:00.000Z"]
+  expect state.reminders.count_under(("ann", "1")) == 3
 }
