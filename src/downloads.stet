@@ -5,8 +5,8 @@ import server/http { Response, SignedIn }
 import server/page
 import server/sheets
 import server/verbs { Verbs }
-import ./access
-import ./state { database, Plan }
+import ./access { Viewer }
+import ./state { database, Plan, State }
 import ./tank { Target }
 
 pub fn add_routes(edit router: http.Router<Text>) {
@@ -35,8 +35,16 @@ fn rows(plan: Plan) -> List<List<Text>> {
   found
 }
 
+// Each GET only passes its inputs to a function that privacy.stet covers, so put any logic there.
 fn spreadsheet(caller: SignedIn<Text>, id: Str) -> Response {
-  plan = access.plan(database.state(), access.viewer_for(caller), id)
+  spreadsheet_for(database.state(), access.viewer_for(caller), id)
+}
+
+pub fn spreadsheet_for(state: State, viewer: Viewer, id: Str) -> Response {
+  spreadsheet_of(access.plan(state, viewer, id))
+}
+
+fn spreadsheet_of(plan: Plan) -> Response {
   var sheet = csv.Writer.for_people(',')
   sheet.write_row(headings)
   for row in rows(plan) { sheet.write_row(row) }
@@ -47,7 +55,14 @@ fn spreadsheet(caller: SignedIn<Text>, id: Str) -> Response {
 const style: Html = embed "print_style.html"
 
 fn printable(caller: SignedIn<Text>, id: Str) -> Response {
-  plan = access.plan(database.state(), access.viewer_for(caller), id)
+  printable_for(database.state(), access.viewer_for(caller), id)
+}
+
+pub fn printable_for(state: State, viewer: Viewer, id: Str) -> Response {
+  printable_of(access.plan(state, viewer, id))
+}
+
+fn printable_of(plan: Plan) -> Response {
   tank = plan.schedule.tank
   page.html(200, """
     <!doctype html>

@@ -21,6 +21,7 @@ import ./access
 import ./accounts
 import ./downloads
 import ./mailer
+import ./privacy
 import ./reminders
 import ./state { database }
 import ./tanks

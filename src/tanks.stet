@@ -5,11 +5,11 @@ import json { Json }
 import time { Date }
 import server/http { Created, Reply, Request, Response, SignedIn }
 import server/verbs { Verbs }
-import ./access
+import ./access { Viewer }
 import ./calendar { Calendar, DaysBetween, FirstDay, ZoneName }
 import ./planner { Refusal }
 import ./schedule { Schedule }
-import ./state { database, Plan, TankName }
+import ./state { database, Plan, State, TankName }
 import ./tank { Tank }
 import ./water { Litres, Readings }
 
@@ -37,7 +37,7 @@ data ChangeResponse {
   predicted: Readings,
 }
 
-data TankResponse is Json {
+pub data TankResponse is Json {
   id: Text,
   name: Text,
   tank: format.Flat<Tank>,
@@ -46,7 +46,7 @@ data TankResponse is Json {
 }
 
 data TankSummary { id: Text, name: Text }
-data TanksResponse is Json { tanks: List<TankSummary> }
+pub data TanksResponse is Json { tanks: List<TankSummary> }
 
 fn create(caller: SignedIn<Text>, request: Request, form: TankForm) -> Response {
   schedule = schedule_for(request, form.tank.value)
@@ -58,20 +58,24 @@ fn create(caller: SignedIn<Text>, request: Request, form: TankForm) -> Response 
   })
 }
 
+// Each GET only passes its inputs to a function that privacy.stet covers, so put any logic there.
 fn list(caller: SignedIn<Text>, request: Request) -> TanksResponse {
-  database.read(request, state => {
-    viewer = access.viewer_for(caller)
-    var tanks = List<TankSummary>()
-    for (_, id) in state.tanks.all().under(viewer.keeper()).keys() {
-      tanks.push(TankSummary { id, name: access.plan(state, viewer, id).name })
-    }
+  database.read(request, state => list_for(state, access.viewer_for(caller)))
+}
 
-    TanksResponse { tanks }
-  })
+pub fn list_for(state: State, viewer: Viewer) -> TanksResponse {
+  keys = state.tanks.keys_in(:under(viewer.keeper()))
+  TanksResponse {
+    tanks: keys.map(((_, id)) => TankSummary { id, name: access.plan(state, viewer, id).name }),
+  }
 }
 
 fn show(caller: SignedIn<Text>, id: Str) -> TankResponse {
-  response_for(id, access.plan(database.state(), access.viewer_for(caller), id))
+  tank_for(database.state(), access.viewer_for(caller), id)
+}
+
+pub fn tank_for(state: State, viewer: Viewer, id: Str) -> TankResponse {
+  response_for(id, access.plan(state, viewer, id))
 }
 
 fn replan(caller: SignedIn<Text>, request: Request, id: Str, form: TankForm) -> Response {
