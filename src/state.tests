@@ -1,5 +1,7 @@
 // These tests break each rule in `State.rules` on purpose. The routes never do, so nothing else
 // would notice if a rule were weakened or removed.
+import sim
+import tasks
 import ./examples
 import ./planner
 import ./tank { Tank }
@@ -70,4 +72,13 @@ test "a new plan's reminders take the place of the old one's, one on each of its
   expect state.reminders.all().under(("ann", "0")).values().map(row => "{row.plan_id} {row.due}")
     == ["new 2027-03-02T08:00:00.000Z", "new 2027-03-04T08:00:00.000Z"]
   expect state.reminders.count_under(("ann", "1")) == 3
+}
+
+test "a plan that stops short of its targets is never saved" {
+  sim.allow_panics(1)
+  unfinished = Plan { ..some_plan(), schedule: Schedule(examples.planted_tank()) }
+  expect tasks.isolated(() => {
+    var state = State {}
+    state.save_plan(("ann", "0"), unfinished)
+  }) fails tasks.StopReport { .. }
 }
