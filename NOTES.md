@@ -21,5 +21,6 @@
 - A refused request changes nothing, so after a refused replan the old plan and its mails go on.
 - The service doesn't know which changes were really made. A new plan that starts today is mailed even if the old one had a change today.
 - A mail that can't be sent on its day is dropped, since a late one could lead to two changes in a day.
+- Replanning, or deleting the tank or the account, stops any mail that the relay hasn't yet taken in full. One that it has can still arrive.
 - A mail can arrive twice if the server stops as it's sent. Both copies have the same Message-ID.
 - Someone else's tank gets 404, as if it didn't exist.

@@ -56,17 +56,26 @@ That plan has three changes of 9.06 litres of tap water and 36.86 of purified, a
 **Proved,** for every schedule that's planned or stored:
 - No change replaces more than the tolerated fraction of the tank.
 - In each change, the tap and purified litres add up to the litres changed, and neither is negative.
-- Each prediction is the volume-weighted mix that follows from the tank's first readings and the changes up to it, to the nearest hundredth.
+- Each prediction is the volume-weighted mix that follows from the tank's first readings and the changes up to it. It's within 0.0051 of that mix, worked out in floating point, in any plan of up to 365 changes.
 - No predicted hardness is below the target minimum.
 
-It's also proved that a plan ends in both target ranges, and that a tank already in range gets no changes. The hardness minimum, the size of a change and the ending hold because each is checked as a plan is made, and what fails is turned down. A stored plan is proved to be read only for the keeper who's signed in, or whose reminder is being sent.
+**Proved of the planner:** a plan is for the tank that it was given, has at most 365 changes and ends in both target ranges. A tank that's already in range gets no changes, and any other gets `tank_too_small` just when it tolerates under a hundredth of a litre. The hardness minimum, the size of a change and the ending hold because each is checked as a plan is made, and what fails is turned down. So none of this says that a plan is found.
 
-It's proved of every route and job that a keeper changes only their own tanks.
+**Proved of every route and job:**
+- A keeper changes only their own tanks and reminders. Anything else can only remove a reminder that's due.
+- A plan is saved with one reminder for each change, and none besides. Each stays until it's due, or the plan is replaced or deleted. That it's due is checked as it's taken out. The proof stops there, and doesn't follow it into the mail queue, or say that its time is 8 in the morning.
+- A stored plan is read only for the keeper who's signed in, or whose reminder is being sent.
 
-**Checked on every write:** a keeper has at most 200 tanks.
+**Proved of the list, a tank's JSON, its CSV and its page:** entering, replanning or deleting another keeper's tank makes no difference to the reply or the refusal. That covers the functions that those four handlers call (src/privacy.stet), and says nothing of writes or timing.
+
+The proofs take it that the store and signing in work as their library says, and don't cover a call that panics.
+
+**Checked at run time:** on every write, that a keeper has at most 200 tanks, and that a saved plan ends in both ranges. The rules about schedules are checked again as the store is read from disk.
 
 **Only tested:**
-- That a plan is found when one exists, with no more changes than needed, and that a refusal gives the right reason. The planner is compared with 55,000 known plans of up to 365 changes, including ranges whose ends are equal, and the reasons are worked out another way for 20,000 tanks. For a very narrow range it may take extra changes, and in a small tank it may give `no_plan_found` though a plan exists.
-- The dates, and that the JSON, the CSV, the page and the mail show the plan's numbers. The built server's plans are checked again in exact fractions, at the largest sizes.
+- That a plan is found when one exists, with no more changes than needed. The planner is compared with 55,000 known plans of up to 365 changes, including ranges whose ends are equal. For a very narrow range it may take extra changes, and in a small tank it may give `no_plan_found` though a plan exists.
+- That the other refusals give the right reason, which is worked out another way for 20,000 tanks.
+- The dates and times, that the tank that's planned is the one that was sent, and that the JSON, the CSV, the page and the mail show its numbers. The built server's plans are checked again in exact fractions, at the largest sizes.
 - That mail goes to the right keeper on each change day, and not for a past day or an old plan, through crashes and relay outages. A mail is withdrawn if its plan, its keeper's account or its day ends while the relay is taking it.
+- That the reply to a write gives away nothing about another keeper's tanks.
 - Signing up, and that saved tanks survive a crash.

@@ -2,10 +2,12 @@
 // from breaking:
 // - A change is too large, its litres don't add up, its prediction isn't the mix, or it leaves the
 //   water too soft. The claims in schedule.stet rule those out.
-// - A plan ends outside the target ranges. The claims on `planner.plan` rule that out.
+// - A plan ends outside the target ranges. The claims on `planner.plan` rule that out, and
+//   `State.save_plan` checks it.
+// - A tank's reminders aren't those of its plan. reminder_rule.stet is proved of every change.
 // - A mail asks for a change from an old plan or a past day. reminders.stet checks as it sends.
 // - Someone reads or changes another keeper's tank. access.stet and `State.rules` refuse that,
-//   whichever route tries.
+//   whichever route tries, and privacy.stet proves that no GET gives one away.
 
 import cores
 import settings
