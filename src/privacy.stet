@@ -72,6 +72,5 @@ pub fn others_tank_changes_no_list(
   prove every key in keys_before { keys_after.has(key) }
   prove every key in keys_after { keys_before.has(key) }
   proof same_members_sorted(keys_before, keys_after, (a, b) => a < b)
-  prove identical(keys_before, keys_after)
   proof_only(identical(before, after))
 }

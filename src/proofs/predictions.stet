@@ -104,7 +104,6 @@ pub proof fn Schedule.drift_is_small(self) {
   claim every index, change in @changes {
     is_near(change.predicted.water(), water_after(@tank, @changes[..index + 1]), 0.005_1)
   } by {
-    prove is_predicted(@tank, @changes, index)
     prove 0.005_002 + drift(index + 1) <= 0.005_1
   }
 }
