@@ -105,6 +105,12 @@ fn completed(start: Schedule) -> Schedule? {
 
 // Makes the same change up to `count` times, and returns the schedule if that brings it on target.
 fn repeated(start: Schedule, recipe: Recipe, count: Int) -> Schedule? {
+  claim if result is some(done) {
+    done.tank == start.tank
+      and done.is_on_target()
+      and done.changes.size <= start.changes.size + count
+  }
+
   var schedule = start
   for _ in 0..count {
     if not schedule.add(recipe) { return none }
@@ -117,6 +123,12 @@ fn repeated(start: Schedule, recipe: Recipe, count: Int) -> Schedule? {
 // Aims afresh before each of up to `count` changes, so that each makes up for the last one's
 // rounding. That can hit a narrow range in a small tank, where one repeated recipe can't.
 fn steered(start: Schedule, count: Int) -> Schedule? {
+  claim if result is some(done) {
+    done.tank == start.tank
+      and done.is_on_target()
+      and done.changes.size <= start.changes.size + count
+  }
+
   var schedule = start
   for remaining in reverse 0..count {
     schedule = try with_next_change(schedule, remaining)
