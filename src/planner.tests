@@ -96,6 +96,22 @@ test "a tank that starts too soft is lifted by its first change, or has no plan"
   expect plan(Tank { ..soft, targets: targets((5, 20), (7.01, 9)) }) fails :too_soft
 }
 
+test "a tank that starts too soft isn't lifted past its hardness range" {
+  // Half a tank of tap water would take hardness to 13, and save no change.
+  tank = Tank {
+    litres: 200,
+    max_change_fraction: 0.5,
+    readings: Readings { nitrate: 80, hardness: 6 },
+    tap: Readings { nitrate: 10, hardness: 20 },
+    purified: Readings { nitrate: 0, hardness: 1 },
+    targets: targets((10, 15), (9, 10)),
+  }
+
+  changes = plan(tank).changes
+  expect changes.size == 3
+  for change in changes { expect change.predicted.hardness <= 10 }
+}
+
 test "a tank with no plan is told why" {
   expect plan(Tank { ..planted_tank(), targets: targets((0, 5), (14, 16)) }) fails :out_of_reach
   expect plan(Tank { ..planted_tank(), litres: 0.03 }) fails :tank_too_small
