@@ -17,6 +17,7 @@
 ## Other rules that a keeper would notice
 - The tolerated litres are rounded down to a hundredth.
 - Predictions are shown to the nearest hundredth, and that's what is held against the targets and the hardness minimum. Each is worked out from the unrounded one before it.
+- A tank that starts too soft is lifted into its hardness range, and not past it. No plan goes above the hardness maximum, or the first reading if that's higher, by more than rounding the litres can cause.
 - A tank that's already in range gets a plan with no changes. Both ends of a range count as inside it.
 - A refused request changes nothing, so after a refused replan the old plan and its mails go on.
 - The service doesn't know which changes were really made. A new plan that starts today is mailed even if the old one had a change today.

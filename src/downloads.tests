@@ -61,7 +61,7 @@ test "the printed page has the starting, tap, purified and target readings" {
     expect printed.contains("The tank holds 10.00 litres. Change at most 3.00 litres at once.")
     expect table_cells(printed, 0) == [
       ["", "Tank at the start", "Tap", "Purified", "Target"],
-      ["Nitrate", "42.00", "11.00", "0.50", "18.80 to 18.81"],
+      ["Nitrate", "42.00", "11.00", "0.50", "18.84 to 18.85"],
       ["Hardness", "4.00", "17.00", "0.20", "7.00 to 7.50"],
     ]
   })

@@ -42,7 +42,7 @@ pub fn plan(tank: Tank) -> Schedule {
   if start.is_on_target() { return start }
   if tank.largest_change() == 0 { fail Refusal.tank_too_small }
   if reach.targets_ever(start).is_empty() { fail Refusal.out_of_reach }
-  if reach.hard_enough_in_one_change(start).is_empty() { fail Refusal.too_soft }
+  if tank.starts_too_soft() and reach.lifts(start).is_empty() { fail Refusal.too_soft }
   if reach.targets_within(start, max_changes).is_empty() { fail Refusal.too_many_changes }
 
   var best = completed(start)
@@ -64,11 +64,11 @@ spec fn is_plan_for(tank: Tank, schedule: Schedule) -> Bool {
   schedule.tank == tank and schedule.is_on_target() and schedule.changes.size <= max_changes
 }
 
-// For a tank that starts too soft, a spread of first changes that each lift it to the minimum.
+// For a tank that starts too soft, a spread of first changes that each lift it into range.
 fn lifting_recipes(start: Schedule) -> List<Recipe> {
-  if start.tank.readings.hardness >= start.tank.targets.hardness.min { return [] }
+  if not start.tank.starts_too_soft() { return [] }
 
-  region = reach.hard_enough_in_one_change(start)
+  region = reach.lifts(start)
   middle = region.middle() else return []
   ([middle] + region.corners).filter_map(shares => {
     recipes_near(start.tank, shares).first_where(recipe => {

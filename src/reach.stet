@@ -36,15 +36,12 @@ pub fn aim_within(schedule: Schedule, changes: Int) -> Shares? {
 // The shares that meet the targets, however many changes they take.
 pub fn targets_ever(schedule: Schedule) -> Region { meeting_targets(schedule, 1, rounding) }
 
-// Shares that one change can bring about, and that meet the hardness minimum. It only counts on the
-// rounding if it has to.
-pub fn hard_enough_in_one_change(schedule: Schedule) -> Region {
-  minimum = F64(schedule.tank.targets.hardness.min)
+// Shares that one change can bring about, and that lift hardness into its range. It only counts on
+// the rounding if it has to.
+pub fn lifts(schedule: Schedule) -> Region {
   one_change = replacing(largest_share(schedule))
-  exactly = one_change.clipped(shares => water_at(schedule, shares).hardness - minimum)
-  if not exactly.is_empty() { return exactly }
-
-  one_change.clipped(shares => water_at(schedule, shares).hardness - minimum + rounding)
+  exactly = one_change.meeting_hardness(schedule, leeway: 0)
+  if exactly.is_empty() { one_change.meeting_hardness(schedule, rounding) } else { exactly }
 }
 
 // A point well inside the region, which leaves room for rounding and for a keeper's measuring.
@@ -69,12 +66,17 @@ fn most_replaced_by(schedule: Schedule, changes: Int) -> F64 {
 
 // Each end of each range is moved outward by `leeway`.
 fn meeting_targets(schedule: Schedule, most_replaced: F64, leeway: F64) -> Region {
-  targets = schedule.tank.targets
+  target = schedule.tank.targets.nitrate
   replacing(most_replaced)
-    .clipped(shares => water_at(schedule, shares).nitrate - F64(targets.nitrate.min) + leeway)
-    .clipped(shares => F64(targets.nitrate.max) - water_at(schedule, shares).nitrate + leeway)
-    .clipped(shares => water_at(schedule, shares).hardness - F64(targets.hardness.min) + leeway)
-    .clipped(shares => F64(targets.hardness.max) - water_at(schedule, shares).hardness + leeway)
+    .clipped(shares => water_at(schedule, shares).nitrate - F64(target.min) + leeway)
+    .clipped(shares => F64(target.max) - water_at(schedule, shares).nitrate + leeway)
+    .meeting_hardness(schedule, leeway)
+}
+
+fn Region.meeting_hardness(self, schedule: Schedule, leeway: F64) -> Region {
+  target = schedule.tank.targets.hardness
+  @clipped(shares => water_at(schedule, shares).hardness - F64(target.min) + leeway)
+    .clipped(shares => F64(target.max) - water_at(schedule, shares).hardness + leeway)
 }
 
 // Every way to replace up to this share of the tank.

@@ -55,11 +55,11 @@ pub fn planted_with(members: Str) -> Text { planted.replace(`"litres"`, "{member
 pub const nano = `{"name":"Nano","litres":10,"max_change_fraction":0.3,"days_between":1,`
   + `"readings":{"nitrate":42,"hardness":4},`
   + `"tap":{"nitrate":11,"hardness":17},"purified":{"nitrate":0.5,"hardness":0.2},`
-  + `"targets":{"nitrate":{"min":18.8,"max":18.81},"hardness":{"min":7,"max":7.5}}}`
+  + `"targets":{"nitrate":{"min":18.84,"max":18.85},"hardness":{"min":7,"max":7.5}}}`
 
 // Its plan: each change's day, litres, tap litres, purified litres, nitrate and hardness.
 pub const nano_rows: List<List<Text>> = [
-  ["2027-03-02", "2.77", "2.59", "0.18", "33.22", "7.30"],
-  ["2027-03-03", "2.98", "1.21", "1.77", "24.74", "7.22"],
-  ["2027-03-04", "2.96", "1.18", "1.78", "18.81", "7.12"],
+  ["2027-03-02", "2.75", "2.56", "0.19", "33.28", "7.26"],
+  ["2027-03-03", "2.98", "1.22", "1.76", "24.79", "7.20"],
+  ["2027-03-04", "2.96", "1.19", "1.77", "18.85", "7.13"],
 ]

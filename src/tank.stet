@@ -28,3 +28,5 @@ pub data Tank is Json {
 pub fn Tank.largest_change(self) -> Litres {
   Volume.units(@litres.units * @max_change_fraction.units / 10_000)
 }
+
+pub fn Tank.starts_too_soft(self) -> Bool { @readings.hardness < @targets.hardness.min }
