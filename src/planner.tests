@@ -45,6 +45,20 @@ test "a target of no nitrate is met once none would show" {
   expect schedule.final_readings().nitrate == 0
 }
 
+test "targets that end at the tap water's own readings are met by tap water alone" {
+  // 25 + 55 × (12.67 / 19)^23 is 25.0049, and any purified water would be too soft.
+  tank = Tank {
+    litres: 19,
+    max_change_fraction: 0.3333,
+    readings: Readings { nitrate: 80, hardness: 12 },
+    tap: Readings { nitrate: 25, hardness: 12 },
+    purified: Readings { nitrate: 0, hardness: 0 },
+    targets: targets((15, 25), (12, 14)),
+  }
+
+  expect recipes(plan(tank)) == List.filled(23, Recipe { tap: 6.33, purified: 0 })
+}
+
 test "a plan may have 365 changes, and no more" {
   // 40 × 0.99^365 is 1.021.
   slow = Tank { ..planted_tank(), max_change_fraction: 0.01 }
