@@ -3,7 +3,7 @@
 import random
 import ./examples { targets }
 import ./planner
-import ./tank { Share, Tank }
+import ./tank { Share, Tank, Targets }
 import ./water { Concentration, Reading, Readings, Volume }
 
 fn one_of(edit rng: random.Rng, choices: [Int]) -> Int { choices[rng.below(choices.size)] }
@@ -52,4 +52,49 @@ test "no plan makes the water harder than both its range and its first reading" 
   }
 
   expect soft_starts > 1_000
+}
+
+// How many of the largest tolerated change meet the targets safely, if `tap` hundredths of a litre
+// of each are tap water. This calls none of the planner's arithmetic.
+fn changes_needed(tank: Tank, tap: Int) -> Int? {
+  largest = tank.litres.units * tank.max_change_fraction.units / 10_000
+  (tap_share, purified_share) =
+    (F64(tap) / F64(tank.litres.units), F64(largest - tap) / F64(tank.litres.units))
+
+  // A level that's this far outside a range is sure to show as inside it.
+  rounding = 0.004_99
+  Targets { nitrate: for_nitrate, hardness: for_hardness } = tank.targets
+
+  var nitrate = F64(tank.readings.nitrate), hardness = F64(tank.readings.hardness)
+  for count in 1..=365 {
+    nitrate += (F64(tank.tap.nitrate) - nitrate) * tap_share
+      + (F64(tank.purified.nitrate) - nitrate) * purified_share
+    hardness += (F64(tank.tap.hardness) - hardness) * tap_share
+      + (F64(tank.purified.hardness) - hardness) * purified_share
+    if hardness < F64(for_hardness.min) - rounding { return none }
+    if hardness <= F64(for_hardness.max) + rounding
+        and F64(for_nitrate.min) - rounding <= nitrate <= F64(for_nitrate.max) + rounding {
+      return count
+    }
+  }
+
+  none
+}
+
+test "the planner does as well as any one mix, repeated at the largest size" {
+  var rng = random.new(7), planned = 0
+  for _ in 0..20_000 {
+    tank = round_tank(edit rng)
+    largest = tank.largest_change().units
+
+    // That's every mix, for a change of up to two litres.
+    mixes = min(largest, 200)
+    counts = List.filled_by(mixes + 1, i => changes_needed(tank, largest * i / mixes))
+    fewest = counts.filter_map(count => count).min() else continue
+
+    expect planner.plan(tank).changes.size <= fewest
+    planned += 1
+  }
+
+  expect planned > 4_000
 }
