@@ -10,7 +10,8 @@ import ./water { Litres, Volume }
 
 pub const max_changes = 365
 
-// How many changes beyond the fewest are tried, when rounding the litres makes a plan miss.
+// How many changes beyond the fewest it aims at the middle with, when rounding the litres makes a
+// plan miss.
 const spare_changes = 10
 
 pub type Refusal = tank_too_small | too_soft | out_of_reach | too_many_changes | no_plan_found
@@ -90,14 +91,23 @@ fn completed(start: Schedule) -> Schedule? {
   var misses = 0
   for count in 1..=room {
     if reach.targets_within(start, count).is_empty() { continue }
-    for recipe in recipes_toward_targets(start, count) {
-      if repeated(start, recipe, count) is some(done) { return done }
+
+    if misses <= spare_changes {
+      for recipe in recipes_toward_targets(start, count) {
+        if repeated(start, recipe, count) is some(done) { return done }
+      }
+
+      if steered(start, count) is some(done) { return done }
+
+      misses += 1
     }
 
-    if steered(start, count) is some(done) { return done }
-
-    misses += 1
-    if misses > spare_changes { break }
+    // A target that ends at a mix's own readings may be met by no other mix, and only after many
+    // more changes than the fewest. So this is tried for every count.
+    full_change = reach.full_change(start, count) else continue
+    for recipe in recipes_near(start.tank, full_change) {
+      if repeated(start, recipe, count) is some(done) { return done }
+    }
   }
 
   none

@@ -24,17 +24,37 @@ const rounding = 0.005
 
 // The shares that meet the targets, and take at most this many more changes.
 pub fn targets_within(schedule: Schedule, changes: Int) -> Region {
-  meeting_targets(schedule, most_replaced_by(schedule, changes), rounding)
+  replacing(most_replaced_by(schedule, changes)).meeting_targets(schedule, rounding)
 }
 
 // The middle of those shares. It only counts on the rounding if it has to.
 pub fn aim_within(schedule: Schedule, changes: Int) -> Shares? {
-  meeting_targets(schedule, most_replaced_by(schedule, changes), leeway: 0).middle()
+  replacing(most_replaced_by(schedule, changes)).meeting_targets(schedule, leeway: 0).middle()
     else targets_within(schedule, changes).middle()
 }
 
+// The shares of one change that's as large as is tolerated, and safely meets the targets once it's
+// been made this many times. The mixes that do so lie on a line, and this is halfway along it. So
+// if any mix in hundredths of a litre does, the nearest one to this does.
+pub fn full_change(schedule: Schedule, times: Int) -> Shares? {
+  (most, minimum) = (most_replaced_by(schedule, times), F64(schedule.tank.targets.hardness.min))
+  to_first = largest_share(schedule) / most
+  every_mix = Region {
+    corners: [Shares { tap: most, purified: 0 }, Shares { tap: 0, purified: most }],
+  }
+
+  line = every_mix.meeting_targets(schedule, rounding)
+    .clipped(shares => water_at(schedule, shares * to_first).hardness - minimum + rounding)
+
+  least_tap = try line.corners.min_by(shares => shares.tap)
+  most_tap = try line.corners.max_by(shares => shares.tap)
+  (least_tap + most_tap) / 2 * to_first
+}
+
 // The shares that meet the targets, however many changes they take.
-pub fn targets_ever(schedule: Schedule) -> Region { meeting_targets(schedule, 1, rounding) }
+pub fn targets_ever(schedule: Schedule) -> Region {
+  replacing(1).meeting_targets(schedule, rounding)
+}
 
 // Shares that one change can bring about, and that lift hardness into its range. It only counts on
 // the rounding if it has to.
@@ -65,10 +85,9 @@ fn most_replaced_by(schedule: Schedule, changes: Int) -> F64 {
 }
 
 // Each end of each range is moved outward by `leeway`.
-fn meeting_targets(schedule: Schedule, most_replaced: F64, leeway: F64) -> Region {
+fn Region.meeting_targets(self, schedule: Schedule, leeway: F64) -> Region {
   target = schedule.tank.targets.nitrate
-  replacing(most_replaced)
-    .clipped(shares => water_at(schedule, shares).nitrate - F64(target.min) + leeway)
+  @clipped(shares => water_at(schedule, shares).nitrate - F64(target.min) + leeway)
     .clipped(shares => F64(target.max) - water_at(schedule, shares).nitrate + leeway)
     .meeting_hardness(schedule, leeway)
 }
