@@ -59,6 +59,20 @@ test "targets that end at the tap water's own readings are met by tap water alon
   expect recipes(plan(tank)) == List.filled(23, Recipe { tap: 6.33, purified: 0 })
 }
 
+test "a mix that can't be measured out at the largest size is still found" {
+  // Only a quarter of tap water will do. That's 0.475 litres of 1.9, but 0.47 of 1.88.
+  tank = Tank {
+    litres: 38,
+    max_change_fraction: 0.05,
+    readings: Readings { nitrate: 100, hardness: 16 },
+    tap: Readings { nitrate: 20, hardness: 10 },
+    purified: Readings { nitrate: 0, hardness: 2 },
+    targets: targets((0, 5), (4, 5)),
+  }
+
+  expect plan(tank).final_readings() == Readings { nitrate: 5, hardness: 4 }
+}
+
 test "a plan may have 365 changes, and no more" {
   // 40 × 0.99^365 is 1.021.
   slow = Tank { ..planted_tank(), max_change_fraction: 0.01 }
