@@ -158,14 +158,30 @@ test "a range whose ends are equal is hit in a tank of 200 litres or more" {
 
 // Here a hundredth of a litre can move a reading by many hundredths. Few plans hit the range, and
 // the planner doesn't try them all. But it mustn't tell the keeper that there's none.
-test "a range whose ends are equal is seldom missed in a small tank, and never called unreachable" {
+fn count_misses(plans: [Known]) -> Int {
   var misses = 0
-  for known in plans_with_equal_ends(each(Style.all), 500, 20_000) {
+  for known in plans {
     _ = planner.plan(known.tank) catch refusal {
       expect refusal is :no_plan_found
       misses += 1
     }
   }
 
-  expect misses <= 3
+  misses
+}
+
+test "a range whose ends are equal is seldom missed in a small tank, and never called unreachable" {
+  style = each(Style.all)
+  expect count_misses(plans_with_equal_ends(style, 500, 20_000))
+    <= if style is :any_mixes { 2 } else { 0 }
+}
+
+test "it's seldom missed even after a long plan of any mixes, in a tank of under 25 litres" {
+  var rng = random.new(8), plans = List<Known>()
+  for _ in 0..1_000 {
+    volume = 500 + rng.below(2_000)
+    plans.push(long_plan(edit rng, volume, :any_mixes, margin: 0))
+  }
+
+  expect count_misses(plans) <= 14
 }
