@@ -10,8 +10,8 @@ import ./water { Litres, Volume }
 
 pub const max_changes = 365
 
-// How many changes beyond the fewest it aims at the middle with, when rounding the litres makes a
-// plan miss.
+// When rounding the litres makes a plan miss, it aims at the middle again with up to this many more
+// changes. After that it goes up in steps of this many, since each try is slow.
 const spare_changes = 10
 
 pub type Refusal = tank_too_small | too_soft | out_of_reach | too_many_changes | no_plan_found
@@ -92,15 +92,15 @@ fn completed(start: Schedule) -> Schedule? {
   for count in 1..=room {
     if reach.targets_within(start, count).is_empty() { continue }
 
-    if misses <= spare_changes {
+    if misses <= spare_changes or misses % spare_changes == 0 {
       for recipe in recipes_toward_targets(start, count) {
         if repeated(start, recipe, count) is some(done) { return done }
       }
 
       if steered(start, count) is some(done) { return done }
-
-      misses += 1
     }
+
+    misses += 1
 
     // A target that ends at a mix's own readings may be met by no other mix, and only after many
     // more changes than the fewest. So this is tried for every count.
