@@ -4,6 +4,8 @@
 - **What if the tank is already softer than the target minimum?** The spec says that a plan never predicts hardness below it, so the first change has to lift it all the way. If one tolerated change can't, there's no plan, and the keeper is told why. A gradual climb might serve them better, but would break the rule as it's written.
 - **What if the targets can't be reached?** There's no plan, and the keeper is told why. The service doesn't offer one that only gets part of the way.
 - **Should nitrate build up between changes?** The spec gives no rate, and defines a prediction as a plain mix, so it doesn't here. A real tank will read higher, and its keeper should test again and replan.
+- **Should a new plan be allowed to start on a day that already had a change?** It may, since the service doesn't know which changes were made. So a keeper who changes water, replans from today and follows the new mail makes two changes in a day, which together can exceed the tolerated fraction. The spec limits only a single change. The alternative is to refuse that `first_day`, which would also stop a keeper from correcting a typo that morning.
+- **May nitrate rise on the way?** The spec only limits hardness during a plan. Lifting a soft tank with tap water that's high in nitrate can take it above both its first reading and its range for some changes. The planner could prefer the lift with the least nitrate, but that would often leave hardness right at its minimum.
 
 ## Rules that must always hold
 1. No single change replaces more of my tank than my livestock tolerates.

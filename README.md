@@ -49,7 +49,7 @@ That plan has three changes of 9.06 litres of tap water and 36.86 of purified, a
 - Readings may be in any unit, as long as each kind uses the same one throughout. They go up to 100,000 and litres up to 1,000,000, both with two decimal places at most. The fraction may have four.
 - `first_day` (tomorrow, and never in the past), `days_between` (2, and 1 to 365) and `time_zone` (UTC) are optional.
 - A keeper may have 200 tanks, and a plan 365 changes.
-- A tank with no plan gets 422 and a message. Its `error` is `out_of_reach` (no mix of these waters meets both ranges), `too_soft` (one change can't lift hardness to the minimum), `too_many_changes`, `tank_too_small` or `no_plan_found` (usually a range too narrow to hit in hundredths of a litre).
+- A tank with no plan gets 422 and a message. Its `error` is `out_of_reach` (no mix of these waters meets both ranges), `too_soft` (one change can't lift hardness to the minimum), `too_many_changes`, `tank_too_small` or `no_plan_found` (usually a range too narrow to hit in hundredths of a litre, or a soft tank whose first change leaves no way into both ranges).
 
 ## What's proved, and what's tested
 
@@ -57,7 +57,7 @@ That plan has three changes of 9.06 litres of tap water and 36.86 of purified, a
 - No change replaces more than the tolerated fraction of the tank.
 - In each change, the tap and purified litres add up to the litres changed, and neither is negative.
 - Each prediction is the volume-weighted mix that follows from the tank's first readings and the changes up to it. It's within 0.0051 of that mix, worked out in floating point, in any plan of up to 365 changes.
-- No predicted hardness is below the target minimum.
+- No predicted hardness is below the target minimum. That's the prediction as it's shown, so the unrounded mix may be up to 0.0051 lower.
 
 **Proved of the planner:** a plan is for the tank that it was given, has at most 365 changes and ends in both target ranges. A tank that's already in range gets no changes, and any other gets `tank_too_small` just when it tolerates under a hundredth of a litre. The hardness minimum, the size of a change and the ending hold because each is checked as a plan is made, and what fails is turned down. So none of this says that a plan is found.
 
@@ -73,7 +73,8 @@ The proofs take it that the store and signing in work as their library says, and
 **Checked at run time:** on every write, that a keeper has at most 200 tanks, and that a saved plan ends in both ranges. The rules about schedules are checked again as the store is read from disk.
 
 **Only tested:**
-- That a plan is found when one exists, with no more changes than needed. The planner is compared with 55,000 known plans of up to 365 changes, including ranges whose ends are equal. For a very narrow range it may take extra changes, and in a small tank it may give `no_plan_found` though a plan exists.
+- That a plan is found when one exists, with no more changes than needed. The planner is compared with 56,000 known plans of up to 365 changes, including ranges whose ends are equal, and with one mix repeated at the largest size, on 20,000 tanks of round numbers. If a range is very narrow or only just in reach, it may take many extra changes, or give `no_plan_found` though a plan exists. That's seen with about 1 in 70 of the hardest known plans, which have equal ends and a tank of under 25 litres.
+- That hardness doesn't go above its maximum on the way, unless it began there. Rounding the litres can take it slightly over.
 - That the other refusals give the right reason, which is worked out another way for 20,000 tanks.
 - The dates and times, that the tank that's planned is the one that was sent, and that the JSON, the CSV, the page and the mail show its numbers. The built server's plans are checked again in exact fractions, at the largest sizes.
 - That mail goes to the right keeper on each change day, and not for a past day or an old plan, through crashes and relay outages. A mail is withdrawn if its plan, its keeper's account or its day ends while the relay is taking it.
