@@ -7,10 +7,14 @@ import server/scenarios {
 }
 import ./main
 
-pub fn with_server(scene: fn()) {
+pub fn with_server(scene: fn()) { with_saved_server([], scene) }
+
+// Starts the server on a disk that already has these files.
+pub fn with_saved_server(files: [(Str, [u8])], scene: fn()) {
   scenarios.run(
     main.main,
     settings: ["SMTP={mail_relay_address("smtp")}", "MAIL_FROM=planner@example.org"],
+    files: files,
     scene,
   )
 }
