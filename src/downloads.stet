@@ -16,6 +16,7 @@ pub fn add_routes(edit router: http.Router<Text>) {
 
 const headings: List<Text> = [
   "Day", "Litres changed", "Tap litres", "Purified litres", "Nitrate after", "Hardness after",
+  "Nitrate before", "Kind",
 ]
 
 // A row for each change, with a cell for each heading.
@@ -29,6 +30,8 @@ fn rows(plan: Plan) -> List<List<Text>> {
       "{change.purified}",
       "{change.predicted.nitrate}",
       "{change.predicted.hardness}",
+      "{plan.schedule.nitrate_before(index)}",
+      change.kind.name,
     ])
   }
 

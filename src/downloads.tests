@@ -11,10 +11,11 @@ test "the spreadsheet has a row for each change" {
     expect sheet.header("content-disposition").contains("water-changes.csv")
     expect sheet.body
       == [
-        "\u{feff}Day,Litres changed,Tap litres,Purified litres,Nitrate after,Hardness after",
-        "2027-03-02,45.92,9.06,36.86,31.27,9.97",
-        "2027-03-04,45.92,9.06,36.86,24.54,8.41",
-        "2027-03-06,45.92,9.06,36.86,19.36,7.20",
+        "\u{feff}Day,Litres changed,Tap litres,Purified litres,Nitrate after,Hardness after,"
+          + "Nitrate before,Kind",
+        "2027-03-02,45.92,9.06,36.86,31.27,9.97,40.00,catch_up",
+        "2027-03-04,45.92,9.06,36.86,24.54,8.41,31.27,catch_up",
+        "2027-03-06,45.92,9.06,36.86,19.36,7.20,24.54,catch_up",
         "",
       ].join("\r\n")
   })
@@ -49,7 +50,8 @@ test "changes that all differ are each shown in their own row" {
 
     printed = table_cells(ann.get("{path}/schedule.html").body, 1)
     expect printed[0].join(",")
-      == "Day,Litres changed,Tap litres,Purified litres,Nitrate after,Hardness after,Done"
+      == "Day,Litres changed,Tap litres,Purified litres,Nitrate after,Hardness after,"
+        + "Nitrate before,Kind,Done"
     expect printed[1..] == nano_rows.map(row => row + [""])
   })
 }

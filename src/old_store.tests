@@ -18,9 +18,9 @@ test "a tank that was saved before build-up was counted keeps its changes and ma
     ann = log_in("ann")
     path = "/tanks/{ann.get("/tanks").text_at("tanks.0.id")}"
     expect ann.get("{path}/schedule.csv").body.lines()[1..] == [
-      "2027-03-02,45.92,9.06,36.86,31.27,9.97",
-      "2027-03-05,45.92,9.06,36.86,24.54,8.41",
-      "2027-03-08,45.92,9.06,36.86,19.36,7.20",
+      "2027-03-02,45.92,9.06,36.86,31.27,9.97,40.00,catch_up",
+      "2027-03-05,45.92,9.06,36.86,24.54,8.41,31.27,catch_up",
+      "2027-03-08,45.92,9.06,36.86,19.36,7.20,24.54,catch_up",
     ]
 
     since = checkpoint()

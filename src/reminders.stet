@@ -79,6 +79,7 @@ fn body(plan: Plan, index: Int) -> Text {
     - {change.purified} litres of purified water
 
     Afterwards, expect nitrate of {change.predicted.nitrate} and hardness of {change.predicted.hardness}.
+    Just before this {change.kind.name} change, expect nitrate of {plan.schedule.nitrate_before(index)}.
     If you missed a change, don't double up. Test the water, and make a new plan.
 
     """

@@ -29,7 +29,7 @@ test "a keeper gets one mail on each change day, and none on the others" {
 
     expect counts == [1, 1, 2, 2, 3, 3, 3]
     expect subjects(since) == [1, 2, 3].map(number => "Water change {number} of 3 for Planted")
-    expect last_as_reply(since.outgoing_calls("MAIL")).body.lines()[..7] == [
+    expect last_as_reply(since.outgoing_calls("MAIL")).body.lines()[..8] == [
       "Planted is due a water change on 2027-03-06.",
       "",
       "Take out 45.92 litres, and replace them with:",
@@ -37,6 +37,7 @@ test "a keeper gets one mail on each change day, and none on the others" {
       "- 36.86 litres of purified water",
       "",
       "Afterwards, expect nitrate of 19.36 and hardness of 7.20.",
+      "Just before this catch_up change, expect nitrate of 24.54.",
     ]
   })
 }
@@ -48,7 +49,7 @@ test "each day's mail has that day's change" {
       since = checkpoint()
       skip(day)
       expect subjects(since) == ["Water change {index + 1} of 3 for Nano"]
-      expect last_as_reply(since.outgoing_calls("MAIL")).body.lines()[..7] == [
+      expect last_as_reply(since.outgoing_calls("MAIL")).body.lines()[..8] == [
         "Nano is due a water change on {row[0]}.",
         "",
         "Take out {row[1]} litres, and replace them with:",
@@ -56,6 +57,7 @@ test "each day's mail has that day's change" {
         "- {row[3]} litres of purified water",
         "",
         "Afterwards, expect nitrate of {row[4]} and hardness of {row[5]}.",
+        "Just before this {row[7]} change, expect nitrate of {row[6]}.",
       ]
     }
   })

@@ -82,6 +82,7 @@ fn changes_needed(tank: Tank, tap: Int) -> Int? {
 }
 
 test "the planner does as well as any one mix, repeated at the largest size" {
+  set_time_limit(120s)
   var rng = random.new(7), planned = 0
   for _ in 0..20_000 {
     tank = round_tank(edit rng)

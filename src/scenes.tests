@@ -61,9 +61,10 @@ pub const nano = `{"name":"Nano","litres":10,"max_change_fraction":0.3,"days_bet
   + `"tap":{"nitrate":11,"hardness":17},"purified":{"nitrate":0.5,"hardness":0.2},`
   + `"targets":{"nitrate":{"min":18.84,"max":18.85},"hardness":{"min":7,"max":7.5}}}`
 
-// Its plan: each change's day, litres, tap litres, purified litres, nitrate and hardness.
+// Its plan: each change's day, litres, tap litres, purified litres, nitrate and hardness, and then
+// its nitrate before and its kind.
 pub const nano_rows: List<List<Text>> = [
-  ["2027-03-02", "2.75", "2.56", "0.19", "33.28", "7.26"],
-  ["2027-03-03", "2.98", "1.22", "1.76", "24.79", "7.20"],
-  ["2027-03-04", "2.96", "1.19", "1.77", "18.85", "7.13"],
+  ["2027-03-02", "2.75", "2.56", "0.19", "33.28", "7.26", "42.00", "catch_up"],
+  ["2027-03-03", "2.98", "1.22", "1.76", "24.79", "7.20", "33.28", "catch_up"],
+  ["2027-03-04", "2.96", "1.19", "1.77", "18.85", "7.13", "24.79", "catch_up"],
 ]

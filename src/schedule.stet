@@ -4,12 +4,21 @@ part predictions, proofs/predictions
 
 import server/store
 import ./tank { Tank }
-import ./water { Litres, Part, Readings, Water }
+import ./water { Litres, Part, Reading, Readings, Water }
 
 // The new water for one change.
 pub data Recipe { tap: Litres, purified: Litres }
 
-pub data Change { litres: Litres, tap: Litres, purified: Litres, predicted: Readings }
+// Catch-up brings a tank into its ranges, and upkeep holds it there.
+pub type Kind = catch_up | upkeep
+
+pub data Change {
+  litres: Litres,
+  tap: Litres,
+  purified: Litres,
+  predicted: Readings,
+  kind: Kind = :catch_up,
+}
 
 pub type Schedule {
   pub readonly tank: Tank,
@@ -48,6 +57,11 @@ pub fn Schedule.new(tank: Tank) -> Schedule {
 
 // The readings once every change has been made.
 pub fn Schedule.final_readings(self) -> Readings { @changes.last()?.predicted else @tank.readings }
+
+// The prediction for just before that change.
+pub fn Schedule.nitrate_before(self, index: Int) -> Reading {
+  if index == 0 { @tank.readings.nitrate } else { @changes[index - 1].predicted.nitrate }
+}
 
 pub fn Schedule.is_on_target(self) -> Bool { @tank.targets.are_met_by(@final_readings()) }
 

@@ -8,10 +8,10 @@ import server/verbs { Verbs }
 import ./access { Viewer }
 import ./calendar { Calendar, DaysBetween, FirstDay, ZoneName }
 import ./planner { Refusal }
-import ./schedule { Schedule }
+import ./schedule { Kind, Schedule }
 import ./state { database, Plan, State, TankName }
 import ./tank { Tank }
-import ./water { Litres, Readings }
+import ./water { Litres, Reading, Readings }
 
 pub fn add_routes(edit router: http.Router<Text>) {
   router.write("POST /tanks", create)
@@ -35,6 +35,8 @@ data ChangeResponse {
   tap_litres: Litres,
   purified_litres: Litres,
   predicted: Readings,
+  nitrate_before: Reading,
+  kind: Kind,
 }
 
 pub data TankResponse is Json {
@@ -135,6 +137,8 @@ fn response_for(id: Str, plan: Plan) -> TankResponse {
       tap_litres: change.tap,
       purified_litres: change.purified,
       predicted: change.predicted,
+      nitrate_before: plan.schedule.nitrate_before(index),
+      kind: change.kind,
     })
   }
 

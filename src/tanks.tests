@@ -53,13 +53,13 @@ test "a new tank comes back with its plan, which starts tomorrow" {
       `"changes":[`
         + `{"day":"2027-03-02",`
         + recipe
-        + `,"predicted":{"nitrate":31.27,"hardness":9.97}},`
+        + `,"predicted":{"nitrate":31.27,"hardness":9.97},"nitrate_before":40.00,"kind":"catch_up"},`
         + `{"day":"2027-03-04",`
         + recipe
-        + `,"predicted":{"nitrate":24.54,"hardness":8.41}},`
+        + `,"predicted":{"nitrate":24.54,"hardness":8.41},"nitrate_before":31.27,"kind":"catch_up"},`
         + `{"day":"2027-03-06",`
         + recipe
-        + `,"predicted":{"nitrate":19.36,"hardness":7.20}}]`
+        + `,"predicted":{"nitrate":19.36,"hardness":7.20},"nitrate_before":24.54,"kind":"catch_up"}]`
     )
   })
 }
@@ -68,10 +68,14 @@ test "changes that all differ each come back with their own numbers" {
   with_server(() => {
     reply = sign_up("ann").post("/tanks", nano)
     expect reply.int_at("changes.size") == nano_rows.size
-    fields = ["litres", "tap_litres", "purified_litres", "predicted.nitrate", "predicted.hardness"]
+    fields = [
+      "litres", "tap_litres", "purified_litres", "predicted.nitrate", "predicted.hardness",
+      "nitrate_before",
+    ]
     for index, row in nano_rows {
       expect reply.text_at("changes.{index}.day") == row[0]
-      expect fields.map(field => reply.json_at("changes.{index}.{field}")) == row[1..]
+      expect fields.map(field => reply.json_at("changes.{index}.{field}")) == row[1..7]
+      expect reply.text_at("changes.{index}.kind") == row[7]
     }
   })
 }

@@ -143,8 +143,9 @@ try:
     assert len(json.loads(call("GET", "/tanks")[1])["tanks"]) == 200
 
     rows = list(csv.reader(call("GET", path + "/schedule.csv")[1].splitlines()))[1:]
-    assert [[day, *map(Fraction, numbers)] for day, *numbers in rows] == [
-        [change["day"], change["litres"], change["tap_litres"], change["purified_litres"], *change["predicted"].values()]
+    assert [[day, *map(Fraction, numbers), kind] for day, *numbers, kind in rows] == [
+        [change["day"], change["litres"], change["tap_litres"], change["purified_litres"],
+         *change["predicted"].values(), change["nitrate_before"], change["kind"]]
         for change in exact(created)["changes"]
     ]
     assert call("GET", path + "/schedule.html")[1].count("<tr><td>9") == 365
