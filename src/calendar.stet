@@ -11,7 +11,26 @@ pub type DaysBetween = Int where 1 <= it <= 365
 pub type ZoneName = Text
   where tzdata.tzif(it) is not none, "isn't a time zone, such as Europe/London"
 
-pub data Calendar is Json { first_day: FirstDay, days_between: DaysBetween, time_zone: Text }
+pub data Calendar is Json {
+  first_day: FirstDay,
+  days_between: DaysBetween,
+  time_zone: Text,
+  tested_on: Date? = none,  // The day of the readings. The oldest plans don't have one.
+}
+
+// No two dates are further apart than this.
+pub type Days = Int where 0 <= it <= 3_652_425
+
+// How long nitrate has to build up before each change. Where none does, the defaults will do.
+pub data Timing { days_to_first: Days = 0, days_between: DaysBetween = 1 }
+
+pub fn Calendar.timing(self) -> Timing {
+  tested_on = @tested_on else panic("a tank with build-up has a day of its readings")
+  Timing {
+    days_to_first: @first_day.day_number() - tested_on.day_number(),
+    days_between: @days_between,
+  }
+}
 
 // The day of a plan's change, counting the first as 0.
 pub fn Calendar.day_of(self, index: Int) -> Date {

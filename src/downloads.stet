@@ -75,6 +75,7 @@ fn printable_of(plan: Plan) -> Response {
     {style}
     <h1>Water changes for {plan.name}</h1>
     <p>The tank holds {tank.litres} litres. Change at most {tank.largest_change()} litres at once.</p>
+    <p>Nitrate builds up by {tank.nitrate_per_day} a day.{tested_on_text(plan)}</p>
     <table>
     <tr><th></th><th>Tank at the start</th><th>Tap</th><th>Purified</th><th>Target</th></tr>
     <tr><th>Nitrate</th><td>{tank.readings.nitrate}</td><td>{tank.tap.nitrate}</td>
@@ -86,6 +87,11 @@ fn printable_of(plan: Plan) -> Response {
     {changes_html(plan)}
     </html>
     """)
+}
+
+fn tested_on_text(plan: Plan) -> Text {
+  day = plan.calendar.tested_on else return ""
+  " The readings are from {day}."
 }
 
 fn range_text(target: Target) -> Text { "{target.min} to {target.max}" }

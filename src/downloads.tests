@@ -1,5 +1,5 @@
 import server/scenarios
-import ./scenes { nano, nano_rows, planted, sign_up, with_server }
+import ./scenes { nano, nano_rows, planted, planted_with, sign_up, with_server }
 
 with scenarios
 
@@ -66,6 +66,15 @@ test "the printed page has the starting, tap, purified and target readings" {
       ["Nitrate", "42.00", "11.00", "0.50", "18.84 to 18.85"],
       ["Hardness", "4.00", "17.00", "0.20", "7.00 to 7.50"],
     ]
+  })
+}
+
+test "the printed page has the daily build-up and the day of the readings" {
+  with_server(() => {
+    ann = sign_up("ann")
+    reply = ann.post("/tanks", planted_with(`"nitrate_per_day":0.05,"tested_on":"2027-02-26"`))
+    expect ann.get("/tanks/{reply.text_at("id")}/schedule.html").body
+      .contains("Nitrate builds up by 0.05 a day. The readings are from 2027-02-26.")
   })
 }
 

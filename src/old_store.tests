@@ -23,6 +23,10 @@ test "a tank that was saved before build-up was counted keeps its changes and ma
       "2027-03-08,45.92,9.06,36.86,19.36,7.20,24.54,catch_up",
     ]
 
+    reply = ann.get(path)
+    expect reply.json_at("nitrate_per_day") == "0.00" and not reply.contains("tested_on")
+    expect ann.get("{path}/schedule.html").body.contains("builds up by 0.00 a day.</p>")
+
     since = checkpoint()
     var counts = List<Int>()
     for _ in 0..8 {

@@ -3,10 +3,11 @@
 // It finds the fewest changes that can get there, aims at the middle of what those can reach, and
 // goes there in equal changes. That's a straight line, so hardness doesn't dip on the way. A tank
 // that starts below the hardness minimum may need a first change of its own, to lift it.
+import ./calendar { Timing }
 import ./reach
 import ./schedule { Recipe, Schedule, is_near, water_after }
 import ./tank { Tank }
-import ./water { Litres, Volume }
+import ./water { Litres, Volume, highest_reading }
 
 pub const max_changes = 365
 
@@ -14,32 +15,54 @@ pub const max_changes = 365
 // changes. After that it goes up in steps of this many, since each try is slow.
 const spare_changes = 10
 
-pub type Refusal = tank_too_small | too_soft | out_of_reach | too_many_changes | no_plan_found
+pub type Refusal =
+  | tank_too_small
+  | too_soft
+  | out_of_reach
+  | too_many_changes
+  | no_plan_found
+  | cannot_keep_up
 
-pub fn plan(tank: Tank) -> Schedule {
-  claim if succeeds { result.tank == tank and result.changes.size <= max_changes }
+pub fn plan(tank: Tank, timing: Timing = Timing {}) -> Schedule {
+  spec first_nitrate =
+    tank.readings.nitrate.units + tank.nitrate_per_day.units * timing.days_to_first
+  spec is_in_range = tank.targets.nitrate.min.units
+      <= first_nitrate
+      <= tank.targets.nitrate.max.units
+    and tank.targets.hardness.min <= tank.readings.hardness <= tank.targets.hardness.max
+
+  claim if succeeds { result.tank == tank and result.timing == timing }
+  claim if succeeds { result.changes.size <= max_changes }
   claim if succeeds {
     tank.targets.nitrate.min <= result.final_readings().nitrate <= tank.targets.nitrate.max
       and tank.targets.hardness.min <= result.final_readings().hardness <= tank.targets.hardness.max
   }
 
-  // Each prediction is the mix of the first readings and the changes up to it, to the nearest
-  // hundredth.
+  // Each prediction is the mix of the first readings, the build-up and the changes up to it, to the
+  // nearest hundredth.
   claim if succeeds {
     every index, change in result.changes {
-      is_near(change.predicted.water(), water_after(tank, result.changes[..index + 1]), 0.005_1)
+      is_near(
+        change.predicted.water(),
+        water_after(tank, timing, result.changes[..index + 1]),
+        0.005_1,
+      )
     }
   }
 
-  // A tank that's already in range is left alone.
-  claim if tank.targets.are_met_by(tank.readings) { succeeds and result.changes.is_empty() }
+  // A tank that's in range on the first day is left alone.
+  claim if is_in_range { succeeds and result.changes.is_empty() }
 
   // Any other is told that it's too small just when it tolerates under a hundredth of a litre.
-  claim if not tank.targets.are_met_by(tank.readings) {
+  claim if not is_in_range {
     (fails Refusal.tank_too_small) == (tank.litres.units * tank.max_change_fraction.units < 10_000)
   }
 
-  start = Schedule(tank)
+  if tank.nitrate_after(timing.days_to_first) > highest_reading {
+    fail if tank.largest_change() == 0 { Refusal.tank_too_small } else { Refusal.cannot_keep_up }
+  }
+
+  start = Schedule(tank, timing)
   if start.is_on_target() { return start }
   if tank.largest_change() == 0 { fail Refusal.tank_too_small }
   if reach.targets_ever(start).is_empty() { fail Refusal.out_of_reach }
@@ -48,9 +71,9 @@ pub fn plan(tank: Tank) -> Schedule {
 
   var best = completed(start)
   for recipe in lifting_recipes(start) {
-    invariant if best is some(done) { is_plan_for(tank, done) }
+    invariant if best is some(done) { is_plan_for(start, done) }
 
-    var lifted = Schedule(tank)
+    var lifted = copy start
     if not lifted.add(recipe) { continue }
     done = completed(lifted) else continue
     if best is not some(other) or done.changes.size < other.changes.size { best = done }
@@ -61,8 +84,11 @@ pub fn plan(tank: Tank) -> Schedule {
   found
 }
 
-spec fn is_plan_for(tank: Tank, schedule: Schedule) -> Bool {
-  schedule.tank == tank and schedule.is_on_target() and schedule.changes.size <= max_changes
+spec fn is_plan_for(start: Schedule, schedule: Schedule) -> Bool {
+  schedule.tank == start.tank
+    and schedule.timing == start.timing
+    and schedule.is_on_target()
+    and schedule.changes.size <= max_changes
 }
 
 // For a tank that starts too soft, a spread of first changes that each lift it into range.
@@ -83,7 +109,7 @@ fn lifting_recipes(start: Schedule) -> List<Recipe> {
 fn completed(start: Schedule) -> Schedule? {
   require start.changes.size <= max_changes
 
-  claim if result is some(done) { is_plan_for(start.tank, done) }
+  claim if result is some(done) { is_plan_for(start, done) }
 
   if start.is_on_target() { return start }
 
@@ -117,6 +143,7 @@ fn completed(start: Schedule) -> Schedule? {
 fn repeated(start: Schedule, recipe: Recipe, count: Int) -> Schedule? {
   claim if result is some(done) {
     done.tank == start.tank
+      and done.timing == start.timing
       and done.is_on_target()
       and done.changes.size <= start.changes.size + count
   }
@@ -135,6 +162,7 @@ fn repeated(start: Schedule, recipe: Recipe, count: Int) -> Schedule? {
 fn steered(start: Schedule, count: Int) -> Schedule? {
   claim if result is some(done) {
     done.tank == start.tank
+      and done.timing == start.timing
       and done.is_on_target()
       and done.changes.size <= start.changes.size + count
   }

@@ -149,6 +149,7 @@ test "a tank with no plan is told why" {
   expect plan(tiny) fails :no_plan_found
 }
 
-test "no tank makes the planner panic" (tank: Tank) {
-  _ = plan(tank) catch _ { return }
+test "no tank makes the planner panic" (tank: Tank, timing: Timing) {
+  _ = plan(Tank { ..tank, nitrate_per_day: 0 }) catch _ {}
+  _ = plan(tank, timing) catch _ {}
 }

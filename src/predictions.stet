@@ -18,38 +18,46 @@ fn weighted_mix(tank: Tank, before: Water, recipe: Recipe) -> Water {
   }
 }
 
+// Nitrate rises by the same amount each day, and hardness doesn't drift.
+fn aged(tank: Tank, before: Water, days: Days) -> Water {
+  risen = Concentration.units(days * tank.nitrate_per_day.units)
+  Water { nitrate: before.nitrate + F64(risen), hardness: before.hardness }
+}
+
 // The water that these changes leave, starting from the tank's first readings.
-pub spec fn water_after(tank: Tank, changes: [Change]) -> Water {
+pub spec fn water_after(tank: Tank, timing: Timing, changes: [Change]) -> Water {
   last = changes.last() else return tank.readings.water()
-  weighted_mix(tank, water_after(tank, changes[..changes.size - 1]), last.recipe())
+  earlier = water_after(tank, timing, changes[..changes.size - 1])
+  days = if changes.size == 1 { timing.days_to_first } else { timing.days_between }
+  weighted_mix(tank, aged(tank, earlier, days), last.recipe())
 }
 
 // Whether that change's prediction is the water that it leaves, to the nearest hundredth.
-spec fn is_predicted(tank: Tank, changes: [Change], index: Int) -> Bool {
+spec fn is_predicted(tank: Tank, timing: Timing, changes: [Change], index: Int) -> Bool {
   change = changes.get(index) else return false
-  mixed = water_after(tank, changes[..index + 1])
+  mixed = water_after(tank, timing, changes[..index + 1])
   is_near(change.predicted.water(), mixed, 0.005_002 + drift(index + 1))
 }
 
 // This isn't a spec function, since each schedule that's read from the disk is tested by it.
-fn predictions_follow(tank: Tank, changes: [Change], at_end: Water) -> Bool {
+fn predictions_follow(tank: Tank, timing: Timing, changes: [Change], at_end: Water) -> Bool {
   claim if result { is_ordinary(at_end) }
   claim if is_ordinary(at_end) {
     result
-      == (is_near(at_end, water_after(tank, changes), drift(changes.size))
-        and every index in 0..changes.size { is_predicted(tank, changes, index) })
+      == (is_near(at_end, water_after(tank, timing, changes), drift(changes.size))
+        and every index in 0..changes.size { is_predicted(tank, timing, changes, index) })
   }
 
   if not is_ordinary(at_end) { return false }
 
   var mixed = tank.readings.water()
   for index, change in changes {
-    invariant identical(mixed, water_after(tank, changes[..index]))
-    invariant every earlier in 0..index { is_predicted(tank, changes, earlier) }
+    invariant identical(mixed, water_after(tank, timing, changes[..index]))
+    invariant every earlier in 0..index { is_predicted(tank, timing, changes, earlier) }
 
-    mixed = weighted_mix(tank, mixed, change.recipe())
+    mixed = weighted_mix(tank, aged(tank, mixed, days_before(timing, index)), change.recipe())
     if not is_near(change.predicted.water(), mixed, 0.005_002 + drift(index + 1)) {
-      prove not is_predicted(tank, changes, index)
+      prove not is_predicted(tank, timing, changes, index)
       return false
     }
   }

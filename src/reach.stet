@@ -110,7 +110,7 @@ fn replacing(most: F64) -> Region {
 }
 
 fn water_at(schedule: Schedule, shares: Shares) -> Water {
-  schedule.water * (1 - shares.tap - shares.purified)
+  schedule.water_before_next() * (1 - shares.tap - shares.purified)
     + schedule.tank.tap.water() * shares.tap
     + schedule.tank.purified.water() * shares.purified
 }

@@ -98,5 +98,6 @@ test "each reason is given when it's true, and only then" {
     }
   }
 
-  expect seen.size == Refusal.all.size + 1
+  // That's every refusal that doesn't need build-up, and a plan.
+  expect seen.size == 6
 }

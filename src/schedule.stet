@@ -3,8 +3,9 @@
 part predictions, proofs/predictions
 
 import server/store
+import ./calendar { Days, Timing }
 import ./tank { Tank }
-import ./water { Litres, Part, Reading, Readings, Water }
+import ./water { Concentration, Litres, Part, Readings, Water, highest_reading }
 
 // The new water for one change.
 pub data Recipe { tap: Litres, purified: Litres }
@@ -24,6 +25,7 @@ pub type Schedule {
   pub readonly tank: Tank,
   pub readonly changes: List<Change>,
   pub readonly water: Water,  // What the tank holds after the last change.
+  pub readonly timing: Timing = Timing {},
 }
   // No change replaces more than the livestock tolerates. The fraction is in ten-thousandths.
   claim every change in @changes {
@@ -41,35 +43,70 @@ pub type Schedule {
   // Hardness is never predicted below the target minimum.
   claim every change in @changes { change.predicted.hardness >= @tank.targets.hardness.min }
 
-  // Every prediction follows from the tank's first readings and the changes up to it. Keep any
-  // claim about floats inside that function: with one here, no rule about the tanks' table is
-  // proved.
-  claim predictions_follow(@tank, @changes, @water)
+  // Nitrate never builds up past the highest reading, by the first day or before any change.
+  claim @tank.nitrate_after(@timing.days_to_first) <= 100_000
+  claim every index in 0..@changes.size {
+    nitrate_before_change(@tank, @timing, @changes, index) <= 100_000
+  }
+
+  // Every prediction follows from the tank's first readings, its build-up and the changes up to it.
+  // Keep any claim about floats inside that function: with one here, no rule about the tanks' table
+  // is proved.
+  claim predictions_follow(@tank, @timing, @changes, @water)
 
 pub Schedule is store.Row
 
-pub fn Schedule.new(tank: Tank) -> Schedule {
-  claim result.tank == tank and result.changes.is_empty()
+pub fn Schedule.new(tank: Tank, timing: Timing = Timing {}) -> Schedule {
+  require tank.nitrate_after(timing.days_to_first) <= highest_reading
+
+  claim result.tank == tank and result.timing == timing and result.changes.is_empty()
   claim identical(result.water, tank.readings.water())
 
-  Schedule { tank, changes: [], water: tank.readings.water() }
+  Schedule { tank, changes: [], water: tank.readings.water(), timing }
 }
 
-// The readings once every change has been made.
-pub fn Schedule.final_readings(self) -> Readings { @changes.last()?.predicted else @tank.readings }
+// The readings once every change has been made, or on the first day if there are none.
+pub fn Schedule.final_readings(self) -> Readings {
+  @changes.last()?.predicted
+    else Readings { ..@tank.readings, nitrate: @tank.nitrate_after(@timing.days_to_first) }
+}
 
 // The prediction for just before that change.
-pub fn Schedule.nitrate_before(self, index: Int) -> Reading {
-  if index == 0 { @tank.readings.nitrate } else { @changes[index - 1].predicted.nitrate }
+pub fn Schedule.nitrate_before(self, index: Int) -> Concentration {
+  nitrate_before_change(@tank, @timing, @changes, index)
+}
+
+// Build-up comes in whole hundredths, so adding it to a rounded prediction loses nothing.
+fn nitrate_before_change(
+  tank: Tank,
+  timing: Timing,
+  changes: [Change],
+  index: Int,
+) -> Concentration {
+  last = if index == 0 { tank.readings } else { changes[index - 1].predicted }
+  last.nitrate + tank.build_up(days_before(timing, index))
+}
+
+// The days since the change before that one, or since the readings.
+fn days_before(timing: Timing, index: Int) -> Days {
+  if index == 0 { timing.days_to_first } else { timing.days_between }
+}
+
+// What the tank holds on the day of its next change.
+pub fn Schedule.water_before_next(self) -> Water {
+  built_up = @tank.build_up(days_before(@timing, @changes.size))
+  Water { ..@water, nitrate: @water.nitrate + F64(built_up) }
 }
 
 pub fn Schedule.is_on_target(self) -> Bool { @tank.targets.are_met_by(@final_readings()) }
 
-// Adds a change, or returns false if it's empty, is too large or would leave the water too soft.
+// Adds a change, or returns false if it's empty, is too large, would leave the water too soft or
+// comes after nitrate has passed the highest reading.
 pub fn Schedule.add(edit self, recipe: Recipe) -> Bool {
-  spec expected = weighted_mix(old @tank, old @water, recipe)
+  spec that_day = aged(old @tank, old @water, days_before(old @timing, (old @changes).size))
+  spec expected = weighted_mix(old @tank, that_day, recipe)
 
-  claim @tank == old @tank
+  claim @tank == old @tank and @timing == old @timing
   claim if not result { identical(self, old self) }
   claim if result {
     @changes
@@ -98,13 +135,15 @@ pub fn Schedule.add(edit self, recipe: Recipe) -> Bool {
   if not (0 < tap + purified <= @tank.largest_change()) { return false }
   litres: Litres = tap + purified
 
-  prove is_ordinary(@water)
-  mixed = after_change(@tank, @water, recipe)
+  before = @water_before_next()
+  if @nitrate_before(@changes.size) > highest_reading or not is_ordinary(before) { return false }
+
+  mixed = after_change(@tank, before, recipe)
   predicted = mixed.rounded()
   if predicted.hardness < @tank.targets.hardness.min { return false }
 
   change = Change { litres, tap, purified, predicted }
-  proof one_more_follows(@tank, @changes, @water, change, mixed)
+  proof one_more_follows(@tank, @timing, @changes, @water, change, mixed)
   @changes.push(change)
   @water = mixed
   true

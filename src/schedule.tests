@@ -19,6 +19,35 @@ test "each prediction is the mix of what's left and what's added" {
   expect schedule.final_readings() == Readings { nitrate: 27.45, hardness: 8.82 }
 }
 
+test "nitrate builds up before each change, and hardness doesn't drift" {
+  tank = Tank { ..planted_tank(), nitrate_per_day: 0.5 }
+  var schedule = Schedule(tank, Timing { days_to_first: 4, days_between: 3 })
+  expect schedule.final_readings() == Readings { nitrate: 42, hardness: 12 }
+
+  // (150 × 42 + 10 × 10) / 200, and then 180 × 33.5 / 200
+  expect schedule.add(Recipe { tap: 10, purified: 40 })
+  expect schedule.add(Recipe { tap: 0, purified: 20 })
+  expect [0, 1].map(index => schedule.nitrate_before(index)) == [42, 33.5]
+  expect schedule.changes.map(change => change.predicted)
+    == [Readings { nitrate: 32, hardness: 9.8 }, Readings { nitrate: 30.15, hardness: 8.82 }]
+
+  // The mix rule notices a day too many.
+  wrong = each(
+    Timing { ..schedule.timing, days_to_first: 5 },
+    Timing { ..schedule.timing, days_between: 4 },
+  )
+  expect predictions_follow(tank, schedule.timing, schedule.changes, schedule.water)
+  expect not predictions_follow(tank, wrong, schedule.changes, schedule.water)
+}
+
+test "nitrate may build up to the highest reading, and no further" {
+  for (per_day, is_allowed) in [(Concentration(99_970), true), (Concentration(99_970.01), false)] {
+    var schedule = Schedule(Tank { ..planted_tank(), nitrate_per_day: per_day })
+    expect schedule.add(Recipe { tap: 0, purified: 50 })
+    expect schedule.add(Recipe { tap: 0, purified: 50 }) == is_allowed
+  }
+}
+
 test "a change may be as large as the livestock tolerates, and no larger" {
   // A quarter of this tank is 49.9975 litres.
   var schedule = Schedule(Tank { ..planted_tank(), litres: 199.99 })
@@ -43,8 +72,13 @@ test "changes that are each too small to show still add up" {
   expect schedule.final_readings() == Readings { nitrate: 39.6, hardness: 11.88 }
 }
 
-test "no tank or recipe makes a change panic" (tank: Tank, recipes: List<Recipe>) {
-  var schedule = Schedule(tank)
+test "no tank or recipe makes a change panic" (tank: Tank, timing: Timing, recipes: List<Recipe>) {
+  var schedule = if tank.nitrate_after(timing.days_to_first) <= highest_reading {
+    Schedule(tank, timing)
+  } else {
+    Schedule(tank)
+  }
+
   for recipe in recipes { _ = schedule.add(recipe) }
 }
 
@@ -53,13 +87,13 @@ test "a prediction that's a hundredth out, or a change that's left out, breaks t
   var schedule = Schedule(planted_tank())
   for _ in 0..3 { expect schedule.add(Recipe { tap: 10, purified: 40 }) }
 
-  Schedule { tank, changes, water: at_end } = schedule
-  expect predictions_follow(tank, changes, at_end)
-  expect not predictions_follow(tank, changes[1..], at_end)
-  expect not predictions_follow(tank, changes[..2], at_end)
+  Schedule { tank, changes, water: at_end, timing } = schedule
+  expect predictions_follow(tank, timing, changes, at_end)
+  expect not predictions_follow(tank, timing, changes[1..], at_end)
+  expect not predictions_follow(tank, timing, changes[..2], at_end)
 
   var wrong = copy changes
   edit predicted = wrong[each(0..3)].predicted
   if each(true, false) { predicted.nitrate += 0.01 } else { predicted.hardness -= 0.01 }
-  expect not predictions_follow(tank, wrong, at_end)
+  expect not predictions_follow(tank, timing, wrong, at_end)
 }

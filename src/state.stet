@@ -49,6 +49,7 @@ pub const database = saved_state.Database<State>.new()
 // Saves a tank's plan with its reminders, in place of any that the tank had.
 pub fn State.save_plan(edit self, key: (Text, Text), plan: Plan) {
   require plan.schedule.is_on_target()
+  require not plan.schedule.tank.has_build_up() or plan.schedule.timing == plan.calendar.timing()
 
   claim @tanks.differs_only_at(old @tanks, key)
   claim @tanks.row(key) is some(stored) and stored.owner == key.0

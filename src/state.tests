@@ -74,6 +74,21 @@ test "a new plan's reminders take the place of the old one's, one on each of its
   expect state.reminders.count_under(("ann", "1")) == 3
 }
 
+test "a plan whose build-up was counted for other days is never saved" {
+  sim.allow_panics(1)
+  days = Calendar { ..examples.every_other_day(), tested_on: examples.every_other_day().first_day }
+  tank = Tank { ..examples.planted_tank(), nitrate_per_day: 0.05 }
+  var state = State {}
+  plan = Plan { ..some_plan(), calendar: days, schedule: planner.plan(tank, days.timing()) }
+  state.save_plan(("ann", "0"), plan)
+
+  later = Plan { ..plan, calendar: Calendar { ..days, days_between: 3 } }
+  expect tasks.isolated(() => {
+    var other = State {}
+    other.save_plan(("ann", "0"), later)
+  }) fails tasks.StopReport { .. }
+}
+
 test "a plan that stops short of its targets is never saved" {
   sim.allow_panics(1)
   unfinished = Plan { ..some_plan(), schedule: Schedule(examples.planted_tank()) }

@@ -1,6 +1,7 @@
 // What a keeper tells the planner about a tank.
 import json { Json }
-import ./water { Litres, Reading, Readings, Volume }
+import ./calendar { Days }
+import ./water { Concentration, Litres, Reading, Readings, Volume }
 
 pub type Share = Decimal(4)
 pub type Fraction = Share where 0 < it <= 1
@@ -22,11 +23,22 @@ pub data Tank is Json {
   tap: Readings,
   purified: Readings,
   targets: Targets,
+  nitrate_per_day: Reading = 0,
 } where litres > 0, "litres has to be above 0"
 
 // The most that may be changed at once, rounded down to a hundredth of a litre.
 pub fn Tank.largest_change(self) -> Litres {
   Volume.units(@litres.units * @max_change_fraction.units / 10_000)
 }
+
+pub fn Tank.has_build_up(self) -> Bool { @nitrate_per_day > 0 }
+
+// The nitrate that the livestock makes in this many days.
+pub fn Tank.build_up(self, days: Days) -> Concentration {
+  Concentration.units(@nitrate_per_day.units * days)
+}
+
+// Its nitrate this many days after its readings, if no water is changed.
+pub fn Tank.nitrate_after(self, days: Days) -> Concentration { @readings.nitrate + @build_up(days) }
 
 pub fn Tank.starts_too_soft(self) -> Bool { @readings.hardness < @targets.hardness.min }

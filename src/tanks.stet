@@ -6,12 +6,12 @@ import time { Date }
 import server/http { Created, Reply, Request, Response, SignedIn }
 import server/verbs { Verbs }
 import ./access { Viewer }
-import ./calendar { Calendar, DaysBetween, FirstDay, ZoneName }
+import ./calendar { Calendar, DaysBetween, FirstDay, Timing, ZoneName }
 import ./planner { Refusal }
 import ./schedule { Kind, Schedule }
 import ./state { database, Plan, State, TankName }
 import ./tank { Tank }
-import ./water { Litres, Reading, Readings }
+import ./water { Concentration, Litres, Readings }
 
 pub fn add_routes(edit router: http.Router<Text>) {
   router.write("POST /tanks", create)
@@ -27,7 +27,12 @@ data TankForm is Json {
   first_day: FirstDay? = none,  // Tomorrow, if it's left out.
   days_between: DaysBetween = 2,
   time_zone: ZoneName = "UTC",
+  tested_on: Date? = none,  // Today, if it's left out.
 }
+
+// What the planner made of a form. A refusal waits for the change, since it can depend on the day,
+// and a repeat of a request that was saved has to get its first reply even after midnight.
+type Proposal = planned(Schedule, Calendar) | refused(error.Error)
 
 data ChangeResponse {
   day: Date,
@@ -35,7 +40,7 @@ data ChangeResponse {
   tap_litres: Litres,
   purified_litres: Litres,
   predicted: Readings,
-  nitrate_before: Reading,
+  nitrate_before: Concentration,
   kind: Kind,
 }
 
@@ -51,10 +56,11 @@ data TankSummary { id: Text, name: Text }
 pub data TanksResponse is Json { tanks: List<TankSummary> }
 
 fn create(caller: SignedIn<Text>, request: Request, form: TankForm) -> Response {
-  schedule = schedule_for(request, form.tank.value)
+  proposal = proposal_for(request, form)
   database.write(request, caller, (state, tx) => {
     id = tx.new_id()
-    plan = Plan { id: tx.new_id(), name: form.name, schedule, calendar: form.calendar(tx.now) }
+    plan = proposal.plan(tx.new_id(), form.name)
+    check_first_day(plan.calendar, tx.now)
     state.save_plan(access.writer_for(tx).key(id), plan)
     Created(response_for(id, plan)).respond()
   })
@@ -81,11 +87,12 @@ pub fn tank_for(state: State, viewer: Viewer, id: Str) -> TankResponse {
 }
 
 fn replan(caller: SignedIn<Text>, request: Request, id: Str, form: TankForm) -> Response {
-  schedule = schedule_for(request, form.tank.value)
+  proposal = proposal_for(request, form)
   database.write(request, caller, (state, tx) => {
+    plan = proposal.plan(tx.new_id(), form.name)
     viewer = access.writer_for(tx)
     _ = access.plan(state, viewer, id)  // This fails unless the viewer has such a tank.
-    plan = Plan { id: tx.new_id(), name: form.name, schedule, calendar: form.calendar(tx.now) }
+    check_first_day(plan.calendar, tx.now)
     state.save_plan(viewer.key(id), plan)
     http.json_of(200, response_for(id, plan))
   })
@@ -101,10 +108,31 @@ fn delete(caller: SignedIn<Text>, request: Request, id: Str) -> Response {
 }
 
 // Call this before the change, so that other writers don't wait for the planner.
-fn schedule_for(request: Request, tank: Tank) -> Schedule {
-  request.compute(() => planner.plan(tank) catch refusal {
+fn proposal_for(request: Request, form: TankForm) -> Proposal {
+  now = Clock.now()
+  request.compute(() => form.planned(now) catch refusal { :refused(refusal) })
+}
+
+fn TankForm.planned(self, now: Moment) -> Proposal {
+  (tank, days) = (@tank.value, @calendar(now))
+  var timing = Timing {}
+  if tank.has_build_up() {
+    check_first_day(days, now)  // Or it could be before the readings.
+    timing = days.timing()
+  }
+
+  schedule = planner.plan(tank, timing) catch refusal {
     fail error.new(422, explanation(refusal), code: "{refusal}")
-  })
+  }
+
+  :planned(schedule, days)
+}
+
+fn Proposal.plan(self, id: Str, name: Str) -> Plan {
+  match self {
+    :planned(schedule, days) => Plan { id, name, schedule, calendar: days }
+    :refused(refusal) => fail refusal
+  }
 }
 
 fn explanation(refusal: Refusal) -> error.Sentence {
@@ -115,17 +143,25 @@ fn explanation(refusal: Refusal) -> error.Sentence {
     :out_of_reach => "No mix of these waters brings both nitrate and hardness into range."
     :too_many_changes => "Reaching the targets would take over {planner.max_changes} changes."
     :no_plan_found => "No safe plan was found that ends inside both ranges. Try wider ones."
+    :cannot_keep_up => "Nitrate builds up too fast for these changes to reach both ranges."
   }
 }
 
 fn TankForm.calendar(self, now: Moment) -> Calendar {
   today = calendar.today_in(@time_zone, now)
   first_day = @first_day else today.plus_days(1) else panic("there's a tomorrow")
-  if first_day < today {
-    fail error.with_field(error.bad_request("has passed"), "first_day")
+  tested_on = @tested_on else today
+  if tested_on > today {
+    fail error.with_field(error.bad_request("can't be after today"), "tested_on")
   }
 
-  Calendar { first_day, days_between: @days_between, time_zone: @time_zone }
+  Calendar { first_day, days_between: @days_between, time_zone: @time_zone, tested_on }
+}
+
+fn check_first_day(days: Calendar, now: Moment) {
+  if days.first_day < calendar.today_in(days.time_zone, now) {
+    fail error.with_field(error.bad_request("has passed"), "first_day")
+  }
 }
 
 fn response_for(id: Str, plan: Plan) -> TankResponse {

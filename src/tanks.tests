@@ -1,5 +1,5 @@
 import tasks
-import server/scenarios { anonymous, kill, start, stored_rows }
+import server/scenarios { anonymous, day, kill, move_clock, start, stored_rows }
 import ./scenes { nano, nano_rows, planted, planted_with, sign_up, with_server }
 
 with scenarios
@@ -100,6 +100,54 @@ test "the keeper chooses the days, by their own clock" {
   })
 }
 
+test "build-up is counted from the day of the readings, which is today by the keeper's clock" {
+  with_server(() => {
+    ann = sign_up("ann")
+    for (more, tested_on, before) in [
+      ("", "2027-03-01", "40.05"),
+      (`,"tested_on":"2027-02-26"`, "2027-02-26", "40.20"),
+      (`,"first_day":"2027-03-01"`, "2027-03-01", "40.00"),
+      (`,"time_zone":"Pacific/Honolulu","first_day":"2027-03-02"`, "2027-02-28", "40.10"),
+    ] {
+      reply = ann.post("/tanks", planted_with(`"nitrate_per_day":0.05` + more))
+      expect reply.json_at("nitrate_per_day") == "0.05" and reply.text_at("tested_on") == tested_on
+      expect reply.json_at("changes.0.nitrate_before") == before
+    }
+  })
+}
+
+test "bad build-up is refused, and the tank that it would replace stays as it was" {
+  with_server(() => {
+    ann = sign_up("ann")
+    saved = ann.post("/tanks", planted)
+    path = "/tanks/{saved.text_at("id")}"
+    for bad in [
+      `"nitrate_per_day":-1`,
+      `"nitrate_per_day":0.125`,
+      `"nitrate_per_day":100000.01`,
+      `"tested_on":"2027-03-02"`,
+      `"tested_on":"2027-03-01","time_zone":"Pacific/Honolulu"`,
+      `"tested_on":"2027-03-02","nitrate_per_day":3`,
+      `"first_day":"2027-02-28","nitrate_per_day":3`,
+    ] {
+      expect ann.post("/tanks", planted_with(bad)).status() == 400
+      expect ann.put(path, planted_with(bad)).status() == 400
+    }
+
+    expect ann.get(path).body == saved.body and stored_rows("tanks").size == 1
+  })
+}
+
+test "a repeat gets its first reply, even once its first day has passed" {
+  with_server(() => {
+    ann = sign_up("ann").with_header("idempotency-key", "k")
+    body = planted_with(`"nitrate_per_day":0.05,"first_day":"2027-03-01"`)
+    first = ann.post("/tanks", body)
+    move_clock(16h)
+    expect first.status() == 201 and ann.post("/tanks", body).body == first.body
+  })
+}
+
 test "a tank with no plan isn't saved, and its keeper is told why" {
   with_server(() => {
     ann = sign_up("ann")
@@ -108,6 +156,7 @@ test "a tank with no plan isn't saved, and its keeper is told why" {
       (`"min":5,"max":20`, `"min":0,"max":1`, "out_of_reach"),
       ("0.25", "0.001", "too_many_changes"),
       (`"litres":200`, `"litres":0.03`, "tank_too_small"),
+      (`"litres"`, `"nitrate_per_day":100000,"tested_on":"0000-01-01","litres"`, "cannot_keep_up"),
     ] {
       refused = ann.post("/tanks", planted.replace(good, bad))
       expect refused.status() == 422 and refused.text_at("error") == code

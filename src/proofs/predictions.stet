@@ -60,40 +60,43 @@ proof fn mixing_keeps_waters_near(tank: Tank, a: Water, b: Water, recipe: Recipe
 
 proof fn one_more_follows(
   tank: Tank,
+  timing: Timing,
   changes: [Change],
   before: Water,
   change: Change,
   after: Water,
 ) {
+  spec days = days_before(timing, changes.size)
+
   require changes.size <= 1 << 48, change.tap + change.purified <= tank.litres
-  require is_ordinary(before), is_ordinary(after)
-  require is_near(before, water_after(tank, changes), drift(changes.size))
-  require every index in 0..changes.size { is_predicted(tank, changes, index) }
-  require is_near(after, weighted_mix(tank, before, change.recipe()), 1e-8)
+  require is_ordinary(before), is_ordinary(aged(tank, before, days)), is_ordinary(after)
+  require is_near(before, water_after(tank, timing, changes), drift(changes.size))
+  require every index in 0..changes.size { is_predicted(tank, timing, changes, index) }
+  require is_near(after, weighted_mix(tank, aged(tank, before, days), change.recipe()), 1e-8)
   require is_near(change.predicted.water(), after, 0.005_001)
 
-  claim is_near(after, water_after(tank, changes + [change]), drift(changes.size + 1))
-  claim every index in 0..changes.size + 1 { is_predicted(tank, changes + [change], index) }
+  claim is_near(after, water_after(tank, timing, changes + [change]), drift(changes.size + 1))
+  claim every index in 0..changes.size + 1 { is_predicted(tank, timing, changes + [change], index) }
 
   mixing_keeps_waters_near(
     tank,
-    before,
-    water_after(tank, changes),
+    aged(tank, before, days),
+    aged(tank, water_after(tank, timing, changes), days),
     change.recipe(),
-    drift(changes.size),
+    drift(changes.size) + 4e-8,
   )
   longer = changes + [change]
-  prove is_near(after, water_after(tank, longer), drift(changes.size + 1))
+  prove is_near(after, water_after(tank, timing, longer), drift(changes.size + 1))
   prove is_near(
     change.predicted.water(),
-    water_after(tank, longer),
+    water_after(tank, timing, longer),
     0.005_002 + drift(changes.size + 1),
   )
   prove longer[..changes.size + 1] == longer
-  prove is_predicted(tank, longer, changes.size)
-  prove every index in 0..changes.size { is_predicted(tank, longer, index) } by {
+  prove is_predicted(tank, timing, longer, changes.size)
+  prove every index in 0..changes.size { is_predicted(tank, timing, longer, index) } by {
     prove longer[..index + 1] == changes[..index + 1]
-    prove is_predicted(tank, changes, index)
+    prove is_predicted(tank, timing, changes, index)
   }
 }
 
@@ -102,7 +105,7 @@ pub proof fn Schedule.drift_is_small(self) {
   require @changes.size <= 365
 
   claim every index, change in @changes {
-    is_near(change.predicted.water(), water_after(@tank, @changes[..index + 1]), 0.005_1)
+    is_near(change.predicted.water(), water_after(@tank, @timing, @changes[..index + 1]), 0.005_1)
   } by {
     prove 0.005_002 + drift(index + 1) <= 0.005_1
   }
