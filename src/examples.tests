@@ -1,7 +1,7 @@
 // Data that several modules' tests share.
 import random
 import time { Date }
-import ./calendar { Calendar }
+import ./calendar { Calendar, Timing }
 import ./tank { Tank, Target, Targets }
 import ./water { Concentration, Reading, Readings }
 
@@ -34,3 +34,6 @@ pub fn some_readings(edit rng: random.Rng, most_nitrate: Int, most_hardness: Int
 pub fn every_other_day() -> Calendar {
   Calendar { first_day: Date { year: 2027, month: 3, day: 2 }, days_between: 2, time_zone: "UTC" }
 }
+
+// From the day after the readings.
+pub fn every_three_days() -> Timing { Timing { days_to_first: 1, days_between: 3 } }

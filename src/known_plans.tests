@@ -1,12 +1,15 @@
 // A planner that refused every tank would keep all the safety rules. So these tests make up some
 // changes, set the targets around where they lead, and expect the planner to do as well.
 import random
+import ./calendar { Timing }
 import ./examples { some_readings, targets }
 import ./planner
 import ./tank { Share, Tank }
 import ./water { Concentration, Reading, Volume }
 
-data Known { tank: Tank, changes: Int }
+data Known { tank: Tank, changes: Int, timing: Timing }
+
+data BuildUp { per_day: Reading = 0, timing: Timing = Timing {} }
 
 // The hundredths around these levels, with a margin on each side. With no margin, they're the
 // nearest hundredths, so the range for one level has equal ends.
@@ -37,6 +40,7 @@ fn known_plan(
   changes: Int,
   style: Style,
   margin: Int,
+  build_up: BuildUp = BuildUp {},
 ) -> Known {
   readings = some_readings(edit rng, 100, 25)
   (tap, purified) = (some_readings(edit rng, 40, 25), some_readings(edit rng, 2, 1))
@@ -44,7 +48,10 @@ fn known_plan(
   steady_tap = if style is :one_water { largest * rng.below(2) } else { rng.below(largest + 1) }
 
   var nitrate = F64(readings.nitrate), hardness = F64(readings.hardness), softest = F64.infinity()
-  for _ in 0..changes {
+  for index in 0..changes {
+    days = if index == 0 { build_up.timing.days_to_first } else { build_up.timing.days_between }
+    nitrate += F64(build_up.per_day) * F64(days)
+
     changed = if style is :any_mixes and rng.below(2) == 0 {
       1 + rng.below(largest)
     } else {
@@ -68,9 +75,10 @@ fn known_plan(
     tap,
     purified,
     targets: targets(around(nitrate, nitrate, margin), around(softest, hardness, margin)),
+    nitrate_per_day: build_up.per_day,
   }
 
-  Known { tank, changes }
+  Known { tank, changes, timing: build_up.timing }
 }
 
 // From 5 to 2,000 litres, in hundredths.
@@ -161,7 +169,7 @@ test "a range whose ends are equal is hit in a tank of 200 litres or more" {
 fn count_misses(plans: [Known]) -> Int {
   var misses = 0
   for known in plans {
-    _ = planner.plan(known.tank) catch refusal {
+    _ = planner.plan(known.tank, known.timing) catch refusal {
       expect refusal is :no_plan_found
       misses += 1
     }
@@ -184,4 +192,45 @@ test "it's seldom missed even after a long plan of any mixes, in a tank of under
   }
 
   expect count_misses(plans) <= 14
+}
+
+// Every tenth is a long one.
+fn plans_with_build_up(style: Style, margin: Int, count: Int) -> List<Known> {
+  var rng = random.new(9), found = List<Known>()
+  for index in 0..count {
+    build_up = BuildUp {
+      per_day: Concentration.units(1 + rng.below([10, 100, 500][rng.below(3)])),
+      timing: Timing { days_to_first: rng.below(10), days_between: 1 + rng.below(7) },
+    }
+
+    changes = if index % 10 == 0 { 13 + rng.below(353) } else { 1 + rng.below(12) }
+    share = if changes > 12 { 20 + rng.below(30_000 / changes) } else { 100 * (5 + rng.below(96)) }
+    found.push(known_plan(edit rng, some_volume(edit rng), share, changes, style, margin, build_up))
+  }
+
+  found
+}
+
+// Build-up can take nitrate so high that a hundredth of a litre steps right over its range.
+fn has_narrow_range(known: Known) -> Bool {
+  target = known.tank.targets.nitrate
+  target.max.units > (target.max - target.min).units * known.tank.litres.units
+}
+
+test "where a plan with build-up is known, the planner's has no more changes" {
+  set_time_limit(120s)
+  plans = plans_with_build_up(each(Style.all), each(20, 200), 2_000)
+  wide = plans.filter(known => not has_narrow_range(known))
+  for known in wide {
+    expect planner.plan(known.tank, known.timing).changes.size <= known.changes
+  }
+
+  expect wide.size > 1_900 and count_misses(plans.filter(has_narrow_range)) <= 1
+}
+
+test "with build-up, a range whose ends are equal is seldom missed, and never called unreachable" {
+  set_time_limit(120s)
+  style = each(Style.all)
+  expect count_misses(plans_with_build_up(style, 0, 500))
+    <= if style is :any_mixes { 11 } else { 0 }
 }

@@ -2,7 +2,8 @@
 //
 // It finds the fewest changes that can get there, aims at the middle of what those can reach, and
 // goes there in equal changes. That's a straight line, so hardness doesn't dip on the way. A tank
-// that starts below the hardness minimum may need a first change of its own, to lift it.
+// that starts below the hardness minimum may need a first change of its own, to lift it. With
+// build-up, the fewest changes may have to differ in size.
 import ./calendar { Timing }
 import ./reach
 import ./schedule { Recipe, Schedule, is_near, water_after }
@@ -65,9 +66,12 @@ pub fn plan(tank: Tank, timing: Timing = Timing {}) -> Schedule {
   start = Schedule(tank, timing)
   if start.is_on_target() { return start }
   if tank.largest_change() == 0 { fail Refusal.tank_too_small }
-  if reach.targets_ever(start).is_empty() { fail Refusal.out_of_reach }
+  is_still = not tank.has_build_up()
+  if is_still and reach.targets_ever(start).is_empty() { fail Refusal.out_of_reach }
   if tank.starts_too_soft() and reach.lifts(start).is_empty() { fail Refusal.too_soft }
-  if reach.targets_within(start, max_changes).is_empty() { fail Refusal.too_many_changes }
+  if is_still and reach.targets_within(start, max_changes).is_empty() {
+    fail Refusal.too_many_changes
+  }
 
   var best = completed(start)
   for recipe in lifting_recipes(start) {
@@ -119,7 +123,7 @@ fn completed(start: Schedule) -> Schedule? {
     if reach.targets_within(start, count).is_empty() { continue }
 
     if misses <= spare_changes or misses % spare_changes == 0 {
-      for recipe in recipes_toward_targets(start, count) {
+      for recipe in recipes_to_repeat(start, count) {
         if repeated(start, recipe, count) is some(done) { return done }
       }
 
@@ -187,8 +191,19 @@ fn with_next_change(schedule: Schedule, remaining: Int) -> Schedule? {
   none
 }
 
-// The recipes for the first of `count` equal changes that lead to the middle of what's in reach.
+// The recipes for the first of `count` changes that lead to the middle of what's in reach.
 fn recipes_toward_targets(schedule: Schedule, count: Int) -> List<Recipe> {
+  if not schedule.tank.has_build_up() { return recipes_to_repeat(schedule, count) }
+
+  recipes_near(schedule.tank, reach.paced_change(schedule, count) else return [])
+}
+
+// The same, where the changes are all alike.
+fn recipes_to_repeat(schedule: Schedule, count: Int) -> List<Recipe> {
+  if schedule.tank.has_build_up() {
+    return recipes_near(schedule.tank, reach.equal_change(schedule, count) else return [])
+  }
+
   aim = reach.aim_within(schedule, count) else return []
   replaced = aim.tap + aim.purified
   if replaced == 0 { return [] }

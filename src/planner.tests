@@ -1,5 +1,5 @@
-import ./examples { planted_tank, targets }
-import ./water { Reading, Readings }
+import ./examples { every_three_days, planted_tank, targets }
+import ./water { Concentration, Reading, Readings }
 
 fn recipes(schedule: Schedule) -> List<Recipe> {
   schedule.changes.map(change => Recipe { tap: change.tap, purified: change.purified })
@@ -152,4 +152,70 @@ test "a tank with no plan is told why" {
 test "no tank makes the planner panic" (tank: Tank, timing: Timing) {
   _ = plan(Tank { ..tank, nitrate_per_day: 0 }) catch _ {}
   _ = plan(tank, timing) catch _ {}
+}
+
+fn hundred_litres() -> Tank {
+  Tank {
+    litres: 100,
+    max_change_fraction: 0.5,
+    readings: Readings { nitrate: 38, hardness: 8 },
+    tap: Readings { nitrate: 0, hardness: 8 },
+    purified: Readings { nitrate: 0, hardness: 8 },
+    targets: targets((0, 12), (6, 10)),
+    nitrate_per_day: 2,
+  }
+}
+
+test "build-up is counted when it only just leaves the targets in reach" {
+  schedule = plan(hundred_litres(), Timing { days_to_first: 1, days_between: 2 })
+  expect schedule.changes.map(change => change.litres) == [50, 50]
+  expect [0, 1].map(index => schedule.nitrate_before(index)) == [40, 24]
+  expect schedule.changes.map(change => change.predicted.nitrate) == [20, 12]
+
+  older = plan(hundred_litres(), Timing { days_to_first: 4, days_between: 2 })
+  expect older.changes.size == 3 and older.nitrate_before(0) == 46
+}
+
+test "a planted tank with build-up gets the fewest changes, all alike" {
+  schedule = plan(Tank { ..planted_tank(), nitrate_per_day: 0.5 }, every_three_days())
+  expect schedule.nitrate_before(0) == 40.5
+  expect recipes(schedule) == List.filled(3, Recipe { tap: 5.58, purified: 43.86 })
+}
+
+test "whether a tank is in range is judged on the first day" {
+  tank = Tank { ..planted_tank(), nitrate_per_day: 0.5 }
+  for (nitrate, changes) in [(4.5, 0), (19.0, 0), (19.5, 0), (19.51, 1)] {
+    level = Concentration.from_float(nitrate, :half_even) else panic("it's a reading")
+    readings = Readings { nitrate: level, hardness: 8 }
+    expect plan(Tank { ..tank, readings }, every_three_days()).changes.size == changes
+  }
+}
+
+test "where only so much water may go, the largest change comes last, to leave the least build-up" {
+  // Hardness allows 40% of the old water to be kept. Two equal changes leave 16 + 3.79 of nitrate.
+  soft_water = Readings { nitrate: 0, hardness: 0 }
+  tank = Tank {
+    ..hundred_litres(),
+    readings: Readings { nitrate: 40, hardness: 15 },
+    tap: soft_water,
+    purified: soft_water,
+    targets: targets((0, 19.3), (6, 10)),
+    nitrate_per_day: 6,
+  }
+
+  changes = plan(tank).changes
+  expect changes.size == 2 and changes[0].litres < 25 and changes[1].litres > 47
+}
+
+test "build-up can supply nitrate that neither water has" {
+  tank = Tank {
+    ..planted_tank(),
+    readings: Readings { nitrate: 2, hardness: 12 },
+    tap: Readings { nitrate: 0, hardness: 16 },
+  }
+
+  expect plan(tank) fails :out_of_reach
+
+  // A quarter has to go, which leaves 1.875 on the first day. Then it rises 1.5 between changes.
+  expect plan(Tank { ..tank, nitrate_per_day: 0.5 }, every_three_days()).changes.size == 4
 }

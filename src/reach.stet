@@ -4,12 +4,18 @@
 // water, and the rest of what it began with. Its readings are linear in those two shares. The
 // possible shares form a triangle, and each end of a target range cuts that with a straight line,
 // so the shares that meet the targets form a convex polygon.
+//
+// With build-up, the same shares give a span of nitrate levels (pacing.stet). Its ends are made of
+// straight pieces, so the polygon only has more sides.
+import ./pacing { Line, Pacing }
 import ./schedule { Schedule }
 import ./water { Water }
 
 // The fractions of the tank that are new water of each kind.
 pub data Shares { tap: F64, purified: F64 }
 pub Shares is vector
+
+fn Shares.kept(self) -> F64 { 1 - @tap - @purified }
 
 // A convex polygon, which may be as thin as a line or a point, or empty.
 pub type Region { pub readonly corners: List<Shares> }
@@ -22,36 +28,99 @@ const slack = 1e-7
 // range still meets it.
 const rounding = 0.005
 
-// The shares that meet the targets, and take at most this many more changes.
-pub fn targets_within(schedule: Schedule, changes: Int) -> Region {
-  replacing(most_replaced_by(schedule, changes)).meeting_targets(schedule, rounding)
+// After this many pieces of the span's ends, a region is only made exact at its middle.
+const pieces_for_corners = 8
+
+// How many steps to take through the sizes that equal changes could have.
+const size_steps = 16
+
+// The shares that meet the targets after this many more changes, which may be tiny. With build-up,
+// its corners may be a little too far out, but it's only empty if there are none.
+pub fn targets_within(schedule: Schedule, changes: Int, leeway: F64 = rounding) -> Region {
+  every_way = replacing(most_replaced_by(schedule, changes))
+  if not schedule.tank.has_build_up() { return every_way.meeting_targets(schedule, leeway) }
+  if changes == 0 { return Region { corners: [] } }
+
+  pace = Pacing(schedule, changes)
+
+  // Each change replaces something. That's measured in litres, so that the slack doesn't hide it.
+  most_kept = pace.most_kept()
+  var region = every_way.meeting_hardness(schedule, leeway)
+    .clipped(shares => (most_kept - shares.kept()) * F64(schedule.tank.litres))
+  var pieces = List<Int>()
+  while region.middle() is some(middle) {
+    var points: List<Shares> = [middle]
+    if pieces.size < pieces_for_corners { points.extend(region.corners) }
+
+    piece = points
+        .map(shares => pace.large_changes(shares.kept()))
+        .first_where(large => not pieces.has(large))
+      else break
+    pieces.push(piece)
+    (least, most) = pace.bounds(piece)
+    region = region.meeting_nitrate(schedule, leeway, least, most)
+  }
+
+  region
 }
 
 // The middle of those shares. It only counts on the rounding if it has to.
 pub fn aim_within(schedule: Schedule, changes: Int) -> Shares? {
-  replacing(most_replaced_by(schedule, changes)).meeting_targets(schedule, leeway: 0).middle()
+  targets_within(schedule, changes, leeway: 0).middle()
     else targets_within(schedule, changes).middle()
 }
 
-// The shares of one change that's as large as is tolerated, and safely meets the targets once it's
-// been made this many times. The mixes that do so lie on a line, and this is halfway along it. So
-// if any mix in hundredths of a litre does, the nearest one to this does.
+// The shares of the first of this many changes, paced so that build-up takes nitrate to the middle
+// of what it can be at that aim.
+pub fn paced_change(schedule: Schedule, changes: Int) -> Shares? {
+  aim = try aim_within(schedule, changes)
+  (target, mixed) = (schedule.tank.targets.nitrate, water_at(schedule, aim).nitrate)
+  size = Pacing(schedule, changes)
+    .first_share(aim.kept(), F64(target.min) - mixed, F64(target.max) - mixed)
+  aim * (size / (aim.tap + aim.purified))
+}
+
+// The shares of one change that meets the targets once it's been made this many times. Build-up
+// bends the region of those, so this tries a spread of sizes, and takes the middle one that works.
+pub fn equal_change(schedule: Schedule, times: Int) -> Shares? {
+  kept = targets_within(schedule, times, leeway: 0).corners.map(shares => max(shares.kept(), 0))
+  smallest = 1 - (try kept.max()).pow(1 / F64(times))
+  largest = min(1 - (try kept.min()).pow(1 / F64(times)), schedule.tank.largest_share())
+
+  sizes = List.filled_by(size_steps + 1, step => {
+    largest - (largest - smallest) * F64(step) / F64(size_steps)
+  })
+
+  found =
+    sizes.filter(size => size > 0).filter_map(size => change_of_size(schedule, times, size, 0))
+  found.get((found.size - 1) / 2)
+}
+
 pub fn full_change(schedule: Schedule, times: Int) -> Shares? {
-  (most, minimum) = (most_replaced_by(schedule, times), F64(schedule.tank.targets.hardness.min))
-  to_first = largest_share(schedule) / most
+  change_of_size(schedule, times, schedule.tank.largest_share(), rounding)
+}
+
+// The shares of one change that replaces this much of the tank, and safely meets the targets once
+// it's been made this many times. The mixes that do so lie on a line, and this is halfway along it.
+// So if any mix in hundredths of a litre does, the nearest one to this does.
+fn change_of_size(schedule: Schedule, times: Int, size: F64, leeway: F64) -> Shares? {
+  (most, minimum) = (replaced_by(size, times), F64(schedule.tank.targets.hardness.min))
+  to_first = size / most
+  left = Line { fixed: Pacing(schedule, times).left_by_equal(size), per_kept: 0 }
   every_mix = Region {
     corners: [Shares { tap: most, purified: 0 }, Shares { tap: 0, purified: most }],
   }
 
-  line = every_mix.meeting_targets(schedule, rounding)
-    .clipped(shares => water_at(schedule, shares * to_first).hardness - minimum + rounding)
+  line = every_mix.meeting_nitrate(schedule, leeway, left, left)
+    .meeting_hardness(schedule, leeway)
+    .clipped(shares => water_at(schedule, shares * to_first).hardness - minimum + leeway)
 
   least_tap = try line.corners.min_by(shares => shares.tap)
   most_tap = try line.corners.max_by(shares => shares.tap)
   (least_tap + most_tap) / 2 * to_first
 }
 
-// The shares that meet the targets, however many changes they take.
+// The shares that meet the targets if nothing builds up, however many changes they take.
 pub fn targets_ever(schedule: Schedule) -> Region {
   replacing(1).meeting_targets(schedule, rounding)
 }
@@ -59,7 +128,7 @@ pub fn targets_ever(schedule: Schedule) -> Region {
 // Shares that one change can bring about, and that lift hardness into its range. It only counts on
 // the rounding if it has to.
 pub fn lifts(schedule: Schedule) -> Region {
-  one_change = replacing(largest_share(schedule))
+  one_change = replacing(schedule.tank.largest_share())
   exactly = one_change.meeting_hardness(schedule, leeway: 0)
   if exactly.is_empty() { one_change.meeting_hardness(schedule, rounding) } else { exactly }
 }
@@ -76,20 +145,29 @@ pub fn Region.middle(self) -> Shares? {
 
 pub fn Region.is_empty(self) -> Bool { @corners.is_empty() }
 
-fn largest_share(schedule: Schedule) -> F64 {
-  F64(schedule.tank.largest_change()) / F64(schedule.tank.litres)
+fn most_replaced_by(schedule: Schedule, changes: Int) -> F64 {
+  replaced_by(schedule.tank.largest_share(), changes)
 }
 
-fn most_replaced_by(schedule: Schedule, changes: Int) -> F64 {
-  1 - (1 - largest_share(schedule)).pow(F64(changes))
-}
+fn replaced_by(size: F64, changes: Int) -> F64 { 1 - (1 - size).pow(F64(changes)) }
 
 // Each end of each range is moved outward by `leeway`.
 fn Region.meeting_targets(self, schedule: Schedule, leeway: F64) -> Region {
+  nothing = Line { fixed: 0, per_kept: 0 }
+  @meeting_nitrate(schedule, leeway, nothing, nothing).meeting_hardness(schedule, leeway)
+}
+
+// Anything from `least` to `most` may be left of what builds up on the way.
+fn Region.meeting_nitrate(
+  self,
+  schedule: Schedule,
+  leeway: F64,
+  least: Line,
+  most: Line,
+) -> Region {
   target = schedule.tank.targets.nitrate
-  @clipped(shares => water_at(schedule, shares).nitrate - F64(target.min) + leeway)
-    .clipped(shares => F64(target.max) - water_at(schedule, shares).nitrate + leeway)
-    .meeting_hardness(schedule, leeway)
+  @clipped(shares => nitrate_at(schedule, shares, most) - F64(target.min) + leeway)
+    .clipped(shares => F64(target.max) - nitrate_at(schedule, shares, least) + leeway)
 }
 
 fn Region.meeting_hardness(self, schedule: Schedule, leeway: F64) -> Region {
@@ -109,8 +187,12 @@ fn replacing(most: F64) -> Region {
   }
 }
 
+fn nitrate_at(schedule: Schedule, shares: Shares, left: Line) -> F64 {
+  water_at(schedule, shares).nitrate + left.at(shares.kept())
+}
+
 fn water_at(schedule: Schedule, shares: Shares) -> Water {
-  schedule.water_before_next() * (1 - shares.tap - shares.purified)
+  schedule.water_before_next() * shares.kept()
     + schedule.tank.tap.water() * shares.tap
     + schedule.tank.purified.water() * shares.purified
 }

@@ -31,6 +31,8 @@ pub fn Tank.largest_change(self) -> Litres {
   Volume.units(@litres.units * @max_change_fraction.units / 10_000)
 }
 
+pub fn Tank.largest_share(self) -> F64 { F64(@largest_change()) / F64(@litres) }
+
 pub fn Tank.has_build_up(self) -> Bool { @nitrate_per_day > 0 }
 
 // The nitrate that the livestock makes in this many days.
