@@ -194,6 +194,14 @@ test "it's seldom missed even after a long plan of any mixes, in a tank of under
   expect count_misses(plans) <= 14
 }
 
+// Such a tank is told to wait, though small changes would also pass the time.
+fn only_lacks_nitrate(known: Known) -> Bool {
+  Tank { readings, targets: wanted, nitrate_per_day, .. } = known.tank
+  readings.nitrate.units + nitrate_per_day.units * known.timing.days_to_first
+      < wanted.nitrate.min.units
+    and wanted.hardness.min <= readings.hardness <= wanted.hardness.max
+}
+
 // Every tenth is a long one.
 fn plans_with_build_up(style: Style, margin: Int, count: Int) -> List<Known> {
   var rng = random.new(9), found = List<Known>()
@@ -208,7 +216,7 @@ fn plans_with_build_up(style: Style, margin: Int, count: Int) -> List<Known> {
     found.push(known_plan(edit rng, some_volume(edit rng), share, changes, style, margin, build_up))
   }
 
-  found
+  found.filter(known => not only_lacks_nitrate(known))
 }
 
 // Build-up can take nitrate so high that a hundredth of a litre steps right over its range.
@@ -225,7 +233,7 @@ test "where a plan with build-up is known, the planner's has no more changes" {
     expect planner.plan(known.tank, known.timing).changes.size <= known.changes
   }
 
-  expect wide.size > 1_900 and count_misses(plans.filter(has_narrow_range)) <= 1
+  expect wide.size > 1_400 and count_misses(plans.filter(has_narrow_range)) <= 1
 }
 
 test "with build-up, a range whose ends are equal is seldom missed, and never called unreachable" {

@@ -8,7 +8,7 @@ import ./calendar { Timing }
 import ./reach
 import ./schedule { Recipe, Schedule, is_near, water_after }
 import ./tank { Tank }
-import ./water { Litres, Volume, highest_reading }
+import ./water { Litres, Readings, Volume, highest_reading }
 
 pub const max_changes = 365
 
@@ -22,6 +22,7 @@ pub type Refusal =
   | out_of_reach
   | too_many_changes
   | no_plan_found
+  | wait_for_nitrate(days: Int)
   | cannot_keep_up
 
 pub fn plan(tank: Tank, timing: Timing = Timing {}) -> Schedule {
@@ -30,6 +31,9 @@ pub fn plan(tank: Tank, timing: Timing = Timing {}) -> Schedule {
   spec is_in_range = tank.targets.nitrate.min.units
       <= first_nitrate
       <= tank.targets.nitrate.max.units
+    and tank.targets.hardness.min <= tank.readings.hardness <= tank.targets.hardness.max
+  spec should_wait = tank.nitrate_per_day > 0
+    and first_nitrate < tank.targets.nitrate.min.units
     and tank.targets.hardness.min <= tank.readings.hardness <= tank.targets.hardness.max
 
   claim if succeeds { result.tank == tank and result.timing == timing }
@@ -54,38 +58,120 @@ pub fn plan(tank: Tank, timing: Timing = Timing {}) -> Schedule {
   // A tank that's in range on the first day is left alone.
   claim if is_in_range { succeeds and result.changes.is_empty() }
 
+  // One that only lacks nitrate which is building up is told to wait, and no other is. The days are
+  // the fewest that bring nitrate to its minimum.
+  claim (fails Refusal.wait_for_nitrate(_)) == should_wait
+  claim if fails Refusal.wait_for_nitrate(days) {
+    first_nitrate + tank.nitrate_per_day.units * (days - 1)
+      < tank.targets.nitrate.min.units
+      <= first_nitrate + tank.nitrate_per_day.units * days
+  }
+
   // Any other is told that it's too small just when it tolerates under a hundredth of a litre.
-  claim if not is_in_range {
+  claim if not is_in_range and not should_wait {
     (fails Refusal.tank_too_small) == (tank.litres.units * tank.max_change_fraction.units < 10_000)
   }
 
-  if tank.nitrate_after(timing.days_to_first) > highest_reading {
-    fail if tank.largest_change() == 0 { Refusal.tank_too_small } else { Refusal.cannot_keep_up }
+  if days_to_wait(tank, timing) is some(days) { fail Refusal.wait_for_nitrate(days) }
+
+  found = caught_up(tank, timing)
+  proof found.drift_is_small()
+  found
+}
+
+// For a tank that only lacks nitrate on the first day, how many more days it takes to build up.
+fn days_to_wait(tank: Tank, timing: Timing) -> Int? {
+  lacking = tank.targets.nitrate.min - tank.nitrate_after(timing.days_to_first)
+  if tank.has_build_up()
+      and lacking > 0
+      and tank.targets.hardness.min <= tank.readings.hardness <= tank.targets.hardness.max {
+    return lacking.units.ceil_div(tank.nitrate_per_day.units)
   }
+
+  none
+}
+
+fn caught_up(tank: Tank, timing: Timing) -> Schedule {
+  claim if succeeds { result.tank == tank and result.timing == timing }
+  claim if succeeds { result.is_on_target() and result.changes.size <= max_changes }
+
+  first = tank.readings_after(timing.days_to_first)
+  if first is some(readings) and tank.targets.are_met_by(readings) { return Schedule(tank, timing) }
+  if tank.largest_change() == 0 { fail Refusal.tank_too_small }
+  if first is none { fail refusal_with_build_up(tank, timing) }
 
   start = Schedule(tank, timing)
-  if start.is_on_target() { return start }
-  if tank.largest_change() == 0 { fail Refusal.tank_too_small }
-  is_still = not tank.has_build_up()
-  if is_still and reach.targets_ever(start).is_empty() { fail Refusal.out_of_reach }
-  if tank.starts_too_soft() and reach.lifts(start).is_empty() { fail Refusal.too_soft }
-  if is_still and reach.targets_within(start, max_changes).is_empty() {
-    fail Refusal.too_many_changes
+  if not tank.has_build_up() and obstacle(start) is some(refusal) { fail refusal }
+  if shortest(start) is some(found) { return found }
+
+  is_ruled_out = tank.has_build_up() and (may_pass_highest(start) or not is_in_reach(start))
+  fail if is_ruled_out { refusal_with_build_up(tank, timing) } else { Refusal.no_plan_found }
+}
+
+// What rules out any plan for a tank that has no build-up.
+fn obstacle(start: Schedule) -> Refusal? {
+  if reach.targets_ever(start).is_empty() { return :out_of_reach }
+  if start.tank.starts_too_soft() and reach.lifts(start).is_empty() { return :too_soft }
+  if reach.targets_within(start, max_changes).is_empty() { return :too_many_changes }
+
+  none
+}
+
+// With build-up, what's in reach of some changes may be out of reach of more, so each count is
+// tried.
+fn is_in_reach(start: Schedule) -> Bool {
+  starts = if start.tank.starts_too_soft() { lifted_starts(start) } else { List.filled(1, start) }
+  for from in starts {
+    for count in 1..=max_changes - from.changes.size {
+      if not reach.targets_within(from, count).is_empty() { return true }
+    }
   }
 
+  false
+}
+
+// Whether nitrate could pass the highest reading between two changes, which reach.stet overlooks.
+fn may_pass_highest(start: Schedule) -> Bool {
+  tank = start.tank
+  [
+    start.final_readings().nitrate,
+    tank.tap.nitrate,
+    tank.purified.nitrate,
+    tank.targets.nitrate.max,
+  ].any(level => level + tank.build_up(start.timing.days_between) > highest_reading)
+}
+
+// Build-up is to blame if the tank would have a plan without it, from its readings or its first
+// day.
+fn refusal_with_build_up(tank: Tank, timing: Timing) -> Refusal {
+  as_tested = refusal_without_build_up(tank, tank.readings) else return :cannot_keep_up
+  first = tank.readings_after(timing.days_to_first) else return as_tested
+  if refusal_without_build_up(tank, first) is none { :cannot_keep_up } else { as_tested }
+}
+
+fn refusal_without_build_up(tank: Tank, readings: Readings) -> Refusal? {
+  start = Schedule(Tank { ..tank, readings, nitrate_per_day: 0 })
+  if start.is_on_target() { return none }
+  if obstacle(start) is some(refusal) { return refusal }
+
+  if shortest(start) is none { :no_plan_found } else { none }
+}
+
+// The shortest plan that's found, with or without a first change of its own to lift the tank.
+fn shortest(start: Schedule) -> Schedule? {
+  require start.changes.is_empty()
+
+  claim if result is some(done) { is_plan_for(start, done) }
+
   var best = completed(start)
-  for recipe in lifting_recipes(start) {
+  for lifted in lifted_starts(start) {
     invariant if best is some(done) { is_plan_for(start, done) }
 
-    var lifted = copy start
-    if not lifted.add(recipe) { continue }
     done = completed(lifted) else continue
     if best is not some(other) or done.changes.size < other.changes.size { best = done }
   }
 
-  found = best else fail Refusal.no_plan_found
-  proof found.drift_is_small()
-  found
+  best
 }
 
 spec fn is_plan_for(start: Schedule, schedule: Schedule) -> Bool {
@@ -96,16 +182,24 @@ spec fn is_plan_for(start: Schedule, schedule: Schedule) -> Bool {
 }
 
 // For a tank that starts too soft, a spread of first changes that each lift it into range.
-fn lifting_recipes(start: Schedule) -> List<Recipe> {
+fn lifted_starts(start: Schedule) -> List<Schedule> {
+  claim every lifted in result {
+    lifted.tank == start.tank
+      and lifted.timing == start.timing
+      and lifted.changes.size == start.changes.size + 1
+  }
+
   if not start.tank.starts_too_soft() { return [] }
 
   region = reach.lifts(start)
   middle = region.middle() else return []
   ([middle] + region.corners).filter_map(shares => {
-    recipes_near(start.tank, shares).first_where(recipe => {
-      var trial = copy start
-      trial.add(recipe)
-    })
+    for recipe in recipes_near(start.tank, shares) {
+      var lifted = copy start
+      if lifted.add(recipe) { return some(lifted) }
+    }
+
+    none
   })
 }
 

@@ -219,3 +219,40 @@ test "build-up can supply nitrate that neither water has" {
   // A quarter has to go, which leaves 1.875 on the first day. Then it rises 1.5 between changes.
   expect plan(Tank { ..tank, nitrate_per_day: 0.5 }, every_three_days()).changes.size == 4
 }
+
+test "waiting for nitrate comes before any other refusal" {
+  low = Tank {
+    ..planted_tank(),
+    readings: Readings { nitrate: 2, hardness: 8 },
+    nitrate_per_day: 0.5,
+  }
+
+  expect plan(low, every_three_days()) fails :wait_for_nitrate(5)
+  expect plan(Tank { ..low, litres: 0.03 }, every_three_days()) fails :wait_for_nitrate(5)
+  expect plan(Tank { ..low, nitrate_per_day: 0.49 }, every_three_days()) fails :wait_for_nitrate(6)
+  expect plan(Tank { ..low, nitrate_per_day: 0 }).is_on_target()
+}
+
+test "build-up is only blamed when the tank would have a plan without it" {
+  (tank, timing) = (Tank { ..planted_tank(), nitrate_per_day: 3 }, every_three_days())
+  expect plan(tank, timing) fails :cannot_keep_up
+  expect plan(Tank { ..tank, targets: targets((0, 5), (14, 16)) }, timing) fails :out_of_reach
+  expect plan(Tank { ..tank, targets: targets((0, 99), (14, 16)) }, timing) fails :too_soft
+  expect plan(Tank { ..tank, max_change_fraction: 0.001 }, timing) fails :too_many_changes
+  expect plan(Tank { ..tank, litres: 0.03 }, timing) fails :tank_too_small
+  tiny = Tank { ..tank, litres: 0.04, targets: targets((35, 36), (6, 12)), nitrate_per_day: 0.01 }
+  expect plan(tiny, timing) fails :no_plan_found
+}
+
+test "a plan that would take nitrate past the highest reading can't keep up" {
+  // Hardness takes three changes. The last would start from about 120,000.
+  tank = Tank { ..planted_tank(), targets: targets((0, 100_000), (0, 5.5)) }
+  expect plan(Tank { ..tank, nitrate_per_day: 40_000 }, Timing { days_to_first: 1 }).changes.size
+    == 3
+  for days_to_first in [1, 2] {
+    expect plan(
+      Tank { ..tank, nitrate_per_day: 52_000 },
+      Timing { days_to_first },
+    ) fails :cannot_keep_up
+  }
+}

@@ -1,9 +1,10 @@
 // A refusal tells the keeper what to change, so its reason has to be true. This works out the
 // reason another way than reach.stet does, and compares the two on many tanks.
 import random
+import ./calendar { Timing }
 import ./examples { some_readings, targets }
 import ./planner { Refusal }
-import ./tank { Share, Tank, Target }
+import ./tank { Share, Tank, Target, Targets }
 import ./water { Concentration, Reading, Readings, Volume }
 
 // Nitrate and hardness.
@@ -78,8 +79,8 @@ fn some_tank(edit rng: random.Rng) -> Tank {
   }
 }
 
-fn refusal_of(tank: Tank) -> Refusal? {
-  _ = planner.plan(tank) catch refusal { return refusal }
+fn refusal_of(tank: Tank, timing: Timing = Timing {}) -> Refusal? {
+  _ = planner.plan(tank, timing) catch refusal { return refusal }
   none
 }
 
@@ -100,4 +101,32 @@ test "each reason is given when it's true, and only then" {
 
   // That's every refusal that doesn't need build-up, and a plan.
   expect seen.size == 6
+}
+
+// known_plans.tests shows that no tank with a plan is told that there's none.
+test "with build-up, a tank with no plan is told what rules it out" {
+  set_time_limit(120s)
+  var rng = random.new(11), blamed = 0
+  for _ in 0..3_000 {
+    still = some_tank(edit rng)
+    tank = Tank { ..still, nitrate_per_day: Concentration.units(1 + rng.below(300)) }
+    timing = Timing { days_to_first: 0, days_between: 1 + rng.below(7) }
+    Targets { nitrate, hardness } = tank.targets
+    should_wait =
+      tank.readings.nitrate < nitrate.min and hardness.min <= tank.readings.hardness <= hardness.max
+
+    given = refusal_of(tank, timing)
+    expect (given is some(:wait_for_nitrate(_))) == should_wait
+    match (given else continue) {
+      :wait_for_nitrate(_) => {}
+      :no_plan_found => expect tank.litres <= 5
+      :cannot_keep_up => {
+        expect true_reason(still) is none
+        blamed += 1
+      }
+      else => expect given == true_reason(still)
+    }
+  }
+
+  expect blamed > 100
 }

@@ -43,4 +43,9 @@ pub fn Tank.build_up(self, days: Days) -> Concentration {
 // Its nitrate this many days after its readings, if no water is changed.
 pub fn Tank.nitrate_after(self, days: Days) -> Concentration { @readings.nitrate + @build_up(days) }
 
+// Its readings then, or none if nitrate has passed the highest.
+pub fn Tank.readings_after(self, days: Days) -> Readings? {
+  Readings { ..@readings, nitrate: try Reading.of(@nitrate_after(days)) }
+}
+
 pub fn Tank.starts_too_soft(self) -> Bool { @readings.hardness < @targets.hardness.min }

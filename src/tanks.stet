@@ -121,10 +121,7 @@ fn TankForm.planned(self, now: Moment) -> Proposal {
     timing = days.timing()
   }
 
-  schedule = planner.plan(tank, timing) catch refusal {
-    fail error.new(422, explanation(refusal), code: "{refusal}")
-  }
-
+  schedule = planner.plan(tank, timing) catch refusal { fail error_for(refusal) }
   :planned(schedule, days)
 }
 
@@ -135,16 +132,41 @@ fn Proposal.plan(self, id: Str, name: Str) -> Plan {
   }
 }
 
-fn explanation(refusal: Refusal) -> error.Sentence {
+fn error_for(refusal: Refusal) -> error.Error {
   match refusal {
-    :tank_too_small => "The largest change that's tolerated is under a hundredth of a litre."
-    :too_soft =>
-      "The tank is below the hardness minimum, and one tolerated change can't lift it there."
-    :out_of_reach => "No mix of these waters brings both nitrate and hardness into range."
-    :too_many_changes => "Reaching the targets would take over {planner.max_changes} changes."
-    :no_plan_found => "No safe plan was found that ends inside both ranges. Try wider ones."
-    :cannot_keep_up => "Nitrate builds up too fast for these changes to reach both ranges."
+    :tank_too_small => no_plan(
+      "tank_too_small",
+      "The largest change that's tolerated is under a hundredth of a litre.",
+    )
+    :too_soft => no_plan(
+      "too_soft",
+      "The tank is below the hardness minimum, and one tolerated change can't lift it there.",
+    )
+    :out_of_reach =>
+      no_plan("out_of_reach", "No mix of these waters brings both nitrate and hardness into range.")
+    :too_many_changes => no_plan(
+      "too_many_changes",
+      "Reaching the targets would take over {planner.max_changes} changes.",
+    )
+    :no_plan_found => no_plan(
+      "no_plan_found",
+      "No safe plan was found that ends inside both ranges. Try wider ones.",
+    )
+    :wait_for_nitrate(days) => no_plan(
+      "wait_for_nitrate",
+      "Nitrate is too low on the first day, and needs another {in_days(days)} to reach its minimum.",
+    )
+    :cannot_keep_up => no_plan(
+      "cannot_keep_up",
+      "Nitrate builds up too fast for these changes to reach both ranges.",
+    )
   }
+}
+
+fn no_plan(code: error.Sentence, why: error.Sentence) -> error.Error { error.new(422, why, code) }
+
+fn in_days(count: Int) -> error.Sentence {
+  if count == 1 { "1 day" } else { "{count} days" }
 }
 
 fn TankForm.calendar(self, now: Moment) -> Calendar {

@@ -157,12 +157,26 @@ test "a tank with no plan isn't saved, and its keeper is told why" {
       ("0.25", "0.001", "too_many_changes"),
       (`"litres":200`, `"litres":0.03`, "tank_too_small"),
       (`"litres"`, `"nitrate_per_day":100000,"tested_on":"0000-01-01","litres"`, "cannot_keep_up"),
+      (`"litres"`, `"nitrate_per_day":3,"days_between":3,"litres"`, "cannot_keep_up"),
     ] {
       refused = ann.post("/tanks", planted.replace(good, bad))
       expect refused.status() == 422 and refused.text_at("error") == code
     }
 
     expect stored_rows("tanks").is_empty()
+  })
+}
+
+test "a tank that only lacks nitrate is told how long to wait" {
+  with_server(() => {
+    ann = sign_up("ann")
+    for (nitrate, wait) in [("2", "5 days"), ("4.49", "1 day")] {
+      body =
+        planted_with(`"nitrate_per_day":0.5`).replace(`40,"hardness":12`, nitrate + `,"hardness":8`)
+      refused = ann.post("/tanks", body)
+      expect refused.status() == 422 and refused.text_at("error") == "wait_for_nitrate"
+      expect refused.text_at("message").contains("needs another {wait} to reach its minimum")
+    }
   })
 }
 
