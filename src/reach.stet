@@ -7,8 +7,10 @@
 //
 // With build-up, the same shares give a span of nitrate levels (pacing.stet). Its ends are made of
 // straight pieces, so the polygon only has more sides.
+import ./calendar { DaysBetween }
 import ./pacing { Line, Pacing }
 import ./schedule { Schedule }
+import ./tank { Tank }
 import ./water { Water }
 
 // The fractions of the tank that are new water of each kind.
@@ -131,6 +133,58 @@ pub fn lifts(schedule: Schedule) -> Region {
   one_change = replacing(schedule.tank.largest_share())
   exactly = one_change.meeting_hardness(schedule, leeway: 0)
   if exactly.is_empty() { one_change.meeting_hardness(schedule, rounding) } else { exactly }
+}
+
+// The shares of one change that holds both ranges if it's made this often for ever. It narrows the
+// ranges as far as it can, in twentieths from each end, and only counts on the rounding if it has
+// to.
+pub fn routine(tank: Tank, every_days: DaysBetween) -> Shares? {
+  rise = F64(tank.build_up(every_days))
+  barely = routines(tank, rise, Water { nitrate: rounding, hardness: rounding })
+  if barely.is_empty() { return none }
+
+  (nitrate, hardness) = (tank.targets.nitrate, tank.targets.hardness)
+  room = Water {
+    nitrate: F64(nitrate.max - nitrate.min) - rise,
+    hardness: F64(hardness.max - hardness.min),
+  }
+
+  for twentieths in reverse 0..10 {
+    region = routines(tank, rise, room * (F64(twentieths) / -20))
+    if not region.is_empty() { return region.steady_middle() }
+  }
+
+  barely.steady_middle()
+}
+
+// A routine leads to its new water's hardness. Just before a change, nitrate is above the new
+// water's by the rise over the share replaced. Multiplied by that share, each limit is linear.
+fn routines(tank: Tank, rise: F64, leeway: Water) -> Region {
+  (nitrate, hardness) = (tank.targets.nitrate, tank.targets.hardness)
+  low = Water { nitrate: F64(nitrate.min), hardness: F64(hardness.min) } - leeway
+  high = Water { nitrate: F64(nitrate.max), hardness: F64(hardness.max) } + leeway
+  replacing(tank.largest_share())
+    .clipped(shares => added_over(tank, shares, low).nitrate + rise * shares.kept())
+    .clipped(shares => -added_over(tank, shares, high).nitrate - rise)
+    .clipped(shares => added_over(tank, shares, low).hardness)
+    .clipped(shares => -added_over(tank, shares, high).hardness)
+}
+
+// How much more this new water brings than as much water at `level` would.
+fn added_over(tank: Tank, shares: Shares, level: Water) -> Water {
+  (tank.tap.water() - level) * shares.tap + (tank.purified.water() - level) * shares.purified
+}
+
+// The routine that leads to the middle of the levels that the corners lead to.
+fn Region.steady_middle(self) -> Shares {
+  var total = Shares { tap: 0, purified: 0 }, weights = 0.0
+  for corner in @corners {
+    weight = 1 / (corner.tap + corner.purified)
+    total = total + corner * weight
+    weights += weight
+  }
+
+  total / weights
 }
 
 // A point well inside the region, which leaves room for rounding and for a keeper's measuring.
