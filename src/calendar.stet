@@ -21,6 +21,9 @@ pub data Calendar is Json {
 // No two dates are further apart than this.
 pub type Days = Int where 0 <= it <= 3_652_425
 
+// The longest wait is for an upkeep change that has no catch-up before it.
+pub type DaysWaited = Int where 0 <= it <= 3_652_425 + 365
+
 // How long nitrate has to build up before each change. Where none does, the defaults will do.
 pub data Timing { days_to_first: Days = 0, days_between: DaysBetween = 1 }
 
@@ -32,17 +35,16 @@ pub fn Calendar.timing(self) -> Timing {
   }
 }
 
-// The day of a plan's change, counting the first as 0.
-pub fn Calendar.day_of(self, index: Int) -> Date {
-  @first_day.plus_days(index * @days_between) else panic("a plan ends before the year 9999")
+// The date this many days after the first day.
+pub fn Calendar.day_at(self, days: Int) -> Date {
+  @first_day.plus_days(days) else panic("a plan ends before the year 9999")
 }
 
 const reminder_time = time.TimeOfDay { hour: 8, minute: 0, second: 0, ms: 0 }
 
-// When the keeper is reminded of that change.
-pub fn Calendar.reminder_at(self, index: Int) -> Moment {
-  match zone_named(@time_zone)
-      .to_moment(zone.LocalTime { date: @day_of(index), time: reminder_time }) {
+// When the keeper is reminded of a change on that day.
+pub fn Calendar.reminder_on(self, day: Date) -> Moment {
+  match zone_named(@time_zone).to_moment(zone.LocalTime { date: day, time: reminder_time }) {
     :unique(moment) | :ambiguous(moment, _) | :skipped(_, moment) => moment
   }
 }

@@ -24,7 +24,7 @@ fn rows(plan: Plan) -> List<List<Text>> {
   var found = List<List<Text>>()
   for index, change in plan.schedule.changes {
     found.push([
-      "{plan.calendar.day_of(index)}",
+      "{plan.day_of(index)}",
       "{change.litres}",
       "{change.tap}",
       "{change.purified}",

@@ -4,7 +4,7 @@ import server/access_test { Customer }
 import server/request_search
 import server/scenarios { anonymous }
 import server/two_worlds
-import ./scenes { log_in, mailed_code, planted, sign_up, with_server }
+import ./scenes { log_in, mailed_code, planted, planted_with, sign_up, with_server }
 
 with scenarios
 
@@ -14,7 +14,10 @@ fn set_up_keeper(name: Str) -> Customer {
   expect anonymous().post("/reset", reset.finish()).status() == 204
 
   (owner, spare) = (log_in(name), log_in(name))
-  expect owner.post("/tanks", planted.replace("Planted", "{name}'s tank")).status() == 201
+  tank = planted_with(`"nitrate_per_day":0.5,"upkeep":{"every_days":7,"times":2}`)
+    .replace("Planted", "{name}'s tank")
+  id = owner.post("/tanks", tank).text_at("id")
+  expect owner.put("/tanks/{id}", tank).status() == 200
   Customer { people: [owner], leavers: [(spare, spare.new_request("POST", "/logout", ""))] }
 }
 

@@ -6,8 +6,9 @@
 // build-up, the fewest changes may have to differ in size.
 import ./calendar { Timing }
 import ./reach
+import ./routine
 import ./schedule { Recipe, Schedule, is_near, water_after }
-import ./tank { Tank }
+import ./tank { Tank, Upkeep }
 import ./water { Litres, Readings, Volume, highest_reading }
 
 pub const max_changes = 365
@@ -24,6 +25,7 @@ pub type Refusal =
   | no_plan_found
   | wait_for_nitrate(days: Int)
   | cannot_keep_up
+  | no_routine(longest_gap: Int?)
 
 pub fn plan(tank: Tank, timing: Timing = Timing {}) -> Schedule {
   spec first_nitrate =
@@ -55,8 +57,8 @@ pub fn plan(tank: Tank, timing: Timing = Timing {}) -> Schedule {
     }
   }
 
-  // A tank that's in range on the first day is left alone.
-  claim if is_in_range { succeeds and result.changes.is_empty() }
+  // A tank that's in range on the first day is left alone, unless it has upkeep.
+  claim if is_in_range and tank.upkeep is none { succeeds and result.changes.is_empty() }
 
   // One that only lacks nitrate which is building up is told to wait, and no other is. The days are
   // the fewest that bring nitrate to its minimum.
@@ -68,13 +70,18 @@ pub fn plan(tank: Tank, timing: Timing = Timing {}) -> Schedule {
   }
 
   // Any other is told that it's too small just when it tolerates under a hundredth of a litre.
-  claim if not is_in_range and not should_wait {
+  claim if not (is_in_range and tank.upkeep is none) and not should_wait {
     (fails Refusal.tank_too_small) == (tank.litres.units * tank.max_change_fraction.units < 10_000)
   }
 
   if days_to_wait(tank, timing) is some(days) { fail Refusal.wait_for_nitrate(days) }
 
-  found = caught_up(tank, timing)
+  found = if tank.upkeep is some(upkeep) {
+    kept_up(tank, timing, upkeep)
+  } else {
+    caught_up(tank, timing)
+  }
+
   proof found.drift_is_small()
   found
 }
@@ -91,12 +98,39 @@ fn days_to_wait(tank: Tank, timing: Timing) -> Int? {
   none
 }
 
+// The catch-up, and then the routine.
+fn kept_up(tank: Tank, timing: Timing, upkeep: Upkeep) -> Schedule {
+  require tank.upkeep == upkeep
+
+  if tank.largest_change() == 0 { fail Refusal.tank_too_small }
+
+  recipe = routine.find(tank, upkeep.every_days) else fail refusal_with_no_routine(tank, timing)
+  var schedule = caught_up(tank, timing)
+  if schedule.changes.size + upkeep.times > max_changes { fail Refusal.too_many_changes }
+
+  for _ in 0..upkeep.times {
+    // Only the floats' rounding, at the very end of a range, could make this fail.
+    if not schedule.add(recipe, :upkeep) { fail Refusal.no_plan_found }
+  }
+
+  schedule
+}
+
+// A refusal that has nothing to do with build-up comes first, since no other routine would mend it.
+fn refusal_with_no_routine(tank: Tank, timing: Timing) -> Refusal {
+  _ = caught_up(Tank { ..tank, upkeep: none }, timing) catch refusal {
+    if refusal is :too_soft | :out_of_reach | :too_many_changes { return refusal }
+  }
+
+  :no_routine(routine.longest_gap(tank))
+}
+
 fn caught_up(tank: Tank, timing: Timing) -> Schedule {
   claim if succeeds { result.tank == tank and result.timing == timing }
   claim if succeeds { result.is_on_target() and result.changes.size <= max_changes }
 
   first = tank.readings_after(timing.days_to_first)
-  if first is some(readings) and tank.targets.are_met_by(readings) { return Schedule(tank, timing) }
+  if first is some(readings) and tank.is_settled_at(readings) { return Schedule(tank, timing) }
   if tank.largest_change() == 0 { fail Refusal.tank_too_small }
   if first is none { fail refusal_with_build_up(tank, timing) }
 
@@ -150,7 +184,7 @@ fn refusal_with_build_up(tank: Tank, timing: Timing) -> Refusal {
 }
 
 fn refusal_without_build_up(tank: Tank, readings: Readings) -> Refusal? {
-  start = Schedule(Tank { ..tank, readings, nitrate_per_day: 0 })
+  start = Schedule(Tank { ..tank, readings, nitrate_per_day: 0, upkeep: none })
   if start.is_on_target() { return none }
   if obstacle(start) is some(refusal) { return refusal }
 

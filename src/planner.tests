@@ -150,7 +150,7 @@ test "a tank with no plan is told why" {
 }
 
 test "no tank makes the planner panic" (tank: Tank, timing: Timing) {
-  _ = plan(Tank { ..tank, nitrate_per_day: 0 }) catch _ {}
+  _ = plan(Tank { ..tank, nitrate_per_day: 0, upkeep: none }) catch _ {}
   _ = plan(tank, timing) catch _ {}
 }
 

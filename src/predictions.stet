@@ -19,7 +19,7 @@ fn weighted_mix(tank: Tank, before: Water, recipe: Recipe) -> Water {
 }
 
 // Nitrate rises by the same amount each day, and hardness doesn't drift.
-fn aged(tank: Tank, before: Water, days: Days) -> Water {
+fn aged(tank: Tank, before: Water, days: DaysWaited) -> Water {
   risen = Concentration.units(days * tank.nitrate_per_day.units)
   Water { nitrate: before.nitrate + F64(risen), hardness: before.hardness }
 }
@@ -28,7 +28,7 @@ fn aged(tank: Tank, before: Water, days: Days) -> Water {
 pub spec fn water_after(tank: Tank, timing: Timing, changes: [Change]) -> Water {
   last = changes.last() else return tank.readings.water()
   earlier = water_after(tank, timing, changes[..changes.size - 1])
-  days = if changes.size == 1 { timing.days_to_first } else { timing.days_between }
+  days = days_before(tank, timing, changes.size - 1, last.kind)
   weighted_mix(tank, aged(tank, earlier, days), last.recipe())
 }
 
@@ -55,7 +55,8 @@ fn predictions_follow(tank: Tank, timing: Timing, changes: [Change], at_end: Wat
     invariant identical(mixed, water_after(tank, timing, changes[..index]))
     invariant every earlier in 0..index { is_predicted(tank, timing, changes, earlier) }
 
-    mixed = weighted_mix(tank, aged(tank, mixed, days_before(timing, index)), change.recipe())
+    days = days_before(tank, timing, index, change.kind)
+    mixed = weighted_mix(tank, aged(tank, mixed, days), change.recipe())
     if not is_near(change.predicted.water(), mixed, 0.005_002 + drift(index + 1)) {
       prove not is_predicted(tank, timing, changes, index)
       return false

@@ -76,9 +76,9 @@ pub fn aim_within(schedule: Schedule, changes: Int) -> Shares? {
 // of what it can be at that aim.
 pub fn paced_change(schedule: Schedule, changes: Int) -> Shares? {
   aim = try aim_within(schedule, changes)
-  (target, mixed) = (schedule.tank.targets.nitrate, water_at(schedule, aim).nitrate)
-  size = Pacing(schedule, changes)
-    .first_share(aim.kept(), F64(target.min) - mixed, F64(target.max) - mixed)
+  (low, high) = nitrate_goal(schedule.tank)
+  mixed = water_at(schedule, aim).nitrate
+  size = Pacing(schedule, changes).first_share(aim.kept(), low - mixed, high - mixed)
   aim * (size / (aim.tap + aim.purified))
 }
 
@@ -219,9 +219,9 @@ fn Region.meeting_nitrate(
   least: Line,
   most: Line,
 ) -> Region {
-  target = schedule.tank.targets.nitrate
-  @clipped(shares => nitrate_at(schedule, shares, most) - F64(target.min) + leeway)
-    .clipped(shares => F64(target.max) - nitrate_at(schedule, shares, least) + leeway)
+  (low, high) = nitrate_goal(schedule.tank)
+  @clipped(shares => nitrate_at(schedule, shares, most) - low + leeway)
+    .clipped(shares => high - nitrate_at(schedule, shares, least) + leeway)
 }
 
 fn Region.meeting_hardness(self, schedule: Schedule, leeway: F64) -> Region {
@@ -239,6 +239,11 @@ fn replacing(most: F64) -> Region {
       Shares { tap: 0, purified: most },
     ],
   }
+}
+
+// Where a catch-up has to leave nitrate.
+fn nitrate_goal(tank: Tank) -> (F64, F64) {
+  (F64(tank.targets.nitrate.min), F64(tank.most_that_lasts()))
 }
 
 fn nitrate_at(schedule: Schedule, shares: Shares, left: Line) -> F64 {

@@ -62,7 +62,7 @@ fn plan_if_wanted(job: jobs.Job<ReminderMail>) -> Plan? {
   if plan.id != job.value.plan_id { return none }
 
   today = calendar.today_in(plan.calendar.time_zone, Clock.now())
-  if today > plan.calendar.day_of(job.value.index) { none } else { plan }
+  if today > plan.day_of(job.value.index) { none } else { plan }
 }
 
 fn subject(plan: Plan, index: Int) -> Text {
@@ -72,7 +72,7 @@ fn subject(plan: Plan, index: Int) -> Text {
 fn body(plan: Plan, index: Int) -> Text {
   change = plan.schedule.changes[index]
   """
-    {plan.name} is due a water change on {plan.calendar.day_of(index)}.
+    {plan.name} is due a water change on {plan.day_of(index)}.
 
     Take out {change.litres} litres, and replace them with:
     - {change.tap} litres of tap water

@@ -3,7 +3,7 @@
 part predictions, proofs/predictions
 
 import server/store
-import ./calendar { Days, Timing }
+import ./calendar { DaysWaited, Timing }
 import ./tank { Tank }
 import ./water { Concentration, Litres, Part, Readings, Water, highest_reading }
 
@@ -45,8 +45,18 @@ pub type Schedule {
 
   // Nitrate never builds up past the highest reading, by the first day or before any change.
   claim @tank.nitrate_after(@timing.days_to_first) <= 100_000
-  claim every index in 0..@changes.size {
-    nitrate_before_change(@tank, @timing, @changes, index) <= 100_000
+  claim every index, change in @changes {
+    nitrate_before_change(@tank, @timing, @changes, index, change.kind) <= 100_000
+  }
+
+  // An upkeep change finds the tank in range, and leaves it so until the next is due.
+  claim every index, change in @changes {
+    if change.kind is :upkeep {
+      @tank.targets.nitrate.min
+          <= nitrate_before_change(@tank, @timing, @changes, index, :upkeep)
+          <= @tank.targets.nitrate.max
+        and @tank.is_settled_at(change.predicted)
+    }
   }
 
   // Every prediction follows from the tank's first readings, its build-up and the changes up to it.
@@ -73,7 +83,7 @@ pub fn Schedule.final_readings(self) -> Readings {
 
 // The prediction for just before that change.
 pub fn Schedule.nitrate_before(self, index: Int) -> Concentration {
-  nitrate_before_change(@tank, @timing, @changes, index)
+  nitrate_before_change(@tank, @timing, @changes, index, @changes[index].kind)
 }
 
 // Build-up comes in whole hundredths, so adding it to a rounded prediction loses nothing.
@@ -82,28 +92,38 @@ fn nitrate_before_change(
   timing: Timing,
   changes: [Change],
   index: Int,
+  kind: Kind,
 ) -> Concentration {
   last = if index == 0 { tank.readings } else { changes[index - 1].predicted }
-  last.nitrate + tank.build_up(days_before(timing, index))
+  last.nitrate + tank.build_up(days_before(tank, timing, index, kind))
 }
 
 // The days since the change before that one, or since the readings.
-fn days_before(timing: Timing, index: Int) -> Days {
-  if index == 0 { timing.days_to_first } else { timing.days_between }
+fn days_before(tank: Tank, timing: Timing, index: Int, kind: Kind) -> DaysWaited {
+  match kind {
+    :catch_up => if index == 0 { timing.days_to_first } else { timing.days_between }
+    :upkeep => if index == 0 {
+      timing.days_to_first + tank.days_to_last()
+    } else {
+      tank.days_to_last()
+    }
+  }
 }
 
 // What the tank holds on the day of its next change.
-pub fn Schedule.water_before_next(self) -> Water {
-  built_up = @tank.build_up(days_before(@timing, @changes.size))
+pub fn Schedule.water_before_next(self, kind: Kind = :catch_up) -> Water {
+  built_up = @tank.build_up(days_before(@tank, @timing, @changes.size, kind))
   Water { ..@water, nitrate: @water.nitrate + F64(built_up) }
 }
 
-pub fn Schedule.is_on_target(self) -> Bool { @tank.targets.are_met_by(@final_readings()) }
+pub fn Schedule.is_on_target(self) -> Bool { @tank.is_settled_at(@final_readings()) }
 
 // Adds a change, or returns false if it's empty, is too large, would leave the water too soft or
-// comes after nitrate has passed the highest reading.
-pub fn Schedule.add(edit self, recipe: Recipe) -> Bool {
-  spec that_day = aged(old @tank, old @water, days_before(old @timing, (old @changes).size))
+// comes after nitrate has passed the highest reading. Upkeep also has to find the schedule on
+// target, and leave it so.
+pub fn Schedule.add(edit self, recipe: Recipe, kind: Kind = :catch_up) -> Bool {
+  spec that_day =
+    aged(old @tank, old @water, days_before(old @tank, old @timing, (old @changes).size, kind))
   spec expected = weighted_mix(old @tank, that_day, recipe)
 
   claim @tank == old @tank and @timing == old @timing
@@ -116,9 +136,12 @@ pub fn Schedule.add(edit self, recipe: Recipe) -> Bool {
           tap: recipe.tap,
           purified: recipe.purified,
           predicted: @water.rounded(),
+          kind,
         },
       ]
   }
+
+  claim if result and kind is :upkeep { (old self).is_on_target() and @is_on_target() }
 
   // The tank then holds the mix, and the prediction is that to the nearest hundredth.
   claim if result {
@@ -135,14 +158,16 @@ pub fn Schedule.add(edit self, recipe: Recipe) -> Bool {
   if not (0 < tap + purified <= @tank.largest_change()) { return false }
   litres: Litres = tap + purified
 
-  before = @water_before_next()
-  if @nitrate_before(@changes.size) > highest_reading or not is_ordinary(before) { return false }
+  before = @water_before_next(kind)
+  shown_before = nitrate_before_change(@tank, @timing, @changes, @changes.size, kind)
+  if shown_before > highest_reading or not is_ordinary(before) { return false }
 
   mixed = after_change(@tank, before, recipe)
   predicted = mixed.rounded()
   if predicted.hardness < @tank.targets.hardness.min { return false }
+  if kind is :upkeep and not (@is_on_target() and @tank.is_settled_at(predicted)) { return false }
 
-  change = Change { litres, tap, purified, predicted }
+  change = Change { litres, tap, purified, predicted, kind }
   proof one_more_follows(@tank, @timing, @changes, @water, change, mixed)
   @changes.push(change)
   @water = mixed

@@ -1,4 +1,5 @@
 import ./examples { planted_tank }
+import ./tank { Upkeep }
 
 test "each prediction is the mix of what's left and what's added" {
   var schedule = Schedule(planted_tank())
@@ -48,6 +49,25 @@ test "nitrate may build up to the highest reading, and no further" {
   }
 }
 
+test "an upkeep change has to find the tank in range, and leave it so until the next" {
+  tank = Tank {
+    ..planted_tank(),
+    readings: Readings { nitrate: 16.5, hardness: 8 },
+    nitrate_per_day: 0.5,
+    upkeep: Upkeep { every_days: 7, times: 1 },
+  }
+
+  var late = Schedule(tank, Timing { days_to_first: 1 })
+  expect not late.add(Recipe { tap: 20, purified: 30 }, :upkeep)
+
+  // It starts from 20. These would leave nitrate at 17, and hardness at 9.12.
+  var schedule = Schedule(tank)
+  expect not schedule.add(Recipe { tap: 0, purified: 30 }, :upkeep)
+  expect not schedule.add(Recipe { tap: 39, purified: 11 }, :upkeep)
+  expect schedule.add(Recipe { tap: 0, purified: 35 }, :upkeep)
+  expect schedule.nitrate_before(0) == 20 and schedule.final_readings().nitrate == 16.5
+}
+
 test "a change may be as large as the livestock tolerates, and no larger" {
   // A quarter of this tank is 49.9975 litres.
   var schedule = Schedule(Tank { ..planted_tank(), litres: 199.99 })
@@ -72,14 +92,18 @@ test "changes that are each too small to show still add up" {
   expect schedule.final_readings() == Readings { nitrate: 39.6, hardness: 11.88 }
 }
 
-test "no tank or recipe makes a change panic" (tank: Tank, timing: Timing, recipes: List<Recipe>) {
+test "no tank or recipe makes a change panic" (
+  tank: Tank,
+  timing: Timing,
+  recipes: List<(Recipe, Kind)>,
+) {
   var schedule = if tank.nitrate_after(timing.days_to_first) <= highest_reading {
     Schedule(tank, timing)
   } else {
     Schedule(tank)
   }
 
-  for recipe in recipes { _ = schedule.add(recipe) }
+  for (recipe, kind) in recipes { _ = schedule.add(recipe, kind) }
 }
 
 // The proofs would still pass if this rule allowed too much.

@@ -2,6 +2,7 @@
 part reminder_rule
 
 import json { Json }
+import time { Date }
 import server/private_rows { Private }
 import server/saved_state { Tx }
 import server/store
@@ -18,6 +19,17 @@ pub type TankName = Text
 
 // Each new plan for a tank has a new id.
 pub data Plan { id: Text, name: Text, schedule: Schedule, calendar: Calendar }
+
+// The day of a change, counting the first as 0.
+pub fn Plan.day_of(self, index: Int) -> Date {
+  catch_ups = @schedule.changes.count(change => change.kind is :catch_up)
+  if index < catch_ups { return @calendar.day_at(index * @calendar.days_between) }
+
+  last_catch_up = if catch_ups == 0 { 0 } else { (catch_ups - 1) * @calendar.days_between }
+  @calendar.day_at(last_catch_up + (index + 1 - catch_ups) * @schedule.tank.days_to_last())
+}
+
+pub fn Plan.reminder_at(self, index: Int) -> Moment { @calendar.reminder_on(@day_of(index)) }
 
 // The keeper, the tank's id, and the index of the change in its schedule.
 pub type ReminderKey = (Text, Text, Int)
@@ -64,7 +76,7 @@ pub fn State.save_plan(edit self, key: (Text, Text), plan: Plan) {
   // Each is due when its own change's day says.
   claim every other: ReminderKey {
     if (other.0, other.1) == key and @reminders.row(other) is some(saved) {
-      saved.due == plan.calendar.reminder_at(other.2)
+      saved.due == plan.reminder_at(other.2)
     }
   }
 
@@ -78,7 +90,7 @@ pub fn State.save_plan(edit self, key: (Text, Text), plan: Plan) {
       } else if 0 <= other.2 < index {
         @reminders.row(other) is some(saved)
           and saved.plan_id == plan.id
-          and saved.due == plan.calendar.reminder_at(other.2)
+          and saved.due == plan.reminder_at(other.2)
       } else {
         @reminders.row(other) is none
       }
@@ -86,7 +98,7 @@ pub fn State.save_plan(edit self, key: (Text, Text), plan: Plan) {
 
     @reminders.insert((keeper, tank_id, index), Reminder {
       plan_id: plan.id,
-      due: plan.calendar.reminder_at(index),
+      due: plan.reminder_at(index),
     })
   }
 }

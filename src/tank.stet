@@ -1,6 +1,6 @@
 // What a keeper tells the planner about a tank.
 import json { Json }
-import ./calendar { Days }
+import ./calendar { DaysWaited, DaysBetween }
 import ./water { Concentration, Litres, Reading, Readings, Volume }
 
 pub type Share = Decimal(4)
@@ -16,6 +16,11 @@ pub fn Targets.are_met_by(self, readings: Readings) -> Bool {
     and @hardness.min <= readings.hardness <= @hardness.max
 }
 
+pub type Times = Int where 1 <= it <= 365
+
+// The changes that follow the catch-up.
+pub data Upkeep is Json { every_days: DaysBetween, times: Times }
+
 pub data Tank is Json {
   litres: Litres,
   max_change_fraction: Fraction,  // The most that the livestock tolerates changing at once.
@@ -24,7 +29,10 @@ pub data Tank is Json {
   purified: Readings,
   targets: Targets,
   nitrate_per_day: Reading = 0,
-} where litres > 0, "litres has to be above 0"
+  upkeep: Upkeep? = none,
+}
+  where litres > 0, "litres has to be above 0",
+    upkeep is none or nitrate_per_day > 0, "upkeep needs nitrate_per_day above 0"
 
 // The most that may be changed at once, rounded down to a hundredth of a litre.
 pub fn Tank.largest_change(self) -> Litres {
@@ -36,16 +44,31 @@ pub fn Tank.largest_share(self) -> F64 { F64(@largest_change()) / F64(@litres) }
 pub fn Tank.has_build_up(self) -> Bool { @nitrate_per_day > 0 }
 
 // The nitrate that the livestock makes in this many days.
-pub fn Tank.build_up(self, days: Days) -> Concentration {
+pub fn Tank.build_up(self, days: DaysWaited) -> Concentration {
   Concentration.units(@nitrate_per_day.units * days)
 }
 
 // Its nitrate this many days after its readings, if no water is changed.
-pub fn Tank.nitrate_after(self, days: Days) -> Concentration { @readings.nitrate + @build_up(days) }
+pub fn Tank.nitrate_after(self, days: DaysWaited) -> Concentration {
+  @readings.nitrate + @build_up(days)
+}
 
 // Its readings then, or none if nitrate has passed the highest.
-pub fn Tank.readings_after(self, days: Days) -> Readings? {
+pub fn Tank.readings_after(self, days: DaysWaited) -> Readings? {
   Readings { ..@readings, nitrate: try Reading.of(@nitrate_after(days)) }
+}
+
+// For how many days a change has to leave the tank in range.
+pub fn Tank.days_to_last(self) -> DaysWaited { @upkeep?.every_days else 0 }
+
+// The most nitrate that lasts that long. It can be below the minimum.
+pub fn Tank.most_that_lasts(self) -> Concentration {
+  @targets.nitrate.max - @build_up(@days_to_last())
+}
+
+// Whether these readings are in range, and stay so until the next upkeep change, if there's upkeep.
+pub fn Tank.is_settled_at(self, readings: Readings) -> Bool {
+  @targets.are_met_by(readings) and readings.nitrate <= @most_that_lasts()
 }
 
 pub fn Tank.starts_too_soft(self) -> Bool { @readings.hardness < @targets.hardness.min }

@@ -160,6 +160,12 @@ fn error_for(refusal: Refusal) -> error.Error {
       "cannot_keep_up",
       "Nitrate builds up too fast for these changes to reach both ranges.",
     )
+    :no_routine(some(days)) => no_plan(
+      "cannot_keep_up",
+      "No routine can hold both ranges at this every_days. The longest that one could is {in_days(days)}.",
+    )
+    :no_routine(none) =>
+      no_plan("cannot_keep_up", "No routine can hold both ranges. There's none for any every_days.")
   }
 }
 
@@ -190,7 +196,7 @@ fn response_for(id: Str, plan: Plan) -> TankResponse {
   var changes = List<ChangeResponse>()
   for index, change in plan.schedule.changes {
     changes.push(ChangeResponse {
-      day: plan.calendar.day_of(index),
+      day: plan.day_of(index),
       litres: change.litres,
       tap_litres: change.tap,
       purified_litres: change.purified,

@@ -66,7 +66,7 @@ proof fn one_more_follows(
   change: Change,
   after: Water,
 ) {
-  spec days = days_before(timing, changes.size)
+  spec days = days_before(tank, timing, changes.size, change.kind)
 
   require changes.size <= 1 << 48, change.tap + change.purified <= tank.litres
   require is_ordinary(before), is_ordinary(aged(tank, before, days)), is_ordinary(after)

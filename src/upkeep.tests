@@ -1,0 +1,151 @@
+// Upkeep as a keeper sees it. Readings are from 2027-03-01, and the first day is the 2nd.
+import json
+import time { Date }
+import server/scenarios { Reply, checkpoint, day, last_as_reply, move_clock, stored_rows, wait }
+import ./scenes { planted, planted_with, sign_up, with_server }
+
+with scenarios
+
+// The planted tank, making 0.5 of nitrate a day.
+fn with_upkeep(every_days: Int, times: Int) -> Text {
+  upkeep = json.object().put("every_days", every_days).put("times", times).finish()
+  planted_with("\"days_between\":3,\"nitrate_per_day\":0.5,\"upkeep\":{upkeep}")
+}
+
+fn with_nitrate(body: Str, nitrate: Int) -> Text {
+  body.replace(`40,"hardness":12`, "{nitrate},\"hardness\":8")
+}
+
+// That field of each change.
+fn column(reply: Reply, field: Str) -> List<Text> {
+  List.filled_by(reply.int_at("changes.size"), index => {
+    Text(reply.json_at("changes.{index}.{field}").trim_chars("\""))
+  })
+}
+
+fn levels(reply: Reply, field: Str) -> List<F64> {
+  column(reply, field).map(text => text.to_float() else panic("it's a number"))
+}
+
+fn days_after_first(reply: Reply) -> List<Int> {
+  first = Date { year: 2027, month: 3, day: 2 }
+  column(reply, "day")
+    .map(text => (Date.parse(text) else panic("it's a date")).day_number() - first.day_number())
+}
+
+const catch_up_days: List<Int> = [0, 3, 6, 9, 12]
+const upkeep_days: List<Int> = [19, 26, 33, 40, 47, 54, 61, 68, 75, 82, 89, 96]
+
+test "upkeep follows a catch-up that lasts, and its changes are all alike and in range" {
+  with_server(() => {
+    ann = sign_up("ann")
+    reply = ann.post("/tanks", with_upkeep(7, 12))
+    expect reply.json_at("upkeep") == `{"every_days":7,"times":12}`
+    expect days_after_first(reply) == catch_up_days + upkeep_days
+    expect column(reply, "kind")
+      == List.filled(5, Text("catch_up")) + List.filled(12, Text("upkeep"))
+    for field in ["tap_litres", "purified_litres"] {
+      expect Set.of(column(reply, field)[5..]).size == 1
+    }
+
+    expect levels(reply, "nitrate_before")[5..].all(level => 5 <= level <= 20)
+    expect levels(reply, "predicted.nitrate")[4..].all(level => 5 <= level <= 16.5)
+    expect levels(reply, "predicted.hardness")[4..].all(level => 6 <= level <= 9)
+
+    path = "/tanks/{reply.text_at("id")}"
+    last_row = ann.get("{path}/schedule.csv").body.lines()[17]
+    before = column(reply, "nitrate_before")[16]
+    expect last_row.starts_with("2027-06-06,") and last_row.ends_with(",{before},upkeep")
+    expect ann.get("{path}/schedule.html").body.contains("<td>{before}</td><td>upkeep</td>")
+  })
+}
+
+test "a mail comes on each day of the catch-up and of the upkeep, and on no other" {
+  set_time_limit(120s)
+  with_server(() => {
+    reply = sign_up("ann").post("/tanks", with_upkeep(7, 12))
+    var mailed = List<Int>()
+    for days in 0..105 {
+      since = checkpoint()
+      move_clock(day)
+      wait(5s)
+      for call in since.outgoing_calls("MAIL") {
+        (kind, before) =
+          (column(reply, "kind")[mailed.size], column(reply, "nitrate_before")[mailed.size])
+        body = last_as_reply([call]).body
+        expect body.contains("due a water change on {column(reply, "day")[mailed.size]}.")
+        expect body.contains("Just before this {kind} change, expect nitrate of {before}.")
+        mailed.push(days)
+      }
+    }
+
+    expect mailed == catch_up_days + upkeep_days
+  })
+}
+
+test "a tank needs no catch-up if it stays in range until its first upkeep change" {
+  with_server(() => {
+    ann = sign_up("ann")
+    low = ann.post("/tanks", with_nitrate(with_upkeep(7, 4), 10))
+    expect days_after_first(low) == [7, 14, 21, 28] and column(low, "nitrate_before")[0] == "14.00"
+    expect column(low, "kind").all(kind => kind == "upkeep")
+
+    just_lasts = ann.post("/tanks", with_nitrate(with_upkeep(7, 4), 16))
+    expect days_after_first(just_lasts) == [7, 14, 21, 28]
+
+    high = ann.post("/tanks", with_nitrate(with_upkeep(7, 4), 19))
+    expect days_after_first(high) == [0, 7, 14, 21, 28] and column(high, "kind")[0] == "catch_up"
+
+    no_upkeep = ann.post("/tanks", with_nitrate(planted_with(`"nitrate_per_day":0.5`), 19))
+    expect no_upkeep.int_at("changes.size") == 0 and not no_upkeep.contains("upkeep")
+  })
+}
+
+test "upkeep that can't be done is refused, with the longest gap that can" {
+  with_server(() => {
+    ann = sign_up("ann")
+    for (body, code, words) in [
+      (with_upkeep(9, 12), "cannot_keep_up", "The longest that one could is 8 days."),
+      (with_upkeep(365, 12), "cannot_keep_up", "The longest that one could is 8 days."),
+      (with_upkeep(7, 12).replace(":0.5", ":5"), "cannot_keep_up", "There's none"),
+      (with_upkeep(1, 12).replace(":0.5", ":3"), "cannot_keep_up", "builds up too fast"),
+      (with_upkeep(7, 365), "too_many_changes", "365"),
+      (with_upkeep(7, 361), "too_many_changes", "365"),
+      (with_upkeep(9, 12).replace(`"hardness":12`, `"hardness":1`), "too_soft", "hardness"),
+      (with_upkeep(9, 12).replace(`5,"max":20`, `0,"max":1`), "out_of_reach", "No mix"),
+      (with_nitrate(with_upkeep(7, 4), 10).replace(":200", ":0.03"), "tank_too_small", "litre"),
+      (with_nitrate(with_upkeep(9, 365), 2), "wait_for_nitrate", "5 days"),
+    ] {
+      refused = ann.post("/tanks", body)
+      expect refused.status() == 422 and refused.text_at("error") == code
+      expect refused.text_at("message").contains(words)
+    }
+
+    expect stored_rows("tanks").is_empty()
+    expect ann.post("/tanks", with_upkeep(8, 12)).status() == 201
+    expect ann.post("/tanks", with_upkeep(7, 360)).int_at("changes.size") == 365
+  })
+}
+
+test "bad upkeep is refused, and the tank that it would replace stays as it was" {
+  with_server(() => {
+    ann = sign_up("ann")
+    saved = ann.post("/tanks", planted)
+    path = "/tanks/{saved.text_at("id")}"
+    for bad in [
+      with_upkeep(7, 12).replace(":0.5", ":0"),
+      with_upkeep(7, 12).replace(`"nitrate_per_day":0.5,`, ""),
+      with_upkeep(0, 12),
+      with_upkeep(366, 12),
+      with_upkeep(7, 0),
+      with_upkeep(7, 366),
+      with_upkeep(7, 12).replace(`,"times":12`, ""),
+      with_upkeep(7, 12).replace(`"every_days":7,`, ""),
+      with_upkeep(7, 12).replace(`"every_days":7`, `"every_days":7.5`),
+    ] {
+      expect ann.post("/tanks", bad).status() == 400 and ann.put(path, bad).status() == 400
+    }
+
+    expect ann.get(path).body == saved.body and stored_rows("tanks").size == 1
+  })
+}
