@@ -57,8 +57,22 @@ pub fn plan(tank: Tank, timing: Timing = Timing {}) -> Schedule {
     }
   }
 
+  // The catch-up is followed by just the upkeep that was asked for, which keeps the tank in range.
+  claim if succeeds and tank.upkeep is none { is_all_catch_up(result) }
+  claim if succeeds and tank.upkeep is some(upkeep) {
+    ends_in_routine(result, upkeep) and stays_in_range(result, upkeep)
+  }
+
   // A tank that's in range on the first day is left alone, unless it has upkeep.
   claim if is_in_range and tank.upkeep is none { succeeds and result.changes.is_empty() }
+
+  // With upkeep, it gets no catch-up if it will still be in range when the first change is due.
+  claim if succeeds and is_in_range and tank.upkeep is some(upkeep) {
+    if first_nitrate + tank.nitrate_per_day.units * upkeep.every_days
+        <= tank.targets.nitrate.max.units {
+      result.changes.size == upkeep.times
+    }
+  }
 
   // One that only lacks nitrate which is building up is told to wait, and no other is. The days are
   // the fewest that bring nitrate to its minimum.
@@ -86,6 +100,47 @@ pub fn plan(tank: Tank, timing: Timing = Timing {}) -> Schedule {
   found
 }
 
+spec fn is_all_catch_up(schedule: Schedule) -> Bool {
+  every change in schedule.changes { change.kind is :catch_up }
+}
+
+// The last `times` changes are upkeep, and no others. They all have one recipe, which holds for
+// ever.
+spec fn ends_in_routine(schedule: Schedule, upkeep: Upkeep) -> Bool {
+  last = schedule.changes.last() else return false
+  recipe = Recipe { tap: last.tap, purified: last.purified }
+  catch_ups = schedule.changes.size - upkeep.times
+  catch_ups >= 0
+    and routine.holds_for_ever(schedule.tank, upkeep.every_days, recipe)
+    and every index, change in schedule.changes {
+      if index < catch_ups {
+        change.kind is :catch_up
+      } else {
+        change.kind is :upkeep and change.tap == recipe.tap and change.purified == recipe.purified
+      }
+    }
+}
+
+// From the end of the catch-up, and from each upkeep change, the tank is in range for `every_days`.
+spec fn stays_in_range(schedule: Schedule, upkeep: Upkeep) -> Bool {
+  every made in 0..=schedule.changes.size {
+    if made >= schedule.changes.size - upkeep.times {
+      every days in 0..=upkeep.every_days { is_in_range_after(schedule, made, days) }
+    }
+  }
+}
+
+// Whether both predictions are in range, this many days after this many changes. With none, that's
+// counted from the first day.
+spec fn is_in_range_after(schedule: Schedule, made: Int, days: Int) -> Bool {
+  tank = schedule.tank
+  from = schedule.changes.get(made - 1)?.predicted else tank.readings
+  waited = if made == 0 { schedule.timing.days_to_first + days } else { days }
+  nitrate = from.nitrate.units + tank.nitrate_per_day.units * waited
+  tank.targets.nitrate.min.units <= nitrate <= tank.targets.nitrate.max.units
+    and tank.targets.hardness.min <= from.hardness <= tank.targets.hardness.max
+}
+
 // For a tank that only lacks nitrate on the first day, how many more days it takes to build up.
 fn days_to_wait(tank: Tank, timing: Timing) -> Int? {
   lacking = tank.targets.nitrate.min - tank.nitrate_after(timing.days_to_first)
@@ -102,13 +157,37 @@ fn days_to_wait(tank: Tank, timing: Timing) -> Int? {
 fn kept_up(tank: Tank, timing: Timing, upkeep: Upkeep) -> Schedule {
   require tank.upkeep == upkeep
 
+  claim if succeeds { is_plan_for(tank, timing, result) }
+  claim if succeeds {
+    ends_in_routine(result, upkeep) and stays_in_range(result, upkeep)
+  }
+
+  claim if succeeds and starts_settled(tank, timing) { result.changes.size == upkeep.times }
+  claim never (fails Refusal.wait_for_nitrate(_))
+  claim (fails Refusal.tank_too_small) == (tank.largest_change() == 0)
+
   if tank.largest_change() == 0 { fail Refusal.tank_too_small }
 
   recipe = routine.find(tank, upkeep.every_days) else fail refusal_with_no_routine(tank, timing)
   var schedule = caught_up(tank, timing)
   if schedule.changes.size + upkeep.times > max_changes { fail Refusal.too_many_changes }
 
-  for _ in 0..upkeep.times {
+  spec catch_ups = schedule.changes.size
+  for made in 0..upkeep.times {
+    invariant is_plan_for(tank, timing, schedule) and schedule.changes.size == catch_ups + made
+    invariant every index, change in schedule.changes {
+      if index < catch_ups {
+        change.kind is :catch_up
+      } else {
+        change.kind is :upkeep and change.tap == recipe.tap and change.purified == recipe.purified
+      }
+    }
+
+    invariant every count in catch_ups..=catch_ups + made {
+      is_in_range_after(schedule, count, 0)
+        and is_in_range_after(schedule, count, upkeep.every_days)
+    }
+
     // Only the floats' rounding, at the very end of a range, could make this fail.
     if not schedule.add(recipe, :upkeep) { fail Refusal.no_plan_found }
   }
@@ -118,6 +197,8 @@ fn kept_up(tank: Tank, timing: Timing, upkeep: Upkeep) -> Schedule {
 
 // A refusal that has nothing to do with build-up comes first, since no other routine would mend it.
 fn refusal_with_no_routine(tank: Tank, timing: Timing) -> Refusal {
+  claim result is not :tank_too_small | :wait_for_nitrate(_)
+
   _ = caught_up(Tank { ..tank, upkeep: none }, timing) catch refusal {
     if refusal is :too_soft | :out_of_reach | :too_many_changes { return refusal }
   }
@@ -126,8 +207,14 @@ fn refusal_with_no_routine(tank: Tank, timing: Timing) -> Refusal {
 }
 
 fn caught_up(tank: Tank, timing: Timing) -> Schedule {
-  claim if succeeds { result.tank == tank and result.timing == timing }
-  claim if succeeds { result.is_on_target() and result.changes.size <= max_changes }
+  claim if succeeds {
+    is_plan_for(tank, timing, result) and is_all_catch_up(result)
+  }
+
+  claim if starts_settled(tank, timing) { succeeds and result.changes.is_empty() }
+  claim never (fails Refusal.wait_for_nitrate(_))
+  claim (fails Refusal.tank_too_small)
+    == (tank.largest_change() == 0 and not starts_settled(tank, timing))
 
   first = tank.readings_after(timing.days_to_first)
   if first is some(readings) and tank.is_settled_at(readings) { return Schedule(tank, timing) }
@@ -140,6 +227,10 @@ fn caught_up(tank: Tank, timing: Timing) -> Schedule {
 
   is_ruled_out = tank.has_build_up() and (may_pass_highest(start) or not is_in_reach(start))
   fail if is_ruled_out { refusal_with_build_up(tank, timing) } else { Refusal.no_plan_found }
+}
+
+spec fn starts_settled(tank: Tank, timing: Timing) -> Bool {
+  tank.readings_after(timing.days_to_first) is some(readings) and tank.is_settled_at(readings)
 }
 
 // What rules out any plan for a tank that has no build-up.
@@ -178,6 +269,8 @@ fn may_pass_highest(start: Schedule) -> Bool {
 // Build-up is to blame if the tank would have a plan without it, from its readings or its first
 // day.
 fn refusal_with_build_up(tank: Tank, timing: Timing) -> Refusal {
+  claim result is not :tank_too_small | :wait_for_nitrate(_)
+
   as_tested = refusal_without_build_up(tank, tank.readings) else return :cannot_keep_up
   first = tank.readings_after(timing.days_to_first) else return as_tested
   if refusal_without_build_up(tank, first) is none { :cannot_keep_up } else { as_tested }
@@ -195,11 +288,15 @@ fn refusal_without_build_up(tank: Tank, readings: Readings) -> Refusal? {
 fn shortest(start: Schedule) -> Schedule? {
   require start.changes.is_empty()
 
-  claim if result is some(done) { is_plan_for(start, done) }
+  claim if result is some(done) {
+    is_plan_for(start.tank, start.timing, done) and continues(start, done)
+  }
 
   var best = completed(start)
   for lifted in lifted_starts(start) {
-    invariant if best is some(done) { is_plan_for(start, done) }
+    invariant if best is some(done) {
+      is_plan_for(start.tank, start.timing, done) and continues(start, done)
+    }
 
     done = completed(lifted) else continue
     if best is not some(other) or done.changes.size < other.changes.size { best = done }
@@ -208,9 +305,16 @@ fn shortest(start: Schedule) -> Schedule? {
   best
 }
 
-spec fn is_plan_for(start: Schedule, schedule: Schedule) -> Bool {
+// Whether `schedule` is for the same tank and days as `start`, and adds no upkeep to a catch-up.
+spec fn continues(start: Schedule, schedule: Schedule) -> Bool {
   schedule.tank == start.tank
     and schedule.timing == start.timing
+    and if is_all_catch_up(start) { is_all_catch_up(schedule) }
+}
+
+spec fn is_plan_for(tank: Tank, timing: Timing, schedule: Schedule) -> Bool {
+  schedule.tank == tank
+    and schedule.timing == timing
     and schedule.is_on_target()
     and schedule.changes.size <= max_changes
 }
@@ -218,30 +322,37 @@ spec fn is_plan_for(start: Schedule, schedule: Schedule) -> Bool {
 // For a tank that starts too soft, a spread of first changes that each lift it into range.
 fn lifted_starts(start: Schedule) -> List<Schedule> {
   claim every lifted in result {
-    lifted.tank == start.tank
-      and lifted.timing == start.timing
-      and lifted.changes.size == start.changes.size + 1
+    continues(start, lifted) and lifted.changes.size == start.changes.size + 1
   }
 
   if not start.tank.starts_too_soft() { return [] }
 
   region = reach.lifts(start)
   middle = region.middle() else return []
-  ([middle] + region.corners).filter_map(shares => {
-    for recipe in recipes_near(start.tank, shares) {
-      var lifted = copy start
-      if lifted.add(recipe) { return some(lifted) }
-    }
+  ([middle] + region.corners).filter_map(shares => with_change_near(start, shares))
+}
 
-    none
-  })
+// Adds the nearest change to these shares that's safe.
+fn with_change_near(start: Schedule, shares: reach.Shares) -> Schedule? {
+  claim if result is some(next) {
+    continues(start, next) and next.changes.size == start.changes.size + 1
+  }
+
+  for recipe in recipes_near(start.tank, shares) {
+    var next = copy start
+    if next.add(recipe) { return next }
+  }
+
+  none
 }
 
 // Returns `start` with as few more changes as will bring it on target.
 fn completed(start: Schedule) -> Schedule? {
   require start.changes.size <= max_changes
 
-  claim if result is some(done) { is_plan_for(start, done) }
+  claim if result is some(done) {
+    is_plan_for(start.tank, start.timing, done) and continues(start, done)
+  }
 
   if start.is_on_target() { return start }
 
@@ -274,8 +385,7 @@ fn completed(start: Schedule) -> Schedule? {
 // Makes the same change up to `count` times, and returns the schedule if that brings it on target.
 fn repeated(start: Schedule, recipe: Recipe, count: Int) -> Schedule? {
   claim if result is some(done) {
-    done.tank == start.tank
-      and done.timing == start.timing
+    continues(start, done)
       and done.is_on_target()
       and done.changes.size <= start.changes.size + count
   }
@@ -293,8 +403,7 @@ fn repeated(start: Schedule, recipe: Recipe, count: Int) -> Schedule? {
 // rounding. That can hit a narrow range in a small tank, where one repeated recipe can't.
 fn steered(start: Schedule, count: Int) -> Schedule? {
   claim if result is some(done) {
-    done.tank == start.tank
-      and done.timing == start.timing
+    continues(start, done)
       and done.is_on_target()
       and done.changes.size <= start.changes.size + count
   }
@@ -310,6 +419,10 @@ fn steered(start: Schedule, count: Int) -> Schedule? {
 
 // Adds a change that meets the targets, or leaves them in reach of `remaining` more.
 fn with_next_change(schedule: Schedule, remaining: Int) -> Schedule? {
+  claim if result is some(next) {
+    continues(schedule, next) and next.changes.size == schedule.changes.size + 1
+  }
+
   for recipe in recipes_toward_targets(schedule, remaining + 1) {
     var next = copy schedule
     if not next.add(recipe) { continue }

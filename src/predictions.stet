@@ -28,8 +28,16 @@ fn aged(tank: Tank, before: Water, days: DaysWaited) -> Water {
 pub spec fn water_after(tank: Tank, timing: Timing, changes: [Change]) -> Water {
   last = changes.last() else return tank.readings.water()
   earlier = water_after(tank, timing, changes[..changes.size - 1])
-  days = days_before(tank, timing, changes.size - 1, last.kind)
+  days = days_waited(tank, timing, last.kind, is_first: changes.size == 1)
   weighted_mix(tank, aged(tank, earlier, days), last.recipe())
+}
+
+// Catch-up starts on the first day. Upkeep comes `every_days` after that, or after the last change.
+spec fn days_waited(tank: Tank, timing: Timing, kind: Kind, is_first: Bool) -> DaysWaited {
+  to_first_day = if is_first { timing.days_to_first } else { 0 }
+  if kind is :upkeep { return to_first_day + (tank.upkeep?.every_days else 0) }
+
+  if is_first { to_first_day } else { timing.days_between }
 }
 
 // Whether that change's prediction is the water that it leaves, to the nearest hundredth.

@@ -2,10 +2,12 @@
 //
 // A repeated change takes the tank steadily toward levels at which it removes just what builds up.
 // So if those are in range, and the tank starts in range, it never leaves.
+part proofs/routine
+
 import ./calendar { DaysBetween }
 import ./reach
 import ./schedule { Recipe }
-import ./tank { Tank }
+import ./tank { Tank, Target }
 import ./water { Volume }
 
 // How many hundredths of a litre to look on each side of the ideal size, for one that can be mixed.

@@ -86,7 +86,9 @@ pub fn Schedule.nitrate_before(self, index: Int) -> Concentration {
   nitrate_before_change(@tank, @timing, @changes, index, @changes[index].kind)
 }
 
-// Build-up comes in whole hundredths, so adding it to a rounded prediction loses nothing.
+// Build-up comes in whole hundredths, so adding it to a rounded prediction loses nothing. Keep
+// both ends of the test on `index`: with one, or with `get`, no rule about the tanks' table is
+// proved.
 fn nitrate_before_change(
   tank: Tank,
   timing: Timing,
@@ -94,7 +96,7 @@ fn nitrate_before_change(
   index: Int,
   kind: Kind,
 ) -> Concentration {
-  last = if index == 0 { tank.readings } else { changes[index - 1].predicted }
+  last = if 0 < index <= changes.size { changes[index - 1].predicted } else { tank.readings }
   last.nitrate + tank.build_up(days_before(tank, timing, index, kind))
 }
 
@@ -167,10 +169,14 @@ pub fn Schedule.add(edit self, recipe: Recipe, kind: Kind = :catch_up) -> Bool {
   if predicted.hardness < @tank.targets.hardness.min { return false }
   if kind is :upkeep and not (@is_on_target() and @tank.is_settled_at(predicted)) { return false }
 
+  prove is_near(mixed, expected, 1e-8)
+  prove is_near(predicted.water(), expected, 0.005_002)
+
   change = Change { litres, tap, purified, predicted, kind }
   proof one_more_follows(@tank, @timing, @changes, @water, change, mixed)
   @changes.push(change)
   @water = mixed
+  prove @final_readings() == predicted
   true
 }
 

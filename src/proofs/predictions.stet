@@ -23,14 +23,14 @@ proof fn mixing_keeps_levels_near(
   claim (
     (a * remaining + in_tap * tap + in_purified * purified) / volume
       - (b * remaining + in_tap * tap + in_purified * purified) / volume
-  ).abs() <= error + 1.2e-7
+  ).abs() <= error + 8e-8
 }
 
 proof fn mixing_keeps_waters_near(tank: Tank, a: Water, b: Water, recipe: Recipe, error: F64) {
   require recipe.tap + recipe.purified <= tank.litres
   require is_ordinary(a), 0 <= error <= 6e7, is_near(a, b, error)
 
-  claim is_near(weighted_mix(tank, a, recipe), weighted_mix(tank, b, recipe), error + 1.2e-7)
+  claim is_near(weighted_mix(tank, a, recipe), weighted_mix(tank, b, recipe), error + 8e-8)
 
   (volume, tap, purified) = (F64(tank.litres), F64(recipe.tap), F64(recipe.purified))
   remaining = volume - tap - purified
@@ -56,6 +56,22 @@ proof fn mixing_keeps_waters_near(tank: Tank, a: Water, b: Water, recipe: Recipe
     F64(tank.tap.hardness),
     F64(tank.purified.hardness),
   )
+}
+
+// One change's rounding, in the code's mix, in the build-up and in the exact mix, is within a step
+// of drift.
+proof fn errors_add_up(after: Water, mixed: Water, exact: Water, changes: Int) {
+  require 0 <= changes <= 1 << 48, is_ordinary(after), is_near(after, mixed, 1e-8)
+  require is_near(mixed, exact, drift(changes) + 4e-8 + 8e-8)
+
+  claim is_near(after, exact, drift(changes + 1))
+}
+
+proof fn showing_adds_rounding(shown: Water, after: Water, exact: Water, error: F64) {
+  require 0 <= error <= 6e7, is_ordinary(after)
+  require is_near(shown, after, 0.005_001), is_near(after, exact, error)
+
+  claim is_near(shown, exact, 0.005_002 + error)
 }
 
 proof fn one_more_follows(
@@ -86,12 +102,18 @@ proof fn one_more_follows(
     drift(changes.size) + 4e-8,
   )
   longer = changes + [change]
-  prove is_near(after, water_after(tank, timing, longer), drift(changes.size + 1))
-  prove is_near(
-    change.predicted.water(),
-    water_after(tank, timing, longer),
-    0.005_002 + drift(changes.size + 1),
+  exact = weighted_mix(tank, aged(tank, water_after(tank, timing, changes), days), change.recipe())
+  prove days == days_waited(tank, timing, change.kind, changes.size == 0)
+  prove longer[..longer.size - 1] == changes
+  prove identical(water_after(tank, timing, longer), exact)
+  errors_add_up(
+    after,
+    weighted_mix(tank, aged(tank, before, days), change.recipe()),
+    exact,
+    changes.size,
   )
+  prove is_near(after, water_after(tank, timing, longer), drift(changes.size + 1))
+  showing_adds_rounding(change.predicted.water(), after, exact, drift(changes.size + 1))
   prove longer[..changes.size + 1] == longer
   prove is_predicted(tank, timing, longer, changes.size)
   prove every index in 0..changes.size { is_predicted(tank, timing, longer, index) } by {
