@@ -167,6 +167,13 @@ test "a tank with no plan isn't saved, and its keeper is told why" {
   })
 }
 
+test "with no build-up, a tank with no plan is told so even if its first day has passed" {
+  with_server(() => {
+    body = planted_with(`"first_day":"2027-02-28"`).replace("0.25", "0.001")
+    expect sign_up("ann").post("/tanks", body).text_at("error") == "too_many_changes"
+  })
+}
+
 test "a tank that only lacks nitrate is told how long to wait" {
   with_server(() => {
     ann = sign_up("ann")

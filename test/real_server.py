@@ -12,9 +12,12 @@ import subprocess
 import time
 import urllib.error
 import urllib.request
+from collections import Counter
+from datetime import date, timedelta
 from fractions import Fraction
 
 READINGS = ["nitrate", "hardness"]
+ROUNDING = Fraction("0.005001")
 token = ""
 
 
@@ -65,11 +68,33 @@ def tank(litres, fraction, readings, tap, purified, nitrate, hardness, **more):
     }
 
 
+def is_in_range(given, levels, leeway=0):
+    targets = given["targets"]
+    return all(targets[name]["min"] - leeway <= levels[name] <= targets[name]["max"] + leeway for name in READINGS)
+
+
 def check_plan(sent, reply):
-    """Checks the spec's rules against the tank as it was sent."""
-    given, changes = exact(json.dumps(sent)), exact(reply)["changes"]
-    volume, water, shown = given["litres"], dict(given["readings"]), given["readings"]
-    for change in changes:
+    """Checks the spec's rules against the tank as it was sent, counting build-up by the reply's dates."""
+    given, plan = exact(json.dumps(sent)), exact(reply)
+    changes, per_day, upkeep = plan["changes"], given.get("nitrate_per_day", 0), given.get("upkeep")
+    catch_ups = len(changes) - (upkeep["times"] if upkeep else 0)
+    assert catch_ups >= 0 and len(changes) <= 365, sent
+
+    volume, water = given["litres"], dict(given["readings"])
+    day = date.fromisoformat(plan["first_day"])
+    water["nitrate"] += per_day * (day - date.fromisoformat(plan["tested_on"])).days
+    shown = dict(water)
+    for index, change in enumerate(changes):
+        waited = upkeep["every_days"] if index >= catch_ups else plan["days_between"] if index > 0 else 0
+        day += timedelta(waited)
+        water["nitrate"] += per_day * waited
+        assert change["day"] == day.isoformat(), sent
+        assert change["kind"] == ("catch_up" if index < catch_ups else "upkeep"), sent
+        assert abs(change["nitrate_before"] - water["nitrate"]) <= ROUNDING, sent
+        assert change["nitrate_before"] <= 100_000, sent
+        if index >= catch_ups:
+            assert is_in_range(given, shown) and is_in_range(given, {**shown, "nitrate": change["nitrate_before"]}), sent
+
         litres, tap, purified = change["litres"], change["tap_litres"], change["purified_litres"]
         assert 0 < litres <= volume * given["max_change_fraction"], sent
         assert tap >= 0 and purified >= 0 and tap + purified == litres, sent
@@ -77,12 +102,24 @@ def check_plan(sent, reply):
         for name in READINGS:
             added = given["tap"][name] * tap + given["purified"][name] * purified
             water[name] = (water[name] * (volume - litres) + added) / volume
-            assert abs(shown[name] - water[name]) <= Fraction("0.005001"), sent
+            assert abs(shown[name] - water[name]) <= ROUNDING, sent
         assert shown["hardness"] >= given["targets"]["hardness"]["min"], sent
-    for name in READINGS:
-        assert given["targets"][name]["min"] <= shown[name] <= given["targets"][name]["max"], sent
-    assert len({change["day"] for change in changes}) == len(changes), sent
+    assert is_in_range(given, shown), sent
+    if upkeep:
+        check_routine(given, changes[catch_ups:])
     return changes
+
+
+def check_routine(given, changes):
+    """Checks the days after the last change, and the levels that the routine comes to in the end."""
+    [(tap, purified)] = {(change["tap_litres"], change["purified_litres"]) for change in changes}
+    rise, last = given["nitrate_per_day"] * given["upkeep"]["every_days"], changes[-1]["predicted"]
+    assert is_in_range(given, {**last, "nitrate": last["nitrate"] + rise}), given
+
+    new = {name: (given["tap"][name] * tap + given["purified"][name] * purified) / (tap + purified) for name in READINGS}
+    highest = new["nitrate"] + rise * given["litres"] / (tap + purified)
+    for nitrate in [highest, highest - rise]:
+        assert is_in_range(given, {**new, "nitrate": nitrate}, ROUNDING), given
 
 
 def sign_up():
@@ -113,14 +150,53 @@ def check_random_tanks(path):
     assert planned > 200, planned
 
 
+def check_random_tanks_with_build_up(path):
+    rng, planned = random.Random(2), Counter()
+
+    def level(most):
+        return rng.randrange(most * 100) / 100
+
+    for _ in range(1000):
+        sent = tank(
+            5 + rng.randrange(10_000) / 4, rng.randrange(1, 101) / 100,
+            (level(60), level(25)), (level(30), level(25)), (level(2), level(1)),
+            sorted([level(10), level(40)]), sorted([level(12), level(20)]),
+            nitrate_per_day=rng.randrange(1, 100) / 100, days_between=rng.randrange(1, 8),
+            tested_on=(date.today() - timedelta(rng.randrange(2, 10))).isoformat(),
+            upkeep=rng.choice([None, {"every_days": rng.randrange(1, 15), "times": rng.randrange(1, 30)}]),
+        )
+        status, reply = call("PUT", path, sent)
+        if status == 200:
+            planned.update({change["kind"] for change in check_plan(sent, reply)})
+        else:
+            reasons = ["too_soft", "out_of_reach", "wait_for_nitrate", "cannot_keep_up"]
+            assert status == 422 and json.loads(reply)["error"] in reasons, (sent, reply)
+    assert planned["catch_up"] > 300 and planned["upkeep"] > 100, planned
+
+
 # The largest volume, readings, name and dates, and the longest plan.
 largest = tank(
     1_000_000, 0.01, (100_000, 100_000), (0, 100_000), (0, 0), (0, 2560), (50_000, 50_001),
     name="\N{TROPICAL FISH}" * 200, first_day="9000-12-31", days_between=365, time_zone="Pacific/Kiritimati",
+    tested_on="2020-01-01",
+)
+
+# The most upkeep, as far apart as it can be, after the longest build-up.
+longest_upkeep = dict(
+    largest, readings={"nitrate": 0, "hardness": 50_000}, tested_on="0001-01-01", nitrate_per_day=0.02,
+    targets={"nitrate": {"min": 0, "max": 100_000}, "hardness": {"min": 50_000, "max": 50_000}},
+    upkeep={"every_days": 365, "times": 365},
 )
 
 # Every strategy runs for hundreds of changes on this tank, which starts too soft and has no room to miss.
 slowest = tank(10, 0.01, (9000, 5990), (700, 9000), (0, 0), (850, 850), (6000, 6000))
+
+# The same, with build-up. It's the slowest of 30,000 tanks of odd sizes.
+slowest_with_build_up = tank(
+    10, 0.003, (0.01, 1), (100, 99_999.99), (100_000, 0), (5000, 5000), (7, 99_999.99),
+    nitrate_per_day=0.01, days_between=365,
+    tested_on=(date.today() - timedelta(999)).isoformat(),
+)
 
 server = start()
 try:
@@ -130,8 +206,15 @@ try:
     path = "/tanks/" + json.loads(created)["id"]
 
     check_random_tanks(path)
-    status, reply = call("PUT", path, slowest)
-    assert status == 422 and json.loads(reply)["error"] == "no_plan_found", reply
+    check_random_tanks_with_build_up(path)
+    for slow in [slowest, slowest_with_build_up]:
+        status, reply = call("PUT", path, slow)
+        assert status == 422 and json.loads(reply)["error"] == "no_plan_found", reply
+
+    status, reply = call("PUT", path, longest_upkeep)
+    assert status == 200 and len(check_plan(longest_upkeep, reply)) == 365, reply
+    assert call("GET", path + "/schedule.csv")[1].count(",upkeep") == 365
+    assert call("GET", path + "/schedule.html")[1].count("<td>upkeep</td>") == 365
     assert call("PUT", path, largest) == (200, created)
 
     assert [call("POST", "/tanks", largest)[0] for _ in range(200)] == [201] * 199 + [409]
