@@ -1,8 +1,10 @@
 // Keepers type round numbers, so a target often ends exactly at a water's own reading. Tanks that
 // are drawn to the hundredth almost never do.
 import random
+import ./calendar { Timing }
 import ./examples { targets }
 import ./planner
+import ./schedule { Schedule }
 import ./tank { Share, Tank, Targets }
 import ./water { Concentration, Reading, Readings, Volume }
 
@@ -36,22 +38,39 @@ fn round_tank(edit rng: random.Rng) -> Tank {
   }
 }
 
+// Litres come in hundredths, so each change may add what one of those can.
+fn expect_no_needless_hardness(schedule: Schedule) {
+  tank = schedule.tank
+  ceiling = F64(max(tank.readings.hardness, tank.targets.hardness.max))
+  step = 0.01 * F64(max(tank.tap.hardness, tank.purified.hardness)) / F64(tank.litres)
+  for index, change in schedule.changes {
+    expect F64(change.predicted.hardness) <= ceiling + step * F64(index + 1) + 0.01
+  }
+}
+
 test "no plan makes the water harder than both its range and its first reading" {
   var rng = random.new(6), soft_starts = 0
   for _ in 0..50_000 {
     tank = round_tank(edit rng)
     schedule = planner.plan(tank) catch _ { continue }
     if tank.readings.hardness < tank.targets.hardness.min { soft_starts += 1 }
-
-    // Litres come in hundredths, so each change may add what one of those can.
-    ceiling = F64(max(tank.readings.hardness, tank.targets.hardness.max))
-    step = 0.01 * F64(max(tank.tap.hardness, tank.purified.hardness)) / F64(tank.litres)
-    for index, change in schedule.changes {
-      expect F64(change.predicted.hardness) <= ceiling + step * F64(index + 1) + 0.01
-    }
+    expect_no_needless_hardness(schedule)
   }
 
   expect soft_starts > 1_000
+}
+
+test "nor does a plan with build-up" {
+  var rng = random.new(13), planned = 0
+  for _ in 0..2_000 {
+    per_day = Concentration.units(one_of(edit rng, [1, 10, 50, 200]))
+    tank = Tank { ..round_tank(edit rng), nitrate_per_day: per_day }
+    schedule = planner.plan(tank, Timing { days_to_first: 1, days_between: 3 }) catch _ { continue }
+    expect_no_needless_hardness(schedule)
+    planned += 1
+  }
+
+  expect planned > 300
 }
 
 // How many of the largest tolerated change meet the targets safely, if `tap` hundredths of a litre
