@@ -2,7 +2,7 @@
 
 An HTTP service that plans partial water changes. Give it a tank's volume and readings, the readings of your tap and purified water, your target ranges and the fraction that your livestock tolerates. It answers with dated changes, the litres of each water and the predicted readings. You can print the schedule or open it in a spreadsheet, and you get a mail at 8 in the morning on each change day.
 
-It looks for the fewest changes that reach both ranges, and aims well inside them where it can. The changes are usually all alike.
+It looks for the fewest changes that reach both ranges, and aims well inside them where it can. These *catch-up* changes are usually all alike. It can count the nitrate that your livestock makes each day, and follow the catch-up with *upkeep*: one change, repeated, that would hold both ranges for ever.
 
 ## Running it
 
@@ -29,7 +29,7 @@ Sign up with the CODE that's mailed to you, and then use the TOKEN and the tank'
       "days_between": 3, "time_zone": "Europe/London"}'
     curl 127.0.0.1:8080/tanks/ID/schedule.csv -H 'Authorization: Bearer TOKEN'
 
-That plan has three changes of 9.06 litres of tap water and 36.86 of purified, and ends at nitrate 19.36 and hardness 7.20.
+That plan has three changes of 9.06 litres of tap water and 36.86 of purified, and ends at nitrate 19.36 and hardness 7.20. Add `"nitrate_per_day": 0.5, "upkeep": {"every_days": 7, "times": 12}`, and it has five catch-up changes, and then twelve weekly ones of 20.44 litres of tap water and 29.27 of purified.
 
 ## Routes
 
@@ -48,18 +48,32 @@ That plan has three changes of 9.06 litres of tap water and 36.86 of purified, a
 
 - Readings may be in any unit, as long as each kind uses the same one throughout. They go up to 100,000 and litres up to 1,000,000, both with two decimal places at most. The fraction may have four.
 - `first_day` (tomorrow, and never in the past), `days_between` (2, and 1 to 365) and `time_zone` (UTC) are optional.
-- A keeper may have 200 tanks, and a plan 365 changes.
+- `nitrate_per_day` (0, with a reading's limits) is added on each day after `tested_on` (today, and never later), before that day's change. Hardness doesn't drift.
+- `upkeep` is optional, and needs `nitrate_per_day` above 0. Its `every_days` and `times` are both required, and 1 to 365. The catch-up then goes on until the tank will still be in range `every_days` later. Upkeep starts that long after the last catch-up change, or after `first_day` if there's none.
+- Each change has its `nitrate_before` and its `kind`, `catch_up` or `upkeep`. The CSV, the page and the mail show them too.
+- A keeper may have 200 tanks, and a plan 365 changes of both kinds together.
 - A tank with no plan gets 422 and a message. Its `error` is `out_of_reach` (no mix of these waters meets both ranges), `too_soft` (one change can't lift hardness to the minimum), `too_many_changes`, `tank_too_small` or `no_plan_found` (usually a range too narrow to hit in hundredths of a litre, or a soft tank whose first change leaves no way into both ranges).
+- With build-up there are two more. `wait_for_nitrate` comes before any other, when only nitrate is too low on `first_day`, and says how many more days it needs. `cannot_keep_up` means that build-up rules out the catch-up, or that no routine holds both ranges. For a routine, it gives the longest `every_days` that one could hold, if there is one.
+- **Very narrow ranges can be missed.** A plan may then have extra changes, or be refused though one exists. Upkeep narrows the nitrate range for the catch-up, by what builds up in `every_days`. "Only tested", below, says how often that's seen.
 
 ## What's proved, and what's tested
 
 **Proved,** for every schedule that's planned or stored:
 - No change replaces more than the tolerated fraction of the tank.
 - In each change, the tap and purified litres add up to the litres changed, and neither is negative.
-- Each prediction is the volume-weighted mix that follows from the tank's first readings and the changes up to it. It's within 0.0051 of that mix, worked out in floating point, in any plan of up to 365 changes.
+- Each prediction is the volume-weighted mix that follows from the tank's first readings, the build-up before each change and the changes up to it. It's within 0.0051 of that mix, worked out in floating point, in any plan of up to 365 changes.
 - No predicted hardness is below the target minimum. That's the prediction as it's shown, so the unrounded mix may be up to 0.0051 lower.
+- Nitrate is never predicted above 100,000, on the first day or just before or after a change.
+- An upkeep change finds nitrate in range. It leaves both readings in range, with room for the build-up until the next.
 
-**Proved of the planner:** a plan is for the tank that it was given, has at most 365 changes and ends in both target ranges. A tank that's already in range gets no changes, and any other gets `tank_too_small` just when it tolerates under a hundredth of a litre. The hardness minimum, the size of a change and the ending hold because each is checked as a plan is made, and what fails is turned down. So none of this says that a plan is found.
+**Proved of the planner:** a plan is for the tank that it was given, has at most 365 changes and ends in both target ranges. A tank with no upkeep that's in range on `first_day` gets no changes. `wait_for_nitrate` is given just when hardness is in range and nitrate is too low but building up, with the fewest days that are enough. Any other tank gets `tank_too_small` just when it tolerates under a hundredth of a litre.
+
+**Proved of a plan with upkeep:**
+- It ends in just `times` upkeep changes, all with the same litres. It has no catch-up if the tank is in range on `first_day` and `every_days` later.
+- Both readings are predicted in range on every day from the end of the catch-up until `every_days` after the last change.
+- The routine holds for ever. In exact arithmetic, it takes any tank that's in range until the change is due to one that's like that again. "In range" there allows the half a hundredth that rounding hides.
+
+The hardness minimum, the size of a change, the limit of 100,000, the ending and the upkeep's ranges hold because each is checked as a plan is made, and what fails is turned down. So none of this says that a plan is found. These proofs count days by the gaps between changes. That the dates have those gaps is only tested.
 
 **Proved of every route and job:**
 - A keeper changes only their own tanks and reminders. Anything else can only remove a reminder that's due.
@@ -70,13 +84,16 @@ That plan has three changes of 9.06 litres of tap water and 36.86 of purified, a
 
 The proofs take it that the store and signing in work as their library says, and don't cover a call that panics.
 
-**Checked at run time:** on every write, that a keeper has at most 200 tanks, and that a saved plan ends in both ranges. The rules about schedules are checked again as the store is read from disk.
+**Checked at run time:** on every write, that a keeper has at most 200 tanks, that a saved plan ends in both ranges, and that its build-up was counted from its own `tested_on`, `first_day` and `days_between`. The rules about schedules are checked again as the store is read from disk.
 
 **Only tested:**
 - That a plan is found when one exists, with no more changes than needed. The planner is compared with 56,000 known plans of up to 365 changes, including ranges whose ends are equal, and with one mix repeated at the largest size, on 20,000 tanks of round numbers. If a range is very narrow or only just in reach, it may take many extra changes, or give `no_plan_found` though a plan exists. That's seen with about 1 in 70 of the hardest known plans, which have equal ends and a tank of under 25 litres.
+- The same with build-up, on about 13,000 more known plans. None is missed or longer unless a hundredth of a litre can step over its nitrate range, or that range has equal ends. With equal ends, about 1 in 40 of the plans of mixed changes is missed.
+- That a routine is found when one exists, and so that the longest `every_days` is right. That's compared with every possible change in 3,000 small tanks. The search tries every size within 100 litres of its ideal. So where larger changes are tolerated and a range is very narrow, `cannot_keep_up` could be wrong, though that hasn't been seen.
+- That plans and routines aim well inside the ranges, in a few examples.
 - That hardness doesn't go above its maximum on the way, unless it began there. Rounding the litres can take it slightly over.
-- That the other refusals give the right reason, which is worked out another way for 20,000 tanks.
+- That the other refusals give the right reason, which is worked out another way for 20,000 tanks, and 3,000 with build-up. Where one gap's build-up could take nitrate past 100,000, a plan that isn't found is put down to `cannot_keep_up`.
 - The dates and times, that the tank that's planned is the one that was sent, and that the JSON, the CSV, the page and the mail show its numbers. The built server's plans are checked again in exact fractions, at the largest sizes.
 - That mail goes to the right keeper on each change day, and not for a past day or an old plan, through crashes and relay outages. A mail is withdrawn if its plan, its keeper's account or its day ends while the relay is taking it.
 - That the reply to a write gives away nothing about another keeper's tanks.
-- Signing up, and that saved tanks survive a crash.
+- Signing up, that saved tanks survive a crash, and that a tank saved before build-up was counted keeps its changes and mails.

@@ -1,7 +1,10 @@
 // Plans aquarium water changes. NOTES.md lists what must always hold, and this is what stops each
 // from breaking:
 // - A change is too large, its litres don't add up, its prediction isn't the mix, or it leaves the
-//   water too soft. The claims in schedule.stet rule those out.
+//   water too soft. The claims in schedule.stet rule those out, and nitrate passing 100,000.
+// - Build-up is counted for other days than the plan's. `State.save_plan` checks that they agree.
+// - Upkeep lets the tank leave its ranges on some day, or would if it went on. The claims on
+//   `planner.plan` and proofs/routine.stet rule that out.
 // - A plan ends outside the target ranges. The claims on `planner.plan` rule that out, and
 //   `State.save_plan` checks it.
 // - A tank's reminders aren't those of its plan. reminder_rule.stet is proved of every change.
