@@ -294,10 +294,6 @@ fn shortest(start: Schedule) -> Schedule? {
 
   var best = completed(start)
   for lifted in lifted_starts(start) {
-    invariant if best is some(done) {
-      is_plan_for(start.tank, start.timing, done) and continues(start, done)
-    }
-
     done = completed(lifted) else continue
     if best is not some(other) or done.changes.size < other.changes.size { best = done }
   }

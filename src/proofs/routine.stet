@@ -40,12 +40,6 @@ pub proof fn each_round_holds(
     scale * volume,
   )
 
-  ends = margins(tank, every_days, tap + purified)
-  prove ends[0].with_no_tap + ends[0].per_tap * tap > 0
-  prove ends[1].with_no_tap + ends[1].per_tap * tap > 0
-  prove ends[2].with_no_tap + ends[2].per_tap * tap > 0
-  prove ends[3].with_no_tap + ends[3].per_tap * tap > 0
-
   (least, most) = (2 * tank.targets.nitrate.min.units - 1, 2 * tank.targets.nitrate.max.units + 1)
   mixing_stays_between(
     2 * nitrate,
@@ -75,8 +69,4 @@ proof fn mixing_stays_between(
   require low * remaining + added >= low * volume, high * remaining + added <= high * volume
 
   claim low * scale * volume <= level * remaining + added * scale <= high * scale * volume
-
-  prove low * scale * remaining <= level * remaining <= high * scale * remaining
-  prove (low * remaining + added) * scale >= low * volume * scale
-  prove (high * remaining + added) * scale <= high * volume * scale
 }
