@@ -1,8 +1,7 @@
 # Notes
 
 ## Open questions about the spec
-- **Which refusal is right when build-up and something else both stand in the way?** The tank is judged as if it had no build-up, and a refusal that it would get then comes first. If it would get none, the answer is `cannot_keep_up`, even where over 365 changes would do. If neither the catch-up nor a routine is possible, the message is the routine's.
-- **Should a catch-up wait for nitrate?** `wait_for_nitrate` is only for a tank whose hardness is in range. Any other tank that needs more nitrate gets a plan if build-up supplies it in time. The fewest changes can then include some of a hundredth of a litre, which only pass the days. A refusal might serve its keeper better.
+- **May a large measure take hardness above its maximum on the way?** The spec only forbids going below the minimum. A plan that stays at or under the maximum, or the first reading if that's higher, is preferred even if it's longer. Only where none is found may a plan go over, by no more than one measure of the harder water adds. With a bucket in a small tank that can be several degrees, so a refusal might serve its keeper better.
 
 ## Rules that must always hold
 1. No single change replaces more of my tank than my livestock tolerates.
@@ -15,18 +14,23 @@
 8. With upkeep, my nitrate and hardness are predicted in range on every day from the end of catch-up until `every_days` after the last change, both just before and just after each change.
 9. My upkeep changes all have the same litres, which would hold both ranges if I repeated them for ever. Every other rule about a change holds for them too.
 10. No plan takes nitrate past 100,000.
+11. Every amount that I'm asked to pour is a whole number of my measures, and is the same in the reply, the CSV, the page and the mail.
+12. With a measure of 0.01, or none, my tank gets the same changes or refusal as it did before there were measures.
 
 ## Other rules that a keeper would notice
-- The tolerated litres are rounded down to a hundredth.
+- The tolerated litres are rounded down to a hundredth, and the page shows that limit. The largest change is the whole measures that fit in it.
 - Predictions are shown to the nearest hundredth, and that's what is held against the targets and the hardness minimum. Each is worked out from the unrounded one before it.
-- A tank that starts too soft is lifted into its hardness range by its first change, and not past it. No plan goes above the hardness maximum, or the first reading if that's higher, by more than rounding the litres can cause.
+- A tank that starts too soft is lifted into its hardness range by its first change, and not past it. No plan goes above the hardness maximum, or the first reading if that's higher, by more than rounding the litres can cause. A larger measure than 0.01 only does either as the question above says.
 - A tank that's in range on `first_day` needs no catch-up. With upkeep, it also has to be in range `every_days` later. Both ends of a range count as inside it.
 - Nitrate may rise during catch-up, even above its first reading and its range.
+- Where build-up and something else both stand in the way, a refusal that the tank would get without build-up comes first. If it would get none, the answer is `cannot_keep_up`, even where over 365 changes would do. If neither the catch-up nor a routine is possible, the message is the routine's.
+- `wait_for_nitrate` is only for a tank whose hardness is in range. Any other tank that needs more nitrate gets a plan if build-up supplies it in time. That can include changes of one measure, which only pass the days.
+- Refusals are judged in whole measures, so a tank can be `too_soft`, say, with a bucket and not with a jug. Where the measure is above 0.01 and could be the cause, the message says so.
 - The days in a `wait_for_nitrate` message are counted from `first_day`.
-- A routine is in hundredths of a litre, and is held against the ranges as its predictions would be shown. The longest `every_days` in a refusal is about the routine alone, so the catch-up for it may still be refused.
-- A tank with upkeep that tolerates under a hundredth of a litre gets `tank_too_small`, even if it's in range.
-- Replanning without `tested_on` takes the readings as today's, whatever day the tank had before.
-- Tanks that were saved before build-up was counted have none, and no `tested_on`.
+- A routine is in whole measures, and is held against the ranges as its predictions would be shown. The longest `every_days` in a refusal is about the routine alone, so the catch-up for it may still be refused.
+- A tank with upkeep that tolerates under one measure gets `tank_too_small`, even if it's in range.
+- Replanning without `tested_on` takes the readings as today's, whatever day the tank had before. Without `measure_litres`, it goes back to 0.01.
+- Tanks that were saved before build-up was counted have none, and no `tested_on`. Those saved before there were measures show 0.01.
 - A refused request changes nothing, so after a refused replan the old plan and its mails go on.
 - The service doesn't know which changes were really made. A new plan may start today, and is mailed even if the old one had a change today.
 - A mail that can't be sent on its day is dropped, since a late one could lead to two changes in a day.
