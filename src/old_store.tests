@@ -1,21 +1,40 @@
 // old_store/ is a data folder that the server wrote before it counted build-up. Ann has one tank in
-// it, the planted one, with changes three days apart from 2027-03-02.
+// it, the planted one, with changes three days apart from 2027-03-02. old_store/before_measures/ is
+// a later one. It has that tank, and then one with a catch-up change and two weekly ones.
 import json
-import server/scenarios { anonymous, checkpoint, day, move_clock, wait }
+import server/scenarios { TestClient, anonymous, checkpoint, day, move_clock, wait }
 import ./scenes { log_in, mailed_code, with_saved_server }
 
 with scenarios
 
 const state_0: [u8] = embed "old_store/state.0"
 const state_1: [u8] = embed "old_store/state.1"
+const later_0: [u8] = embed "old_store/before_measures/state.0"
+const later_1: [u8] = embed "old_store/before_measures/state.1"
+
+// A scene can't check a password that the real server hashed.
+fn ann_after_reset() -> TestClient {
+  reset = json.object().put("code", mailed_code("/forgot", "ann")).put("password", "ann password")
+  expect anonymous().post("/reset", reset.finish()).status() == 204
+  log_in("ann")
+}
+
+// How many mails Ann has had by the end of each of the next days.
+fn mails_by_day(days: Int) -> List<Int> {
+  since = checkpoint()
+  var counts = List<Int>()
+  for _ in 0..days {
+    move_clock(day)
+    wait(10s)
+    counts.push(since.outgoing_calls("MAIL ann@example.com").size)
+  }
+
+  counts
+}
 
 test "a tank that was saved before build-up was counted keeps its changes and mails" {
   with_saved_server([("data/state.0", state_0), ("data/state.1", state_1)], () => {
-    // A scene can't check a password that the real server hashed.
-    reset = json.object().put("code", mailed_code("/forgot", "ann")).put("password", "ann password")
-    expect anonymous().post("/reset", reset.finish()).status() == 204
-
-    ann = log_in("ann")
+    ann = ann_after_reset()
     path = "/tanks/{ann.get("/tanks").text_at("tanks.0.id")}"
     expect ann.get("{path}/schedule.csv").body.lines()[1..] == [
       "2027-03-02,45.92,9.06,36.86,31.27,9.97,40.00,catch_up",
@@ -26,15 +45,26 @@ test "a tank that was saved before build-up was counted keeps its changes and ma
     reply = ann.get(path)
     expect reply.json_at("nitrate_per_day") == "0.00" and not reply.contains("tested_on")
     expect ann.get("{path}/schedule.html").body.contains("builds up by 0.00 a day.</p>")
+    expect mails_by_day(8) == [1, 1, 1, 2, 2, 2, 3, 3]
+  })
+}
 
-    since = checkpoint()
-    var counts = List<Int>()
-    for _ in 0..8 {
-      move_clock(day)
-      wait(10s)
-      counts.push(since.outgoing_calls("MAIL ann@example.com").size)
-    }
+test "tanks that were saved before there were measures keep their changes and mails" {
+  with_saved_server([("data/state.0", later_0), ("data/state.1", later_1)], () => {
+    ann = ann_after_reset()
+    paths = [0, 1].map(index => "/tanks/{ann.get("/tanks").text_at("tanks.{index}.id")}")
+    expect ann.get("{paths[0]}/schedule.csv").body.lines()[1..] == [
+      "2027-03-02,45.92,9.06,36.86,31.27,9.97,40.00,catch_up",
+      "2027-03-05,45.92,9.06,36.86,24.54,8.41,31.27,catch_up",
+      "2027-03-08,45.92,9.06,36.86,19.36,7.20,24.54,catch_up",
+    ]
 
-    expect counts == [1, 1, 1, 2, 2, 2, 3, 3]
+    expect ann.get("{paths[1]}/schedule.csv").body.lines()[1..] == [
+      "2027-03-02,28.58,13.40,15.18,17.30,7.93,19.40,catch_up",
+      "2027-03-09,17.15,8.04,9.11,16.86,7.89,18.00,upkeep",
+      "2027-03-16,17.15,8.04,9.11,16.45,7.86,17.56,upkeep",
+    ]
+
+    expect mails_by_day(16) == [2, 2, 2, 3, 3, 3, 4, 5, 5, 5, 5, 5, 5, 5, 6, 6]
   })
 }

@@ -1,11 +1,13 @@
 // Keepers type round numbers, so a target often ends exactly at a water's own reading. Tanks that
 // are drawn to the hundredth almost never do.
+import codec
 import random
+import sha256
 import ./calendar { Timing }
 import ./examples { targets }
 import ./planner
 import ./schedule { Schedule }
-import ./tank { Share, Tank, Targets }
+import ./tank { Share, Tank, Targets, Upkeep }
 import ./water { Concentration, Reading, Readings, Volume }
 
 fn one_of(edit rng: random.Rng, choices: [Int]) -> Int { choices[rng.below(choices.size)] }
@@ -117,4 +119,27 @@ test "the planner does as well as any one mix, repeated at the largest size" {
   }
 
   expect planned > 4_000
+}
+
+fn outcome_text(tank: Tank) -> Text {
+  schedule = planner.plan(tank, Timing { days_to_first: 1, days_between: 3 }) catch refusal {
+    return "{refusal}"
+  }
+
+  schedule.changes.map(change => "{change.tap}+{change.purified} {change.kind}").join(",")
+}
+
+// The digest is of what the planner gave before there were measures.
+test "a tank with no measure gets the changes or refusal that it always did" {
+  set_time_limit(120s)
+  var rng = random.new(14), outcomes = sha256.Sha256.new()
+  for _ in 0..2_000 {
+    still = round_tank(edit rng)
+    rising = Tank { ..still, nitrate_per_day: Concentration.units(one_of(edit rng, [1, 10, 50])) }
+    kept_up = Tank { ..rising, upkeep: Upkeep { every_days: 7, times: 2 } }
+    for tank in [still, rising, kept_up] { outcomes.add("{outcome_text(tank)}\n") }
+  }
+
+  expect codec.hex(outcomes.digest())
+    == "9cde29613fc30e9fb1ce8454319c3a1ffcaa568c3cf787bb05cb1e63e6eb2b0b"
 }
