@@ -44,6 +44,7 @@ test "a tank that was saved before build-up was counted keeps its changes and ma
 
     reply = ann.get(path)
     expect reply.json_at("nitrate_per_day") == "0.00" and not reply.contains("tested_on")
+    expect reply.json_at("measure_litres") == "0.01"
     expect ann.get("{path}/schedule.html").body.contains("builds up by 0.00 a day.</p>")
     expect mails_by_day(8) == [1, 1, 1, 2, 2, 2, 3, 3]
   })
@@ -64,6 +65,8 @@ test "tanks that were saved before there were measures keep their changes and ma
       "2027-03-09,17.15,8.04,9.11,16.86,7.89,18.00,upkeep",
       "2027-03-16,17.15,8.04,9.11,16.45,7.86,17.56,upkeep",
     ]
+
+    for path in paths { expect ann.get(path).json_at("measure_litres") == "0.01" }
 
     expect mails_by_day(16) == [2, 2, 2, 3, 3, 3, 4, 5, 5, 5, 5, 5, 5, 5, 6, 6]
   })

@@ -9,7 +9,7 @@ import ./reach
 import ./routine
 import ./schedule { Recipe, Schedule, is_near, water_after }
 import ./tank { Tank, Upkeep }
-import ./water { Litres, Readings, Volume, highest_reading }
+import ./water { Litres, Readings, highest_reading }
 
 pub const max_changes = 365
 
@@ -83,9 +83,10 @@ pub fn plan(tank: Tank, timing: Timing = Timing {}) -> Schedule {
       <= first_nitrate + tank.nitrate_per_day.units * days
   }
 
-  // Any other is told that it's too small just when it tolerates under a hundredth of a litre.
+  // Any other is told that it's too small just when it tolerates under one measure.
   claim if not (is_in_range and tank.upkeep is none) and not should_wait {
-    (fails Refusal.tank_too_small) == (tank.litres.units * tank.max_change_fraction.units < 10_000)
+    (fails Refusal.tank_too_small)
+      == (tank.litres.units * tank.max_change_fraction.units < 10_000 * tank.measure_litres.units)
   }
 
   if days_to_wait(tank, timing) is some(days) { fail Refusal.wait_for_nitrate(days) }
@@ -450,13 +451,13 @@ fn recipes_to_repeat(schedule: Schedule, count: Int) -> List<Recipe> {
   recipes_near(schedule.tank, aim * (each_time / replaced))
 }
 
-// The recipes in hundredths of a litre that are around these shares of the tank, nearest first.
+// The recipes in whole measures that are around these shares of the tank, nearest first.
 fn recipes_near(tank: Tank, shares: reach.Shares) -> List<Recipe> {
   var recipes = List<Recipe>()
   replaced = shares.tap + shares.purified
-  for litres in amounts_near(replaced * F64(tank.litres), tank.largest_change()) {
+  for litres in amounts_near(tank, replaced * F64(tank.litres), tank.largest_change()) {
     if litres == 0 { continue }
-    for tap in amounts_near(F64(litres) * shares.tap / replaced, litres) {
+    for tap in amounts_near(tank, F64(litres) * shares.tap / replaced, litres) {
       recipes.push_unique(Recipe { tap, purified: litres - tap })
     }
   }
@@ -464,10 +465,11 @@ fn recipes_near(tank: Tank, shares: reach.Shares) -> List<Recipe> {
   recipes
 }
 
-// The hundredths of a litre on either side of `ideal`, nearest first, and from 0 to `most`.
-fn amounts_near(ideal: F64, most: Litres) -> List<Litres> {
-  hundredths = ideal * 100
-  (below, above) = (hundredths.floor(), hundredths.ceil())
-  nearest_first = if hundredths - below <= 0.5 { [below, above] } else { [above, below] }
-  nearest_first.map(amount => Volume.units(amount.to_int_clamped(0, most.units)))
+// The whole measures on either side of `ideal` litres, nearest first, and from 0 to `most`.
+fn amounts_near(tank: Tank, ideal: F64, most: Litres) -> List<Litres> {
+  measure = tank.measure_litres.units
+  measures = ideal * 100 / F64(measure)
+  (below, above) = (measures.floor(), measures.ceil())
+  nearest_first = if measures - below <= 0.5 { [below, above] } else { [above, below] }
+  nearest_first.map(count => tank.measures(count.to_int_clamped(0, most.units / measure)))
 }

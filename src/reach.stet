@@ -104,7 +104,7 @@ pub fn full_change(schedule: Schedule, times: Int) -> Shares? {
 
 // The shares of one change that replaces this much of the tank, and safely meets the targets once
 // it's been made this many times. The mixes that do so lie on a line, and this is halfway along it.
-// So if any mix in hundredths of a litre does, the nearest one to this does.
+// So if any mix in whole measures does, the nearest one to this does.
 fn change_of_size(schedule: Schedule, times: Int, size: F64, leeway: F64) -> Shares? {
   (most, minimum) = (replaced_by(size, times), F64(schedule.tank.targets.hardness.min))
   to_first = size / most

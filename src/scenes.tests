@@ -45,6 +45,13 @@ pub fn log_in(name: Str) -> TestClient {
   as_user(name).with_login(anonymous().post("/login", login_form(name).finish()))
 }
 
+// That field of each change.
+pub fn column(reply: Reply, field: Str) -> List<Text> {
+  List.filled_by(reply.int_at("changes.size"), index => {
+    Text(reply.json_at("changes.{index}.{field}").trim_chars("\""))
+  })
+}
+
 // The body of a request for a planted tank with too much nitrate.
 pub const planted = `{"name":"Planted","litres":200,"max_change_fraction":0.25,`
   + `"readings":{"nitrate":40,"hardness":12},`

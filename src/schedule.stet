@@ -37,6 +37,12 @@ pub type Schedule {
     change.tap + change.purified == change.litres and change.tap >= 0 and change.purified >= 0
   }
 
+  // Each water is a whole number of the keeper's measures.
+  claim every change in @changes {
+    change.tap.units % @tank.measure_litres.units == 0
+      and change.purified.units % @tank.measure_litres.units == 0
+  }
+
   // Nobody is asked to change nothing, or to drain more than the tank holds.
   claim every change in @changes { 0 < change.litres <= @tank.litres }
 
@@ -120,9 +126,9 @@ pub fn Schedule.water_before_next(self, kind: Kind = :catch_up) -> Water {
 
 pub fn Schedule.is_on_target(self) -> Bool { @tank.is_settled_at(@final_readings()) }
 
-// Adds a change, or returns false if it's empty, is too large, would leave the water too soft or
-// comes after nitrate has passed the highest reading. Upkeep also has to find the schedule on
-// target, and leave it so.
+// Adds a change, or returns false if it's empty, is too large, isn't in whole measures, would leave
+// the water too soft or comes after nitrate has passed the highest reading. Upkeep also has to find
+// the schedule on target, and leave it so.
 pub fn Schedule.add(edit self, recipe: Recipe, kind: Kind = :catch_up) -> Bool {
   spec that_day =
     aged(old @tank, old @water, days_before(old @tank, old @timing, (old @changes).size, kind))
@@ -157,7 +163,8 @@ pub fn Schedule.add(edit self, recipe: Recipe, kind: Kind = :catch_up) -> Bool {
   }
 
   Recipe { tap, purified } = recipe
-  if not (0 < tap + purified <= @tank.largest_change()) { return false }
+  if not (0 < tap + purified <= @tank.tolerated_litres()) { return false }
+  if not (@tank.can_measure(tap) and @tank.can_measure(purified)) { return false }
   litres: Litres = tap + purified
 
   before = @water_before_next(kind)

@@ -78,6 +78,16 @@ test "a change may be as large as the livestock tolerates, and no larger" {
   expect schedule.add(Recipe { tap: 25, purified: 24.99 })
 }
 
+test "each water has to be a whole number of measures, which may be none" {
+  var schedule = Schedule(Tank { ..planted_tank(), measure_litres: 2.5 })
+  expect not schedule.add(Recipe { tap: 9, purified: 35 })
+  expect not schedule.add(Recipe { tap: 10, purified: 35.01 })
+  expect not schedule.add(Recipe { tap: 11, purified: 34 })
+  expect schedule.changes.is_empty()
+  expect schedule.add(Recipe { tap: 12.5, purified: 37.5 })
+  expect schedule.add(Recipe { tap: 0, purified: 2.5 })
+}
+
 test "hardness may come down to the minimum, and no further" {
   var schedule = Schedule(Tank { ..planted_tank(), max_change_fraction: 1 })
   expect not schedule.add(Recipe { tap: 0, purified: 100.2 })

@@ -1,7 +1,7 @@
 // What a keeper tells the planner about a tank.
 import json { Json }
 import ./calendar { DaysWaited, DaysBetween }
-import ./water { Concentration, Litres, Reading, Readings, Volume }
+import ./water { Concentration, Litres, Measure, Reading, Readings, Volume }
 
 pub type Share = Decimal(4)
 pub type Fraction = Share where 0 < it <= 1
@@ -30,14 +30,24 @@ pub data Tank is Json {
   targets: Targets,
   nitrate_per_day: Reading = 0,
   upkeep: Upkeep? = none,
+  measure_litres: Measure = 0.01,
 }
   where litres > 0, "litres has to be above 0",
     upkeep is none or nitrate_per_day > 0, "upkeep needs nitrate_per_day above 0"
 
 // The most that may be changed at once, rounded down to a hundredth of a litre.
-pub fn Tank.largest_change(self) -> Litres {
+pub fn Tank.tolerated_litres(self) -> Litres {
   Volume.units(@litres.units * @max_change_fraction.units / 10_000)
 }
+
+// How many whole measures fit in that.
+pub fn Tank.most_measures(self) -> Int { @tolerated_litres().units / @measure_litres.units }
+
+pub fn Tank.measures(self, count: Int) -> Litres { Volume.units(count * @measure_litres.units) }
+
+pub fn Tank.largest_change(self) -> Litres { @measures(@most_measures()) }
+
+pub fn Tank.can_measure(self, amount: Litres) -> Bool { amount.units % @measure_litres.units == 0 }
 
 pub fn Tank.largest_share(self) -> F64 { F64(@largest_change()) / F64(@litres) }
 

@@ -2,7 +2,7 @@
 import json
 import time { Date }
 import server/scenarios { Reply, checkpoint, day, last_as_reply, move_clock, stored_rows, wait }
-import ./scenes { planted, planted_with, sign_up, with_server }
+import ./scenes { column, planted, planted_with, sign_up, with_server }
 
 with scenarios
 
@@ -14,13 +14,6 @@ fn with_upkeep(every_days: Int, times: Int) -> Text {
 
 fn with_nitrate(body: Str, nitrate: Int) -> Text {
   body.replace(`40,"hardness":12`, "{nitrate},\"hardness\":8")
-}
-
-// That field of each change.
-fn column(reply: Reply, field: Str) -> List<Text> {
-  List.filled_by(reply.int_at("changes.size"), index => {
-    Text(reply.json_at("changes.{index}.{field}").trim_chars("\""))
-  })
 }
 
 fn levels(reply: Reply, field: Str) -> List<F64> {

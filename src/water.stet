@@ -4,6 +4,9 @@ import json { Json }
 pub type Volume = Decimal(2)
 pub type Litres = Volume where 0 <= it <= 1_000_000
 
+// The smallest amount that a keeper measures out, such as a jug or a bucket.
+pub type Measure = Volume where 0.01 <= it <= 1_000_000
+
 // A concentration, in whichever unit the keeper's test kit uses. Mixing is the same in all of them.
 pub type Concentration = Decimal(2)
 pub type Reading = Concentration where 0 <= it <= 100_000
