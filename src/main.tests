@@ -14,8 +14,9 @@ fn set_up_keeper(name: Str) -> Customer {
   expect anonymous().post("/reset", reset.finish()).status() == 204
 
   (owner, spare) = (log_in(name), log_in(name))
-  tank = planted_with(`"nitrate_per_day":0.5,"upkeep":{"every_days":7,"times":2}`)
-    .replace("Planted", "{name}'s tank")
+  tank = planted_with(
+    `"nitrate_per_day":0.5,"upkeep":{"every_days":7,"times":2},"measure_litres":0.5`
+  ).replace("Planted", "{name}'s tank")
   id = owner.post("/tanks", tank).text_at("id")
   expect owner.put("/tanks/{id}", tank).status() == 200
   Customer { people: [owner], leavers: [(spare, spare.new_request("POST", "/logout", ""))] }

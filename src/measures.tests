@@ -42,6 +42,14 @@ test "replanning with no measure, or with 0.01, goes back to hundredths" {
   })
 }
 
+test "upkeep is in whole measures too" {
+  with_server(() => {
+    body = in_range(with_measure(`1,"nitrate_per_day":0.1,"upkeep":{"every_days":7,"times":3}`))
+    reply = sign_up("ann").post("/tanks", body)
+    expect column(reply, "kind") == List.filled(3, Text("upkeep")) and is_in_measures(reply, 1)
+  })
+}
+
 test "a measure doesn't matter to a tank that's in range, or out of reach" {
   with_server(() => {
     ann = sign_up("ann")

@@ -8,9 +8,8 @@ import ./calendar { DaysBetween }
 import ./reach
 import ./schedule { Recipe }
 import ./tank { Tank, Target }
-import ./water { Volume }
 
-// How many hundredths of a litre to look on each side of the ideal size, for one that can be mixed.
+// How many measures to look on each side of the ideal size, for one that can be mixed.
 const sizes_each_way = 10_000
 
 pub fn find(tank: Tank, every_days: DaysBetween) -> Recipe? {
@@ -19,15 +18,16 @@ pub fn find(tank: Tank, every_days: DaysBetween) -> Recipe? {
   claim if result is some(recipe) { holds_for_ever(tank, every_days, recipe) }
 
   aim = try reach.routine(tank, every_days)
-  (share, largest) = (aim.tap + aim.purified, tank.largest_change().units)
-  ideal = (share * F64(tank.litres.units)).round().to_int_clamped(0, largest)
+  (share, largest) = (aim.tap + aim.purified, tank.most_measures())
+  in_tank = F64(tank.litres.units) / F64(tank.measure_litres.units)
+  ideal = (share * in_tank).round().to_int_clamped(0, largest)
   for step in 0..=min(sizes_each_way, largest) {
-    for litres in [ideal - step, ideal + step] {
-      if not (0 < litres <= largest) { continue }
+    for size in [ideal - step, ideal + step] {
+      if not (0 < size <= largest) { continue }
 
-      (least, most) = taps_that_hold(tank, every_days, litres) else continue
-      tap = (F64(litres) * aim.tap / share).round().to_int_clamped(least, most)
-      recipe = Recipe { tap: Volume.units(tap), purified: Volume.units(litres - tap) }
+      (least, most) = taps_that_hold(tank, every_days, size) else continue
+      tap = (F64(size) * aim.tap / share).round().to_int_clamped(least, most)
+      recipe = Recipe { tap: tank.measures(tap), purified: tank.measures(size - tap) }
       if holds_for_ever(tank, every_days, recipe) { return recipe }
     }
   }
@@ -88,14 +88,16 @@ fn margins(tank: Tank, every_days: DaysBetween, litres: Int) -> [Margin; 4] {
   ]
 }
 
-// The least and the most tap water with which a change of this size holds both ranges.
-fn taps_that_hold(tank: Tank, every_days: DaysBetween, litres: Int) -> (Int, Int)? {
-  var least = 0, most = litres
-  for margin in margins(tank, every_days, litres) {
-    if margin.per_tap > 0 {
-      least = max(least, (-margin.with_no_tap).floor_div(margin.per_tap) + 1)
-    } else if margin.per_tap < 0 {
-      most = min(most, margin.with_no_tap.ceil_div(-margin.per_tap) - 1)
+// The fewest and the most measures of tap water with which a change of `size` measures holds both
+// ranges.
+fn taps_that_hold(tank: Tank, every_days: DaysBetween, size: Int) -> (Int, Int)? {
+  var least = 0, most = size
+  for margin in margins(tank, every_days, tank.measures(size).units) {
+    per_measure = margin.per_tap * tank.measure_litres.units
+    if per_measure > 0 {
+      least = max(least, (-margin.with_no_tap).floor_div(per_measure) + 1)
+    } else if per_measure < 0 {
+      most = min(most, margin.with_no_tap.ceil_div(-per_measure) - 1)
     } else if margin.with_no_tap <= 0 {
       return none
     }

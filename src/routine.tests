@@ -1,7 +1,7 @@
 import random
 import ./examples { planted_tank, some_readings, targets }
 import ./tank { Share }
-import ./water { Concentration, Reading }
+import ./water { Concentration, Reading, Volume }
 
 fn planted_making(nitrate_per_day: Reading) -> Tank { Tank { ..planted_tank(), nitrate_per_day } }
 
@@ -53,15 +53,24 @@ test "a routine that only just holds is found" {
   expect find(tank, 8) == Recipe { tap: 18.75, purified: 31.25 }
 }
 
-// These tanks are small enough to try every change.
+test "the longest gap is one that whole measures can hold" {
+  // Eight days take over 49 litres, with about 18.75 of them from the tap.
+  expect [1, 5, 20, 30].map(litres => {
+    longest_gap(Tank { ..planted_making(0.5), measure_litres: Volume.units(100 * litres) })
+  }) == [some(8), some(8), some(6), none]
+}
+
+// These tanks hold few enough measures to try every change.
 test "a routine is found whenever one exists, and it holds" {
+  measure = each(1, 7, 250)
   var rng = random.new(12), found = 0
   for _ in 0..3_000 {
     low = some_readings(edit rng, 20, 10)
     width = [some_readings(edit rng, 30, 5), some_readings(edit rng, 1, 1)][rng.below(2)]
     tank = Tank {
       ..planted_making(Concentration.units(1 + rng.below([5, 100][rng.below(2)]))),
-      litres: Volume.units(1 + rng.below(200)),
+      litres: Volume.units(1 + rng.below(200 * measure)),
+      measure_litres: Volume.units(measure),
       max_change_fraction: Share.units(1 + rng.below(10_000)),
       tap: some_readings(edit rng, 20, 25),
       purified: some_readings(edit rng, 2, 1),
@@ -74,12 +83,13 @@ test "a routine is found whenever one exists, and it holds" {
     every_days = 1 + rng.below(10)
     if find(tank, every_days) is some(recipe) {
       expect is_held(tank, steady_levels(tank, every_days, recipe), 0.005)
+      expect recipe.tap.units % measure == 0 and recipe.purified.units % measure == 0
       found += 1
       continue
     }
 
-    for litres in 1..=tank.largest_change().units {
-      for tap in 0..=litres {
+    for litres in measure..=tank.tolerated_litres().units by measure {
+      for tap in 0..=litres by measure {
         recipe = Recipe { tap: Volume.units(tap), purified: Volume.units(litres - tap) }
         expect not is_held(tank, steady_levels(tank, every_days, recipe), 0.004_999)
       }
