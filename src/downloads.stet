@@ -74,7 +74,8 @@ fn printable_of(plan: Plan) -> Response {
     <title>Water changes for {plan.name}</title>
     {style}
     <h1>Water changes for {plan.name}</h1>
-    <p>The tank holds {tank.litres} litres. Change at most {tank.tolerated_litres()} litres at once.</p>
+    <p>Your measure holds {tank.measure_litres} litres.
+    The tank holds {tank.litres} litres. Change at most {tank.tolerated_litres()} litres at once.</p>
     <p>Nitrate builds up by {tank.nitrate_per_day} a day.{tested_on_text(plan)}</p>
     <table>
     <tr><th></th><th>Tank at the start</th><th>Tap</th><th>Purified</th><th>Target</th></tr>

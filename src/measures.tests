@@ -1,5 +1,5 @@
 // Measures as a keeper sees them. Today is 2027-03-01.
-import server/scenarios { Reply, stored_rows }
+import server/scenarios { Reply, checkpoint, last_as_reply, stored_rows, wait }
 import ./scenes { column, planted, planted_with, sign_up, with_server }
 import ./water { Volume }
 
@@ -26,6 +26,41 @@ test "the planted tank gets three changes, in whole measures" {
       expect reply.json_at("measure_litres") == shown and reply.int_at("changes.size") == 3
       expect is_in_measures(reply, Volume.read(shown) else panic("it's a volume"))
     }
+  })
+}
+
+test "the spreadsheet, the page and the mail give the reply's amounts, and the page the measure" {
+  with_server(() => {
+    (ann, since) = (sign_up("ann"), checkpoint())
+    reply = ann.post("/tanks", with_measure(`5,"first_day":"2027-03-01"`))
+    expect reply.int_at("changes.size") == 3 and is_in_measures(reply, 5)
+
+    path = "/tanks/{reply.text_at("id")}"
+    (sheet, printed) = (ann.get("{path}/schedule.csv").body, ann.get("{path}/schedule.html").body)
+    expect printed.contains("Your measure holds 5.00 litres.\nThe tank holds 200.00 litres.")
+    rows = List.filled_by(3, index => {
+      ["day", "litres", "tap_litres", "purified_litres"].map(field => column(reply, field)[index])
+    })
+
+    for index, row in rows {
+      expect sheet.lines()[index + 1].starts_with("{row.join(",")},")
+      expect printed.contains("<tr><td>{row.join("</td><td>")}</td>")
+    }
+
+    wait(10s)
+    expect last_as_reply(since.outgoing_calls("MAIL")).body.lines()[2..5] == [
+      "Take out {rows[0][1]} litres, and replace them with:",
+      "- {rows[0][2]} litres of tap water",
+      "- {rows[0][3]} litres of purified water",
+    ]
+  })
+}
+
+test "the page gives what the livestock tolerates, though it isn't a whole number of measures" {
+  with_server(() => {
+    ann = sign_up("ann")
+    id = ann.post("/tanks", with_measure("12")).text_at("id")
+    expect ann.get("/tanks/{id}/schedule.html").body.contains("Change at most 50.00 litres")
   })
 }
 
@@ -61,6 +96,36 @@ test "a measure doesn't matter to a tank that's in range, or out of reach" {
       .replace(`"nitrate":10`, `"nitrate":30`)
       .replace(`"nitrate":0`, `"nitrate":25`)
     expect ann.post("/tanks", polluted).text_at("error") == "out_of_reach"
+  })
+}
+
+test "a refusal that's down to the measure says so" {
+  with_server(() => {
+    ann = sign_up("ann")
+    for (measure, good, bad, code) in [
+      ("50.01", "Planted", "Planted", "tank_too_small"),
+      ("30.00", `"hardness":12`, `"hardness":3.5`, "too_soft"),
+      ("0.30", "0.25", "0.0025", "too_many_changes"),
+      ("50.00", `"max":9`, `"max":6`, "no_plan_found"),
+      ("30.00", `"name"`, `"nitrate_per_day":1.2,"name"`, "cannot_keep_up"),
+      (
+        "20.00",
+        `"name"`,
+        `"nitrate_per_day":0.5,"upkeep":{"every_days":7,"times":3},"name"`,
+        "cannot_keep_up",
+      ),
+    ] {
+      expect ann.post("/tanks", with_measure("0.01").replace(good, bad)).status() == 201
+
+      refused = ann.post("/tanks", with_measure(measure).replace(good, bad))
+      expect refused.status() == 422 and refused.text_at("error") == code
+      expect refused.text_at("message").contains("of {measure} litres")
+    }
+
+    expect ann.post("/tanks", with_measure("0.01").replace(":200", ":0.03")).text_at("message")
+      == "The largest change that's tolerated is under a hundredth of a litre."
+    expect ann.post("/tanks", with_measure("0.01").replace("0.25", "0.001")).text_at("message")
+      == "Reaching the targets would take over 365 changes."
   })
 }
 

@@ -47,6 +47,8 @@ pub fn Tank.measures(self, count: Int) -> Litres { Volume.units(count * @measure
 
 pub fn Tank.largest_change(self) -> Litres { @measures(@most_measures()) }
 
+pub fn Tank.has_large_measure(self) -> Bool { @measure_litres > 0.01 }
+
 pub fn Tank.can_measure(self, amount: Litres) -> Bool { amount.units % @measure_litres.units == 0 }
 
 pub fn Tank.largest_share(self) -> F64 { F64(@largest_change()) / F64(@litres) }

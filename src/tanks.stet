@@ -121,7 +121,7 @@ fn TankForm.planned(self, now: Moment) -> Proposal {
     timing = days.timing()
   }
 
-  schedule = planner.plan(tank, timing) catch refusal { fail error_for(refusal) }
+  schedule = planner.plan(tank, timing) catch refusal { fail error_for(refusal, tank) }
   :planned(schedule, days)
 }
 
@@ -132,25 +132,36 @@ fn Proposal.plan(self, id: Str, name: Str) -> Plan {
   }
 }
 
-fn error_for(refusal: Refusal) -> error.Error {
+fn error_for(refusal: Refusal, tank: Tank) -> error.Error {
+  // Most refusals are judged in whole measures, so they may not be true of smaller amounts.
+  hint: error.Sentence = if tank.has_large_measure() {
+    " That's in whole measures of {tank.measure_litres} litres, so a smaller measure may help."
+  } else {
+    ""
+  }
+
   match refusal {
+    :tank_too_small if tank.has_large_measure() => no_plan(
+      "tank_too_small",
+      "The largest change that's tolerated is under one measure of {tank.measure_litres} litres.",
+    )
     :tank_too_small => no_plan(
       "tank_too_small",
       "The largest change that's tolerated is under a hundredth of a litre.",
     )
     :too_soft => no_plan(
       "too_soft",
-      "The tank is below the hardness minimum, and one tolerated change can't lift it there.",
+      "The tank is below the hardness minimum, and one tolerated change can't lift it there.{hint}",
     )
     :out_of_reach =>
       no_plan("out_of_reach", "No mix of these waters brings both nitrate and hardness into range.")
     :too_many_changes => no_plan(
       "too_many_changes",
-      "Reaching the targets would take over {planner.max_changes} changes.",
+      "Reaching the targets would take over {planner.max_changes} changes.{hint}",
     )
     :no_plan_found => no_plan(
       "no_plan_found",
-      "No safe plan was found that ends inside both ranges. Try wider ones.",
+      "No safe plan was found that ends inside both ranges. Try wider ones.{hint}",
     )
     :wait_for_nitrate(days) => no_plan(
       "wait_for_nitrate",
@@ -158,14 +169,16 @@ fn error_for(refusal: Refusal) -> error.Error {
     )
     :cannot_keep_up => no_plan(
       "cannot_keep_up",
-      "Nitrate builds up too fast for these changes to reach both ranges.",
+      "Nitrate builds up too fast for these changes to reach both ranges.{hint}",
     )
     :no_routine(some(days)) => no_plan(
       "cannot_keep_up",
-      "No routine can hold both ranges at this every_days. The longest that one could is {in_days(days)}.",
+      "No routine can hold both ranges at this every_days. The longest that one could is {in_days(days)}.{hint}",
     )
-    :no_routine(none) =>
-      no_plan("cannot_keep_up", "No routine can hold both ranges. There's none for any every_days.")
+    :no_routine(none) => no_plan(
+      "cannot_keep_up",
+      "No routine can hold both ranges. There's none for any every_days.{hint}",
+    )
   }
 }
 
