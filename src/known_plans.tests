@@ -7,7 +7,8 @@ import ./planner
 import ./tank { Share, Tank }
 import ./water { Concentration, Reading, Volume }
 
-data Known { tank: Tank, changes: Int, timing: Timing }
+// `hardest` is the most hardness that the plan reaches on its way.
+data Known { tank: Tank, changes: Int, timing: Timing, hardest: F64 }
 
 data BuildUp { per_day: Reading = 0, timing: Timing = Timing {} }
 
@@ -48,6 +49,7 @@ fn known_plan(
   steady_tap = if style is :one_water { largest * rng.below(2) } else { rng.below(largest + 1) }
 
   var nitrate = F64(readings.nitrate), hardness = F64(readings.hardness), softest = F64.infinity()
+  var hardest = 0.0
   for index in 0..changes {
     days = if index == 0 { build_up.timing.days_to_first } else { build_up.timing.days_between }
     nitrate += F64(build_up.per_day) * F64(days)
@@ -66,6 +68,7 @@ fn known_plan(
     hardness += (F64(tap.hardness) - hardness) * tap_share
       + (F64(purified.hardness) - hardness) * purified_share
     softest = min(softest, hardness)
+    hardest = max(hardest, hardness)
   }
 
   tank = Tank {
@@ -78,7 +81,7 @@ fn known_plan(
     nitrate_per_day: build_up.per_day,
   }
 
-  Known { tank, changes, timing: build_up.timing }
+  Known { tank, changes, timing: build_up.timing, hardest }
 }
 
 // From 5 to 2,000 litres, in hundredths.
@@ -241,4 +244,47 @@ test "with build-up, a range whose ends are equal is seldom missed, and never ca
   style = each(Style.all)
   expect count_misses(plans_with_build_up(style, 0, 500))
     <= if style is :any_mixes { 11 } else { 0 }
+}
+
+// Plans whose largest change is 1 to 100 measures, and most often a few. Every twentieth is a long
+// one. They leave out any that's harder on the way than it begins or may end.
+fn plans_in_measures(style: Style, margin: Int, count: Int) -> List<Known> {
+  var rng = random.new(15), found = List<Known>()
+  for index in 0..count {
+    build_up = BuildUp {
+      per_day: Concentration.units(rng.below([1, 1, 10, 100][rng.below(4)])),
+      timing: Timing { days_to_first: rng.below(10), days_between: 1 + rng.below(7) },
+    }
+
+    changes = if index % 20 == 0 { 13 + rng.below(353) } else { 1 + rng.below(12) }
+    share = if changes > 12 { 20 + rng.below(30_000 / changes) } else { 100 * (5 + rng.below(56)) }
+    volume = (10_000 * (1 + rng.below([4, 12, 100][rng.below(3)]))).ceil_div(share)
+
+    // Only the shares of the tank matter, so a plan in hundredths scales up to any measure.
+    var known = known_plan(edit rng, volume, share, changes, style, margin, build_up)
+    measure = [2, 50, 250, 1_000][rng.below(4)]
+    known.tank.litres = Volume.units(volume * measure)
+    known.tank.measure_litres = Volume.units(measure)
+
+    Tank { readings, targets: wanted, .. } = known.tank
+    if known.hardest > F64(max(readings.hardness, wanted.hardness.max)) { continue }
+    if not (known.tank.has_build_up() and only_lacks_nitrate(known)) { found.push(known) }
+  }
+
+  expect found.size > count * 2 / 3
+  found
+}
+
+test "where a plan in whole measures is known, the planner's has no more changes" {
+  set_time_limit(120s)
+  for known in plans_in_measures(each(Style.all), each(20, 200), 1_000) {
+    expect planner.plan(known.tank, known.timing).changes.size <= known.changes
+  }
+}
+
+test "in whole measures, ranges a few hundredths wide are hit, and seldom take more changes" {
+  set_time_limit(120s)
+  plans = plans_in_measures(:any_mixes, 2, 500)
+  expect plans.count(known => planner.plan(known.tank, known.timing).changes.size > known.changes)
+    <= 2
 }

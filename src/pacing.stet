@@ -6,12 +6,13 @@
 //
 // `kept` is always the share of the tank's water that outlasts all of the changes.
 import ./schedule { Schedule }
+import ./tank { Tank }
 
 pub data Pacing {
   changes: Int,
   rise: F64,         // The build-up between two changes.
   large_keeps: F64,  // The share of the tank that the largest change keeps.
-  small_keeps: F64,  // The same, for a change of a hundredth of a litre.
+  small_keeps: F64,  // The same, for the smallest.
 }
 
 // A level of nitrate that's linear in `kept`.
@@ -28,8 +29,18 @@ pub fn Pacing.new(schedule: Schedule, changes: Int) -> Pacing {
     changes,
     rise: F64(tank.build_up(schedule.timing.days_between)),
     large_keeps: 1 - tank.largest_share(),
-    small_keeps: 1 - 0.01 / F64(tank.litres),
+    small_keeps: kept_by_smallest(tank, changes),
   }
+}
+
+// The smallest change is one measure. But where that many of those would keep under a millionth of
+// the tank, the floats' rounding would swamp the bounds. So a large measure is then taken to be
+// smaller, which only makes them too generous.
+fn kept_by_smallest(tank: Tank, changes: Int) -> F64 {
+  by_measure = 1 - tank.measure_share()
+  if not tank.has_large_measure() { return by_measure }
+
+  max(by_measure, F64(1e-6).pow(1 / F64(changes)))
 }
 
 pub fn Pacing.most_kept(self) -> F64 { @small_keeps.powi(@changes) }

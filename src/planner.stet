@@ -3,7 +3,10 @@
 // It finds the fewest changes that can get there, aims at the middle of what those can reach, and
 // goes there in equal changes. That's a straight line, so hardness doesn't dip on the way. A tank
 // that starts below the hardness minimum may need a first change of its own, to lift it. With
-// build-up, the fewest changes may have to differ in size.
+// build-up, the fewest changes may have to differ in size. Where the keeper's measure is above a
+// hundredth of a litre, search.stet then looks for a shorter plan.
+part search
+
 import ./calendar { Timing }
 import ./reach
 import ./routine
@@ -285,8 +288,20 @@ fn refusal_without_build_up(tank: Tank, readings: Readings) -> Refusal? {
   if shortest(start) is none { :no_plan_found } else { none }
 }
 
-// The shortest plan that's found, with or without a first change of its own to lift the tank.
+// The shortest plan that's found.
 fn shortest(start: Schedule) -> Schedule? {
+  require start.changes.is_empty()
+
+  claim if result is some(done) {
+    is_plan_for(start.tank, start.timing, done) and continues(start, done)
+  }
+
+  rounded = shortest_by_rounding(start)
+  if start.tank.has_large_measure() { improved(start, rounded) } else { rounded }
+}
+
+// This rounds the ideal litres, with or without a first change of its own to lift the tank.
+fn shortest_by_rounding(start: Schedule) -> Schedule? {
   require start.changes.is_empty()
 
   claim if result is some(done) {
@@ -358,7 +373,7 @@ fn completed(start: Schedule) -> Schedule? {
   for count in 1..=room {
     if reach.targets_within(start, count).is_empty() { continue }
 
-    if misses <= spare_changes or misses % spare_changes == 0 {
+    if is_worth_trying(misses) {
       for recipe in recipes_to_repeat(start, count) {
         if repeated(start, recipe, count) is some(done) { return done }
       }
@@ -378,6 +393,8 @@ fn completed(start: Schedule) -> Schedule? {
 
   none
 }
+
+fn is_worth_trying(misses: Int) -> Bool { misses <= spare_changes or misses % spare_changes == 0 }
 
 // Makes the same change up to `count` times, and returns the schedule if that brings it on target.
 fn repeated(start: Schedule, recipe: Recipe, count: Int) -> Schedule? {
@@ -431,24 +448,27 @@ fn with_next_change(schedule: Schedule, remaining: Int) -> Schedule? {
 
 // The recipes for the first of `count` changes that lead to the middle of what's in reach.
 fn recipes_toward_targets(schedule: Schedule, count: Int) -> List<Recipe> {
-  if not schedule.tank.has_build_up() { return recipes_to_repeat(schedule, count) }
-
-  recipes_near(schedule.tank, reach.paced_change(schedule, count) else return [])
+  recipes_near(schedule.tank, first_change(schedule, count) else return [])
 }
 
 // The same, where the changes are all alike.
 fn recipes_to_repeat(schedule: Schedule, count: Int) -> List<Recipe> {
-  if schedule.tank.has_build_up() {
-    return recipes_near(schedule.tank, reach.equal_change(schedule, count) else return [])
-  }
+  if not schedule.tank.has_build_up() { return recipes_toward_targets(schedule, count) }
 
-  aim = reach.aim_within(schedule, count) else return []
+  recipes_near(schedule.tank, reach.equal_change(schedule, count) else return [])
+}
+
+// The shares of that first change, before they're rounded to measures.
+fn first_change(schedule: Schedule, count: Int) -> reach.Shares? {
+  if schedule.tank.has_build_up() { return reach.paced_change(schedule, count) }
+
+  aim = try reach.aim_within(schedule, count)
   replaced = aim.tap + aim.purified
-  if replaced == 0 { return [] }
+  if replaced == 0 { return none }
 
   // The floats' rounding can take a share of 1 just past it.
   each_time = 1 - max(1 - replaced, 0).pow(1 / F64(count))
-  recipes_near(schedule.tank, aim * (each_time / replaced))
+  aim * (each_time / replaced)
 }
 
 // The recipes in whole measures that are around these shares of the tank, nearest first.

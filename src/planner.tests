@@ -149,9 +149,12 @@ test "a tank with no plan is told why" {
   expect plan(tiny) fails :no_plan_found
 }
 
-test "no tank makes the planner panic" (tank: Tank, timing: Timing) {
-  _ = plan(Tank { ..tank, nitrate_per_day: 0, upkeep: none }) catch _ {}
-  _ = plan(tank, timing) catch _ {}
+test "no tank makes the planner panic" (given: Tank, timing: Timing) {
+  set_time_limit(120s)
+  for tank in [given, Tank { ..given, measure_litres: 0.01 }] {
+    _ = plan(Tank { ..tank, nitrate_per_day: 0, upkeep: none }) catch _ {}
+    _ = plan(tank, timing) catch _ {}
+  }
 }
 
 fn hundred_litres() -> Tank {
@@ -255,4 +258,43 @@ test "a plan that would take nitrate past the highest reading can't keep up" {
       Timing { days_to_first },
     ) fails :cannot_keep_up
   }
+}
+
+fn hardnesses(schedule: Schedule) -> List<Reading> {
+  schedule.changes.map(change => change.predicted.hardness)
+}
+
+test "a measure may be as large as the tolerated change, and no larger" {
+  schedule = plan(Tank { ..planted_tank(), measure_litres: 50 })
+  expect schedule.changes.map(change => change.litres) == [50, 50, 50]
+  expect plan(Tank { ..planted_tank(), measure_litres: 50.01 }) fails :tank_too_small
+}
+
+test "a bucket lifts a soft tank past its range if nothing else will do" {
+  tank = Tank {
+    ..planted_tank(),
+    max_change_fraction: 0.1,
+    readings: Readings { nitrate: 10, hardness: 5 },
+    tap: Readings { nitrate: 10, hardness: 25 },
+    targets: targets((5, 20), (6, 6.5)),
+  }
+
+  expect hardnesses(plan(Tank { ..tank, measure_litres: 20 })) == [7, 6.3]
+  expect hardnesses(plan(Tank { ..tank, measure_litres: 5 })).all(level => level <= 6.5)
+}
+
+test "changes that only pass the days are counted as a whole measure each" {
+  // Softening this tank takes its nitrate far below the range, so it then has to build up again.
+  tank = Tank {
+    litres: 38,
+    max_change_fraction: 0.3333,
+    readings: Readings { nitrate: 40, hardness: 16 },
+    tap: Readings { nitrate: 5, hardness: 0 },
+    purified: Readings { nitrate: 2, hardness: 8 },
+    targets: targets((20, 21), (2, 3)),
+    nitrate_per_day: 0.1,
+    measure_litres: 0.1,
+  }
+
+  expect plan(tank, every_three_days()).is_on_target()
 }

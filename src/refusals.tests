@@ -50,7 +50,8 @@ fn can_meet_targets(tank: Tank, share: F64) -> Bool {
 fn true_reason(tank: Tank) -> Refusal? {
   if can_meet_targets(tank, 0) { return none }
 
-  largest = tank.litres.units * tank.max_change_fraction.units / 10_000
+  tolerated = tank.litres.units * tank.max_change_fraction.units / 10_000
+  largest = tolerated - tolerated % tank.measure_litres.units
   share = F64(largest) / F64(tank.litres.units)
   hardest = [tank.readings, tank.tap, tank.purified].map(source => diluted(tank, source, share).1)
 
@@ -100,6 +101,19 @@ test "each reason is given when it's true, and only then" {
   }
 
   // That's every refusal that doesn't need build-up, and a plan.
+  expect seen.size == 6
+}
+
+test "in whole measures too, each reason is given when it's true, and only then" {
+  set_time_limit(120s)
+  var rng = random.new(18), seen = Set<Refusal?>()
+  for _ in 0..2_000 {
+    tank = Tank { ..some_tank(edit rng), measure_litres: Volume.units(2 + rng.below(1_000)) }
+    given = refusal_of(tank)
+    seen.add(given)
+    expect true_reason(tank) == if given is some(:no_plan_found) { none } else { given }
+  }
+
   expect seen.size == 6
 }
 

@@ -143,3 +143,96 @@ test "a tank with no measure gets the changes or refusal that it always did" {
   expect codec.hex(outcomes.digest())
     == "9cde29613fc30e9fb1ce8454319c3a1ffcaa568c3cf787bb05cb1e63e6eb2b0b"
 }
+
+// A tank whose keeper has a jug or a bucket. Half have build-up.
+fn measured_tank(edit rng: random.Rng) -> Tank {
+  Tank {
+    ..round_tank(edit rng),
+    nitrate_per_day: Concentration.units(one_of(edit rng, [0, 0, 10, 50])),
+    measure_litres: Volume.units(one_of(edit rng, [50, 100, 250, 500, 1_000])),
+  }
+}
+
+const daily = Timing { days_to_first: 0, days_between: 1 }
+
+// Whether any `count` changes or fewer, in whole measures, bring these levels into range without
+// leaving the water too soft or needlessly hard. This calls none of the planner's arithmetic.
+fn has_plan(tank: Tank, nitrate: F64, hardness: F64, count: Int) -> Bool {
+  Targets { nitrate: for_nitrate, hardness: for_hardness } = tank.targets
+  (measure, rounding) = (tank.measure_litres.units, 0.004_99)
+  for litres in measure..=tank.litres.units * tank.max_change_fraction.units / 10_000 by measure {
+    for tap in 0..=litres by measure {
+      (tap_share, purified_share) =
+        (F64(tap) / F64(tank.litres.units), F64(litres - tap) / F64(tank.litres.units))
+      new_nitrate = nitrate
+        + (F64(tank.tap.nitrate) - nitrate) * tap_share
+        + (F64(tank.purified.nitrate) - nitrate) * purified_share
+      new_hardness = hardness
+        + (F64(tank.tap.hardness) - hardness) * tap_share
+        + (F64(tank.purified.hardness) - hardness) * purified_share
+      if new_hardness < F64(for_hardness.min) - rounding { continue }
+      if new_hardness > F64(max(tank.readings.hardness, for_hardness.max)) + rounding { continue }
+      if new_hardness <= F64(for_hardness.max) + rounding
+          and F64(for_nitrate.min) - rounding <= new_nitrate <= F64(for_nitrate.max) + rounding {
+        return true
+      }
+
+      if count > 1
+          and has_plan(tank, new_nitrate + F64(tank.nitrate_per_day), new_hardness, count - 1) {
+        return true
+      }
+    }
+  }
+
+  false
+}
+
+// How many changes there's time to try in every way, when each is up to this many measures.
+table changes_to_try(most_measures: Int) -> Int {
+  1      => 10
+  2..=3  => 4
+  4..=6  => 3
+  7..=20 => 2
+  else   => 1
+}
+
+test "no short plan in whole measures has fewer changes than the planner's" {
+  set_time_limit(120s)
+  var rng = random.new(16), compared = 0
+  for _ in 0..30_000 {
+    tank = measured_tank(edit rng)
+    Targets { nitrate, hardness } = tank.targets
+    if nitrate.min == nitrate.max or hardness.min == hardness.max or tank.most_measures() > 100 {
+      continue
+    }
+
+    fewest = List
+        .filled_by(changes_to_try(tank.most_measures()), index => index + 1)
+        .first_where(
+          count => has_plan(tank, F64(tank.readings.nitrate), F64(tank.readings.hardness), count)
+        )
+      else continue
+    schedule = planner.plan(tank, daily) catch :wait_for_nitrate(_) { continue }
+    expect schedule.changes.size <= fewest
+    compared += 1
+  }
+
+  expect compared > 1_000
+}
+
+test "a large measure seldom takes hardness over its range, and by no more than one measure adds" {
+  set_time_limit(120s)
+  var rng = random.new(17), planned = 0, over = 0
+  for _ in 0..2_000 {
+    tank = measured_tank(edit rng)
+    schedule = planner.plan(tank, daily) catch _ { continue }
+    hardest = schedule.changes.map(change => change.predicted.hardness).max() else continue
+    excess = hardest - max(tank.readings.hardness, tank.targets.hardness.max)
+    expect excess.units * tank.litres.units
+      <= max(tank.tap.hardness, tank.purified.hardness).units * tank.measure_litres.units
+    planned += 1
+    if excess > 0 { over += 1 }
+  }
+
+  expect planned > 350 and over <= 9
+}

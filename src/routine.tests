@@ -99,6 +99,7 @@ test "a routine is found whenever one exists, and it holds" {
   expect found > 500
 }
 
-test "no tank makes the search for a routine panic" (tank: Tank, every_days: DaysBetween) {
+test "no tank makes the search for a routine panic" (given: Tank, every_days: DaysBetween) {
+  tank = each(given, Tank { ..given, measure_litres: 0.01 })
   if tank.has_build_up() { _ = find(tank, every_days) }
 }

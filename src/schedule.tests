@@ -103,10 +103,12 @@ test "changes that are each too small to show still add up" {
 }
 
 test "no tank or recipe makes a change panic" (
-  tank: Tank,
+  given: Tank,
   timing: Timing,
   recipes: List<(Recipe, Kind)>,
 ) {
+  // Few recipes happen to be in whole measures of any other size.
+  tank = each(given, Tank { ..given, measure_litres: 0.01 })
   var schedule = if tank.nitrate_after(timing.days_to_first) <= highest_reading {
     Schedule(tank, timing)
   } else {

@@ -53,6 +53,8 @@ pub fn Tank.can_measure(self, amount: Litres) -> Bool { amount.units % @measure_
 
 pub fn Tank.largest_share(self) -> F64 { F64(@largest_change()) / F64(@litres) }
 
+pub fn Tank.measure_share(self) -> F64 { F64(@measure_litres) / F64(@litres) }
+
 pub fn Tank.has_build_up(self) -> Bool { @nitrate_per_day > 0 }
 
 // The nitrate that the livestock makes in this many days.

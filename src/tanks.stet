@@ -153,8 +153,14 @@ fn error_for(refusal: Refusal, tank: Tank) -> error.Error {
       "too_soft",
       "The tank is below the hardness minimum, and one tolerated change can't lift it there.{hint}",
     )
-    :out_of_reach =>
-      no_plan("out_of_reach", "No mix of these waters brings both nitrate and hardness into range.")
+    :out_of_reach => {
+      // The measure only matters here if smaller changes would give nitrate time to build up.
+      more: error.Sentence = if tank.has_build_up() { hint } else { "" }
+      no_plan(
+        "out_of_reach",
+        "No mix of these waters brings both nitrate and hardness into range.{more}",
+      )
+    }
     :too_many_changes => no_plan(
       "too_many_changes",
       "Reaching the targets would take over {planner.max_changes} changes.{hint}",
