@@ -65,6 +65,8 @@ fn searched(start: Schedule, most: Int, hardest: F64) -> Schedule? {
 
 // Adds up to `count` changes that bring the schedule on target, unless it runs out of tries.
 fn explored(schedule: Schedule, count: Int, hardest: F64, edit tries: Int) -> Schedule? {
+  decreases count
+
   claim if result is some(done) {
     continues(schedule, done)
       and done.is_on_target()
@@ -80,6 +82,8 @@ fn explored(schedule: Schedule, count: Int, hardest: F64, edit tries: Int) -> Sc
     var next = copy schedule
     if not (next.add(recipe) and is_within(next.final_readings(), hardest)) { continue }
     if next.is_on_target() { return next }
+
+    // allow(deep-input): It goes one deeper for each change, and a plan has at most 365.
     if explored(next, count - 1, hardest, edit tries) is some(done) { return done }
   }
 
