@@ -80,6 +80,9 @@ def check_plan(sent, reply):
     catch_ups = len(changes) - (upkeep["times"] if upkeep else 0)
     assert catch_ups >= 0 and len(changes) <= 365, sent
 
+    measure = given.get("measure_litres", Fraction("0.01"))
+    assert plan["measure_litres"] == measure, sent
+
     volume, water = given["litres"], dict(given["readings"])
     day = date.fromisoformat(plan["first_day"])
     water["nitrate"] += per_day * (day - date.fromisoformat(plan["tested_on"])).days
@@ -98,6 +101,7 @@ def check_plan(sent, reply):
         litres, tap, purified = change["litres"], change["tap_litres"], change["purified_litres"]
         assert 0 < litres <= volume * given["max_change_fraction"], sent
         assert tap >= 0 and purified >= 0 and tap + purified == litres, sent
+        assert tap % measure == 0 and purified % measure == 0, sent
         shown = change["predicted"]
         for name in READINGS:
             added = given["tap"][name] * tap + given["purified"][name] * purified
@@ -174,6 +178,39 @@ def check_random_tanks_with_build_up(path):
     assert planned["catch_up"] > 300 and planned["upkeep"] > 100, planned
 
 
+def check_random_tanks_with_measures(path):
+    rng, planned = random.Random(3), Counter()
+
+    def level(most):
+        return rng.randrange(most * 100) / 100
+
+    for _ in range(500):
+        per_day = rng.choice([0, 0.05, 0.3])
+        sent = tank(
+            20 + rng.randrange(2000) / 4, rng.randrange(5, 61) / 100,
+            (level(60), level(25)), (level(30), level(25)), (level(2), level(1)),
+            sorted([level(10), level(40)]), sorted([level(12), level(20)]),
+            nitrate_per_day=per_day, upkeep=rng.choice([None, {"every_days": 7, "times": 3}]) if per_day else None,
+            measure_litres=rng.choice([0.03, 0.5, 1, 2.5, 3.79, 10]),
+        )
+        status, reply = call("PUT", path, sent)
+        if status == 200:
+            planned.update({change["kind"] for change in check_plan(sent, reply)})
+            check_spreadsheet(path, reply)
+        else:
+            assert status == 422, (sent, reply)
+    assert planned["catch_up"] > 200 and planned["upkeep"] > 50, planned
+
+
+def check_spreadsheet(path, reply):
+    rows = list(csv.reader(call("GET", path + "/schedule.csv")[1].splitlines()))[1:]
+    assert [[day, *map(Fraction, numbers), kind] for day, *numbers, kind in rows] == [
+        [change["day"], change["litres"], change["tap_litres"], change["purified_litres"],
+         *change["predicted"].values(), change["nitrate_before"], change["kind"]]
+        for change in exact(reply)["changes"]
+    ]
+
+
 # The largest volume, readings, name and dates, and the longest plan.
 largest = tank(
     1_000_000, 0.01, (100_000, 100_000), (0, 100_000), (0, 0), (0, 2560), (50_000, 50_001),
@@ -198,6 +235,21 @@ slowest_with_build_up = tank(
     tested_on=(date.today() - timedelta(999)).isoformat(),
 )
 
+# The same, with a large measure. It's the slowest of 68,000.
+slowest_with_measure = tank(
+    1, 0.6823, (28.9, 0.67), (100_000, 7), (1, 42_963.4), (40_110.26, 40_110.26), (0.93, 34_997.79),
+    nitrate_per_day=1, days_between=3, measure_litres=0.34,
+    tested_on=(date.today() - timedelta(998)).isoformat(),
+)
+
+# The largest measure, which is the whole of the largest tank.
+largest_measure = tank(1_000_000, 1, (40, 12), (10, 8), (0, 0), (5, 20), (6, 9), measure_litres=1_000_000)
+
+# The longest plan again. Each measure moves hardness by up to 10, so its range is that wide.
+longest_in_measures = dict(
+    largest, measure_litres=100, targets={**largest["targets"], "hardness": {"min": 50_000, "max": 50_010}},
+)
+
 server = start()
 try:
     sign_up()
@@ -207,9 +259,16 @@ try:
 
     check_random_tanks(path)
     check_random_tanks_with_build_up(path)
-    for slow in [slowest, slowest_with_build_up]:
+    check_random_tanks_with_measures(path)
+    for slow in [slowest, slowest_with_build_up, slowest_with_measure]:
         status, reply = call("PUT", path, slow)
         assert status == 422 and json.loads(reply)["error"] == "no_plan_found", reply
+
+    for sent, count in [
+        (largest_measure, 1), (longest_in_measures, 365), (dict(longest_upkeep, measure_litres=100), 365),
+    ]:
+        status, reply = call("PUT", path, sent)
+        assert status == 200 and len(check_plan(sent, reply)) == count, reply
 
     status, reply = call("PUT", path, longest_upkeep)
     assert status == 200 and len(check_plan(longest_upkeep, reply)) == 365, reply
@@ -225,12 +284,7 @@ try:
     assert call("GET", path) == (200, created)
     assert len(json.loads(call("GET", "/tanks")[1])["tanks"]) == 200
 
-    rows = list(csv.reader(call("GET", path + "/schedule.csv")[1].splitlines()))[1:]
-    assert [[day, *map(Fraction, numbers), kind] for day, *numbers, kind in rows] == [
-        [change["day"], change["litres"], change["tap_litres"], change["purified_litres"],
-         *change["predicted"].values(), change["nitrate_before"], change["kind"]]
-        for change in exact(created)["changes"]
-    ]
+    check_spreadsheet(path, created)
     assert call("GET", path + "/schedule.html")[1].count("<tr><td>9") == 365
 
     assert call("DELETE", "/me", {"password": "a long password"})[0] == 204
