@@ -17,10 +17,12 @@ fn tries_for(count: Int) -> Int { max(100_000 / count, 2_000) }
 // first reading if no other plan is found, and then by no more than one measure can add.
 fn improved(start: Schedule, rounded: Schedule?) -> Schedule? {
   require start.changes.is_empty()
+  proved require if rounded is some(known) {
+    is_plan_for(start.tank, start.timing, known) and continues(start, known)
+  }
 
   claim if result is some(done) {
-    identical(result, rounded)
-      or (is_plan_for(start.tank, start.timing, done) and continues(start, done))
+    is_plan_for(start.tank, start.timing, done) and continues(start, done)
   }
 
   tank = start.tank
@@ -29,7 +31,7 @@ fn improved(start: Schedule, rounded: Schedule?) -> Schedule? {
   for hardest in [usual, usual + by_one_measure] {
     if rounded is some(known)
         and known.changes.all(change => is_within(change.predicted, hardest)) {
-      return searched(start, min(known.changes.size - 1, max_changes), hardest) else known
+      return searched(start, known.changes.size - 1, hardest) else known
     }
 
     if searched(start, max_changes, hardest) is some(done) { return done }
