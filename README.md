@@ -2,7 +2,7 @@
 
 An HTTP service that plans partial water changes. Give it a tank's volume and readings, the readings of your tap and purified water, your target ranges and the fraction that your livestock tolerates. It answers with dated changes, the litres of each water and the predicted readings. You can print the schedule or open it in a spreadsheet, and you get a mail at 8 in the morning on each change day.
 
-It looks for the fewest changes that reach both ranges, and aims well inside them where it can. These *catch-up* changes are usually all alike. It can count the nitrate that your livestock makes each day, and follow the catch-up with *upkeep*: one change, repeated, that would hold both ranges for ever.
+It looks for the fewest changes that reach both ranges, and aims well inside them where it can. These *catch-up* changes are usually all alike. It can count the nitrate that your livestock makes each day, and follow the catch-up with *upkeep*: one change, repeated, that would hold both ranges for ever. Tell it the size of your jug or bucket, and every amount is a whole number of those.
 
 ## Running it
 
@@ -29,7 +29,7 @@ Sign up with the CODE that's mailed to you, and then use the TOKEN and the tank'
       "days_between": 3, "time_zone": "Europe/London"}'
     curl 127.0.0.1:8080/tanks/ID/schedule.csv -H 'Authorization: Bearer TOKEN'
 
-That plan has three changes of 9.06 litres of tap water and 36.86 of purified, and ends at nitrate 19.36 and hardness 7.20. Add `"nitrate_per_day": 0.5, "upkeep": {"every_days": 7, "times": 12}`, and it has five catch-up changes, and then twelve weekly ones of 20.44 litres of tap water and 29.27 of purified.
+That plan has three changes of 9.06 litres of tap water and 36.86 of purified, and ends at nitrate 19.36 and hardness 7.20. Add `"nitrate_per_day": 0.5, "upkeep": {"every_days": 7, "times": 12}`, and it has five catch-up changes, and then twelve weekly ones of 20.44 litres of tap water and 29.27 of purified. Or add `"measure_litres": 5`, and it has three changes of 10 litres of tap water and 35 of purified.
 
 ## Routes
 
@@ -50,30 +50,41 @@ That plan has three changes of 9.06 litres of tap water and 36.86 of purified, a
 - `first_day` (tomorrow, and never in the past), `days_between` (2, and 1 to 365) and `time_zone` (UTC) are optional.
 - `nitrate_per_day` (0, with a reading's limits) is added on each day after `tested_on` (today, and never later), before that day's change. Hardness doesn't drift.
 - `upkeep` is optional, and needs `nitrate_per_day` above 0. Its `every_days` and `times` are both required, and 1 to 365. The catch-up then goes on until the tank will still be in range `every_days` later. Upkeep starts that long after the last catch-up change, or after `first_day` if there's none.
+- `measure_litres` (0.01, and 0.01 to 1,000,000) is the smallest amount that you measure out. In every change, the tap and the purified litres are each a whole number of measures, which may be none. The page gives it beside the tank's volume.
 - Each change has its `nitrate_before` and its `kind`, `catch_up` or `upkeep`. The CSV, the page and the mail show them too.
 - A keeper may have 200 tanks, and a plan 365 changes of both kinds together.
-- A tank with no plan gets 422 and a message. Its `error` is `out_of_reach` (no mix of these waters meets both ranges), `too_soft` (one change can't lift hardness to the minimum), `too_many_changes`, `tank_too_small` or `no_plan_found` (usually a range too narrow to hit in hundredths of a litre, or a soft tank whose first change leaves no way into both ranges).
+- A tank with no plan gets 422 and a message. Its `error` is `out_of_reach` (no mix of these waters meets both ranges), `too_soft` (one change can't lift hardness to the minimum), `too_many_changes`, `tank_too_small` (the tolerated change is under one measure) or `no_plan_found` (usually a range too narrow to hit in whole measures, or a soft tank whose first change leaves no way into both ranges).
 - With build-up there are two more. `wait_for_nitrate` comes before any other, when only nitrate is too low on `first_day`, and says how many more days it needs. `cannot_keep_up` means that build-up rules out the catch-up, or that no routine holds both ranges. For a routine, it gives the longest `every_days` that one could hold, if there is one.
 - **Very narrow ranges can be missed.** A plan may then have extra changes, or be refused though one exists. Upkeep narrows the nitrate range for the catch-up, by what builds up in `every_days`. "Only tested", below, says how often that's seen.
+
+## What a large measure can cost
+
+- **More changes.** The largest change is the whole measures that fit in what's tolerated, and there are fewer mixes to choose from. The tank above takes three changes with a 10-litre bucket, four with 20 litres and five with 30.
+- **A less even plan.** The catch-up changes may differ, and may use one water at a time. The readings may end at the very edge of a range.
+- **A refusal.** A range that's narrower than what one measure does to the tank may be stepped over, and give `no_plan_found` or many extra changes. `too_soft`, `too_many_changes` and `cannot_keep_up` are judged in whole measures too, and with build-up so is `out_of_reach`. The message then gives the measure.
+- **A shorter gap for upkeep, or none.** The routine is one change, repeated, so it can't make up for its rounding. The weekly upkeep above works with a 10-litre bucket. With 20 litres it has to be every six days, and with 30 there's none.
+- **Harder water on the way.** If no other plan is found, hardness may go above both its maximum and its first reading before the catch-up ends, by as much as one measure of the harder water adds. It's never predicted below the minimum.
+- **A slower answer.** A hard case can take a second or two.
 
 ## What's proved, and what's tested
 
 **Proved,** for every schedule that's planned or stored:
 - No change replaces more than the tolerated fraction of the tank.
 - In each change, the tap and purified litres add up to the litres changed, and neither is negative.
+- The tap and purified litres are each a whole number of the tank's measures.
 - Each prediction is the volume-weighted mix that follows from the tank's first readings, the build-up before each change and the changes up to it. It's within 0.0051 of that mix, worked out in floating point, in any plan of up to 365 changes.
 - No predicted hardness is below the target minimum. That's the prediction as it's shown, so the unrounded mix may be up to 0.0051 lower.
 - Nitrate is never predicted above 100,000, on the first day or just before or after a change.
 - An upkeep change finds nitrate in range. It leaves both readings in range, with room for the build-up until the next.
 
-**Proved of the planner:** a plan is for the tank that it was given, has at most 365 changes and ends in both target ranges. A tank with no upkeep that's in range on `first_day` gets no changes. `wait_for_nitrate` is given just when hardness is in range and nitrate is too low but building up, with the fewest days that are enough. Any other tank gets `tank_too_small` just when it tolerates under a hundredth of a litre.
+**Proved of the planner:** a plan is for the tank that it was given, has at most 365 changes and ends in both target ranges. A tank with no upkeep that's in range on `first_day` gets no changes. `wait_for_nitrate` is given just when hardness is in range and nitrate is too low but building up, with the fewest days that are enough. Any other tank gets `tank_too_small` just when it tolerates under one measure.
 
 **Proved of a plan with upkeep:**
 - It ends in just `times` upkeep changes, all with the same litres. It has no catch-up if the tank is in range on `first_day` and `every_days` later.
 - Both readings are predicted in range on every day from the end of the catch-up until `every_days` after the last change.
 - The routine holds for ever. In exact arithmetic, it takes any tank that's in range until the change is due to one that's like that again. "In range" there allows the half a hundredth that rounding hides.
 
-The hardness minimum, the size of a change, the limit of 100,000, the ending and the upkeep's ranges hold because each is checked as a plan is made, and what fails is turned down. So none of this says that a plan is found. These proofs count days by the gaps between changes. That the dates have those gaps is only tested.
+The hardness minimum, the size of a change, the whole measures, the limit of 100,000, the ending and the upkeep's ranges hold because each is checked as a plan is made, and what fails is turned down. So none of this says that a plan is found. These proofs count days by the gaps between changes. That the dates have those gaps is only tested.
 
 **Proved of every route and job:**
 - A keeper changes only their own tanks and reminders. Anything else can only remove a reminder that's due.
@@ -89,11 +100,13 @@ The proofs take it that the store and signing in work as their library says, and
 **Only tested:**
 - That a plan is found when one exists, with no more changes than needed. The planner is compared with 56,000 known plans of up to 365 changes, including ranges whose ends are equal, and with one mix repeated at the largest size, on 20,000 tanks of round numbers. If a range is very narrow or only just in reach, it may take many extra changes, or give `no_plan_found` though a plan exists. That's seen with about 1 in 70 of the hardest known plans, which have equal ends and a tank of under 25 litres.
 - The same with build-up, on about 13,000 more known plans. None is missed or longer unless a hundredth of a litre can step over its nitrate range, or that range has equal ends. With equal ends, about 1 in 40 of the plans of mixed changes is missed.
-- That a routine is found when one exists, and so that the longest `every_days` is right. That's compared with every possible change in 3,000 small tanks. The search tries every size within 100 litres of its ideal. So where larger changes are tolerated and a range is very narrow, `cannot_keep_up` could be wrong, though that hasn't been seen.
+- The same with a larger measure than 0.01. None of 5,600 known plans is missed or longer, where each range is at least 0.4 wide. Nor is any of over 1,000 short plans that were found by trying every way. With ranges a few hundredths wide, 2 of 385 are longer, and a miss is rare but possible. These leave out plans that go above the hardness range on the way, which may be passed over or missed.
+- That a measure of 0.01, or none, gives the same changes or refusal as before there were measures, on 6,000 tanks.
+- That a routine is found when one exists, and so that the longest `every_days` is right. That's compared with every possible change in 9,000 tanks of up to 200 measures. The search tries every size within 10,000 measures of its ideal. So where larger changes are tolerated and a range is very narrow, `cannot_keep_up` could be wrong, though that hasn't been seen.
 - That plans and routines aim well inside the ranges, in a few examples.
-- That hardness doesn't go above its maximum on the way, unless it began there. Rounding the litres can take it slightly over.
-- That the other refusals give the right reason, which is worked out another way for 20,000 tanks, and 3,000 with build-up. Where one gap's build-up could take nitrate past 100,000, a plan that isn't found is put down to `cannot_keep_up`.
+- That hardness doesn't go above its maximum on the way, unless it began there. Rounding the litres can take it slightly over, and a large measure by what's said above.
+- That the other refusals give the right reason, which is worked out another way for 20,000 tanks, 3,000 with build-up and 2,000 with a larger measure. Where one gap's build-up could take nitrate past 100,000, a plan that isn't found is put down to `cannot_keep_up`.
 - The dates and times, that the tank that's planned is the one that was sent, and that the JSON, the CSV, the page and the mail show its numbers. The built server's plans are checked again in exact fractions, at the largest sizes.
 - That mail goes to the right keeper on each change day, and not for a past day or an old plan, through crashes and relay outages. A mail is withdrawn if its plan, its keeper's account or its day ends while the relay is taking it.
 - That the reply to a write gives away nothing about another keeper's tanks.
-- Signing up, that saved tanks survive a crash, and that a tank saved before build-up was counted keeps its changes and mails.
+- Signing up, that saved tanks survive a crash, and that a tank saved before build-up was counted, or before there were measures, keeps its changes and mails.
