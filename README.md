@@ -68,32 +68,39 @@ That plan has three changes of 9.06 litres of tap water and 36.86 of purified, a
 
 ## What's proved, and what's tested
 
-**Proved,** for every schedule that's planned or stored:
+**Proved of every plan,** whether it's new or stored:
 - No change replaces more than the tolerated fraction of the tank.
 - In each change, the tap and purified litres add up to the litres changed, and neither is negative.
 - The tap and purified litres are each a whole number of the tank's measures.
-- Each prediction is the volume-weighted mix that follows from the tank's first readings, the build-up before each change and the changes up to it. It's within 0.0051 of that mix, worked out in floating point, in any plan of up to 365 changes.
-- No predicted hardness is below the target minimum. That's the prediction as it's shown, so the unrounded mix may be up to 0.0051 lower.
-- Nitrate is never predicted above 100,000, on the first day or just before or after a change.
+- The readings predicted after each change are the volume-weighted mix of the new water and the tank's water, build-up included. That the `nitrate_before` shown beside them is right is only tested.
+- Hardness is never predicted below the target minimum after a change. Nothing is proved about the maximum until the catch-up ends.
+- Nitrate is never predicted above 100,000.
 - An upkeep change finds nitrate in range. It leaves both readings in range, with room for the build-up until the next.
 
-**Proved of the planner:** a plan is for the tank that it was given, has at most 365 changes and ends in both target ranges. A tank with no upkeep that's in range on `first_day` gets no changes. `wait_for_nitrate` is given just when hardness is in range and nitrate is too low but building up, with the fewest days that are enough. Any other tank gets `tank_too_small` just when it tolerates under one measure.
+**Proved of the planner:**
+- A plan has at most 365 changes, and ends in both target ranges.
+- A tank with no upkeep that's in range on `first_day` gets no changes.
+- A tank gets `wait_for_nitrate` if, and only if, its hardness is in range on `first_day` and its nitrate is too low but building up. The wait is the fewest days that are enough.
+- Apart from those two cases, a tank gets `tank_too_small` if, and only if, it tolerates less than one measure.
 
 **Proved of a plan with upkeep:**
-- It ends in just `times` upkeep changes, all with the same litres. It has no catch-up if the tank is in range on `first_day` and `every_days` later.
+- It ends in exactly `times` upkeep changes, all with the same litres.
+- It has no catch-up if the tank is in range on `first_day`, and still is `every_days` later.
 - Both readings are predicted in range on every day from the end of the catch-up until `every_days` after the last change.
-- The routine holds for ever. In exact arithmetic, it takes any tank that's in range until the change is due to one that's like that again. "In range" there allows the half a hundredth that rounding hides.
+- The upkeep change would hold both ranges if it were repeated for ever.
 
-The hardness minimum, the size of a change, the whole measures, the limit of 100,000, the ending and the upkeep's ranges hold because each is checked as a plan is made, and what fails is turned down. So none of this says that a plan is found. These proofs count days by the gaps between changes. That the dates have those gaps is only tested.
+**Where those proofs stop:**
+- They don't say that a plan is found, or that it's short. The size of a change, its whole measures and the limits on the readings are checked as each plan is made, and a plan that fails is never given.
+- They're about predictions as they're shown, to the nearest hundredth. The unrounded mix may be up to 0.0051 away, and so that far outside a range.
+- They're about the planner's numbers. Reading your request, putting dates to the changes, wording a refusal and showing the plan are only tested.
 
-**Proved of every route and job:**
-- A keeper changes only their own tanks and reminders. Anything else can only remove a reminder that's due.
-- A plan is saved with one reminder for each change, and none besides. Each stays until it's due, or the plan is replaced or deleted. That it's due is checked as it's taken out. The proof stops there, and doesn't follow it into the mail queue, or say that its time is 8 in the morning.
+**Proved of accounts and reminders:**
+- A keeper can change only their own tanks and reminders. The one other change is that the service takes out a reminder that's due, to mail it.
+- A plan is saved with one reminder for each change, and no others. Each stays until it's due, or the plan is replaced or deleted. That it's due on its change's day, at 8 in the morning, and that the mail is then sent, are only tested.
 - A stored plan is read only for the keeper who's signed in, or whose reminder is being sent.
+- When another keeper enters, replans or deletes a tank, that makes no difference to what you get for your list, or for any tank's JSON, CSV or page. This doesn't cover the replies to writes, or how long a reply takes.
 
-**Proved of the list, a tank's JSON, its CSV and its page:** entering, replanning or deleting another keeper's tank makes no difference to the reply or the refusal. That covers the functions that those four handlers call (src/privacy.stet), and says nothing of writes or timing.
-
-The proofs take it that the store and signing in work as their library says, and don't cover a call that panics.
+All of the proofs assume that the store and signing in work as their library says. They don't cover a request that stops with an internal error.
 
 **Checked at run time:** on every write, that a keeper has at most 200 tanks, that a saved plan ends in both ranges, and that its build-up was counted from its own `tested_on`, `first_day` and `days_between`. The rules about schedules are checked again as the store is read from disk.
 
