@@ -1,9 +1,10 @@
 // old_store/ is a data folder that the server wrote before it counted build-up. Ann has one tank in
 // it, the planted one, with changes three days apart from 2027-03-02. old_store/before_measures/ is
 // a later one. It has that tank, and then one with a catch-up change and two weekly ones.
+// old_store/before_waiting/ has two plans that the planner no longer gives.
 import json
 import server/scenarios { TestClient, anonymous, checkpoint, day, move_clock, wait }
-import ./scenes { log_in, mailed_code, with_saved_server }
+import ./scenes { column, log_in, mailed_code, with_saved_server }
 
 with scenarios
 
@@ -11,6 +12,8 @@ const state_0: [u8] = embed "old_store/state.0"
 const state_1: [u8] = embed "old_store/state.1"
 const later_0: [u8] = embed "old_store/before_measures/state.0"
 const later_1: [u8] = embed "old_store/before_measures/state.1"
+const faulty_0: [u8] = embed "old_store/before_waiting/state.0"
+const faulty_1: [u8] = embed "old_store/before_waiting/state.1"
 
 // A scene can't check a password that the real server hashed.
 fn ann_after_reset() -> TestClient {
@@ -69,5 +72,22 @@ test "tanks that were saved before there were measures keep their changes and ma
     for path in paths { expect ann.get(path).json_at("measure_litres") == "0.01" }
 
     expect mails_by_day(16) == [2, 2, 2, 3, 3, 3, 4, 5, 5, 5, 5, 5, 5, 5, 6, 6]
+  })
+}
+
+test "saved plans keep their changes and mails, even if they go too hard or only pass the days" {
+  with_saved_server([("data/state.0", faulty_0), ("data/state.1", faulty_1)], () => {
+    wait(10s)  // Today's mail would be taken for the one with Ann's code.
+    ann = ann_after_reset()
+    plans = [0, 1].map(index => ann.get("/tanks/{ann.get("/tanks").text_at("tanks.{index}.id")}"))
+    (too_hard, waiting) = (plans[0], plans[1])
+    expect too_hard.int_at("changes.size") == 16
+    expect column(too_hard, "predicted.hardness")[11] == "14.88"
+    expect waiting.int_at("changes.size") == 349 and waiting.json_at("changes.348.litres") == "0.01"
+    expect waiting.text_at("changes.348.day") == "2027-12-22"
+
+    // One has a change every other day from tomorrow, and the other has had one daily since
+    // January.
+    expect mails_by_day(6) == [2, 3, 5, 6, 8, 9]
   })
 }
