@@ -2,8 +2,8 @@
 import random
 import time { Date }
 import ./calendar { Calendar, Timing }
-import ./tank { Tank, Target, Targets }
-import ./water { Concentration, Reading, Readings }
+import ./tank { Fraction, Tank, Target, Targets }
+import ./water { Concentration, Litres, Reading, Readings }
 
 // A planted tank with too much nitrate, and hard tap water.
 pub fn planted_tank() -> Tank {
@@ -14,6 +14,30 @@ pub fn planted_tank() -> Tank {
     tap: Readings { nitrate: 10, hardness: 16 },
     purified: Readings { nitrate: 0, hardness: 0 },
     targets: targets((5, 20), (6, 9)),
+  }
+}
+
+// Each pair is nitrate and hardness, or the ends of a range.
+pub type Pair = (Reading, Reading)
+
+pub fn tank_of(
+  litres: Litres,
+  fraction: Fraction,
+  readings: Pair,
+  tap: Pair,
+  purified: Pair,
+  nitrate: Pair,
+  hardness: Pair,
+  per_day: Reading = 0,
+) -> Tank {
+  Tank {
+    litres,
+    max_change_fraction: fraction,
+    readings: Readings { nitrate: readings.0, hardness: readings.1 },
+    tap: Readings { nitrate: tap.0, hardness: tap.1 },
+    purified: Readings { nitrate: purified.0, hardness: purified.1 },
+    targets: targets(nitrate, hardness),
+    nitrate_per_day: per_day,
   }
 }
 

@@ -1,7 +1,9 @@
 // Measures as a keeper sees them. Today is 2027-03-01.
 import server/scenarios { Reply, checkpoint, last_as_reply, stored_rows, wait }
-import ./scenes { column, planted, planted_with, sign_up, with_server }
-import ./water { Volume }
+import ./examples { tank_of }
+import ./scenes { body_for, column, planted, planted_with, sign_up, with_server }
+import ./tank { Tank }
+import ./water { Concentration, Volume }
 
 with scenarios
 
@@ -141,5 +143,27 @@ test "a bad measure is refused, and the tank that it would replace stays as it w
     }
 
     expect ann.get(path).body == saved.body and stored_rows("tanks").size == 1
+  })
+}
+
+test "a bucket that can't keep hardness under its maximum is refused, and a smaller one isn't" {
+  with_server(() => {
+    ann = sign_up("ann")
+    at_minimum = tank_of(100, 0.25, (50, 6), (15, 25), (0, 0), (0, 5), (6, 10))
+    at_maximum = tank_of(20, 0.5, (60, 16), (0, 24), (0, 0), (0, 3), (12, 16))
+    for (tank, bucket, smaller, changes) in [
+      (at_minimum, Volume(20), Volume(10), 16),
+      (at_maximum, Volume(10), Volume(1), 5),
+    ] {
+      refused = ann.post("/tanks", body_for(Tank { ..tank, measure_litres: bucket }, 2))
+      expect refused.status() == 422 and refused.text_at("error") == "no_plan_found"
+      expect refused.text_at("message").contains("a smaller measure may help")
+
+      reply = ann.post("/tanks", body_for(Tank { ..tank, measure_litres: smaller }, 2))
+      expect reply.int_at("changes.size") == changes
+      for text in column(reply, "predicted.hardness") {
+        expect Concentration.read(text) is some(level) and level <= tank.targets.hardness.max
+      }
+    }
   })
 }

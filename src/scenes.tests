@@ -6,6 +6,7 @@ import server/scenarios {
   mail_relay_address,
 }
 import ./main
+import ./tank { Tank }
 
 pub fn with_server(scene: fn()) { with_saved_server([], scene) }
 
@@ -50,6 +51,12 @@ pub fn column(reply: Reply, field: Str) -> List<Text> {
   List.filled_by(reply.int_at("changes.size"), index => {
     Text(reply.json_at("changes.{index}.{field}").trim_chars("\""))
   })
+}
+
+// The body of a request for this tank.
+pub fn body_for(tank: Tank, days_between: Int) -> Text {
+  json.encode(tank)
+    .replace(`"litres"`, "\"name\":\"Reef\",\"days_between\":{days_between},\"litres\"")
 }
 
 // The body of a request for a planted tank with too much nitrate.
