@@ -60,6 +60,8 @@ pub fn plan(tank: Tank, timing: Timing = Timing {}) -> Schedule {
     }
   }
 
+  claim if succeeds { is_never_too_hard(result) }
+
   // The catch-up is followed by just the upkeep that was asked for, which keeps the tank in range.
   claim if succeeds and tank.upkeep is none { is_all_catch_up(result) }
   claim if succeeds and tank.upkeep is some(upkeep) {
@@ -102,6 +104,21 @@ pub fn plan(tank: Tank, timing: Timing = Timing {}) -> Schedule {
 
   proof found.drift_is_small()
   found
+}
+
+// No change leaves hardness above both its maximum and its first reading. Only a measure of 0.01
+// may go over: by a hundredth, and by what 0.01 litres of the harder water hold for each change so
+// far.
+spec fn is_never_too_hard(schedule: Schedule) -> Bool {
+  tank = schedule.tank
+  limit = max(tank.readings.hardness.units, tank.targets.hardness.max.units)
+  harder_water = max(tank.tap.hardness.units, tank.purified.hardness.units)
+  every index, change in schedule.changes {
+    change.predicted.hardness.units <= limit
+      or (tank.measure_litres == 0.01
+        and (change.predicted.hardness.units - limit - 1) * tank.litres.units
+          <= (index + 1) * harder_water)
+  }
 }
 
 spec fn is_all_catch_up(schedule: Schedule) -> Bool {

@@ -220,19 +220,16 @@ test "no short plan in whole measures has fewer changes than the planner's" {
   expect compared > 1_000
 }
 
-test "a large measure seldom takes hardness over its range, and by no more than one measure adds" {
+test "a large measure never makes the water harder than both its range and its first reading" {
   set_time_limit(120s)
-  var rng = random.new(17), planned = 0, over = 0
+  var rng = random.new(17), planned = 0
   for _ in 0..2_000 {
     tank = measured_tank(edit rng)
     schedule = planner.plan(tank, daily) catch _ { continue }
     hardest = schedule.changes.map(change => change.predicted.hardness).max() else continue
-    excess = hardest - max(tank.readings.hardness, tank.targets.hardness.max)
-    expect excess.units * tank.litres.units
-      <= max(tank.tap.hardness, tank.purified.hardness).units * tank.measure_litres.units
+    expect hardest <= max(tank.readings.hardness, tank.targets.hardness.max)
     planned += 1
-    if excess > 0 { over += 1 }
   }
 
-  expect planned > 350 and over <= 9
+  expect planned > 350
 }
