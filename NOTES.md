@@ -1,7 +1,7 @@
 # Notes
 
 ## Open questions about the spec
-- **May a large measure take hardness above its maximum on the way?** The spec only forbids going below the minimum. A plan that stays at or under the maximum, or the first reading if that's higher, is preferred even if it's longer. Only where none is found may a plan go over, by no more than one measure of the harder water adds. With a bucket in a small tank that can be several degrees, so a refusal might serve its keeper better.
+None.
 
 ## Rules that must always hold
 1. No single change replaces more of my tank than my livestock tolerates.
@@ -16,11 +16,12 @@
 10. No plan takes nitrate past 100,000.
 11. Every amount that I'm asked to pour is a whole number of my measures, and is the same in the reply, the CSV, the page and the mail.
 12. With a measure of 0.01, or none, my tank gets the same changes or refusal as it did before there were measures.
+13. Beyond what 0.01 litres can round, no new plan predicts hardness above both my maximum and my first reading. A larger measure is allowed no rounding.
 
 ## Other rules that a keeper would notice
 - The tolerated litres are rounded down to a hundredth, and the page shows that limit. The largest change is the whole measures that fit in it.
 - Predictions are shown to the nearest hundredth, and that's what is held against the targets and the hardness minimum. Each is worked out from the unrounded one before it.
-- A tank that starts too soft is lifted into its hardness range by its first change, and not past it. No plan goes above the hardness maximum, or the first reading if that's higher, by more than rounding the litres can cause. A larger measure than 0.01 only does either as the question above says.
+- A tank that starts too soft is lifted into its hardness range by its first change, and not past it.
 - A tank that's in range on `first_day` needs no catch-up. With upkeep, it also has to be in range `every_days` later. Both ends of a range count as inside it.
 - Nitrate may rise during catch-up, even above its first reading and its range.
 - Where build-up and something else both stand in the way, a refusal that the tank would get without build-up comes first. If it would get none, the answer is `cannot_keep_up`, even where over 365 changes would do. If neither the catch-up nor a routine is possible, the message is the routine's.

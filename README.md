@@ -61,9 +61,8 @@ That plan has three changes of 9.06 litres of tap water and 36.86 of purified, a
 
 - **More changes.** The largest change is the whole measures that fit in what's tolerated, and there are fewer mixes to choose from. The tank above takes three changes with a 10-litre bucket, four with 20 litres and five with 30.
 - **A less even plan.** The catch-up changes may differ, and may use one water at a time. The readings may end at the very edge of a range.
-- **A refusal.** A range that's narrower than what one measure does to the tank may be stepped over, and give `no_plan_found` or many extra changes. `too_soft`, `too_many_changes` and `cannot_keep_up` are judged in whole measures too, and with build-up so is `out_of_reach`. The message then gives the measure.
+- **A refusal.** A range that's narrower than what one measure does to the tank may be stepped over, and give `no_plan_found` or many extra changes. You also get `no_plan_found` if whole measures can't keep hardness at or under its maximum on the way, or its first reading if that's higher. `too_soft`, `too_many_changes` and `cannot_keep_up` are judged in whole measures too, and with build-up so is `out_of_reach`. The message then gives the measure.
 - **A shorter gap for upkeep, or none.** The routine is one change, repeated, so it can't make up for its rounding. The weekly upkeep above works with a 10-litre bucket. With 20 litres it has to be every six days, and with 30 there's none.
-- **Harder water on the way.** If no other plan is found, hardness may go above both its maximum and its first reading before the catch-up ends, by as much as one measure of the harder water adds. It's never predicted below the minimum.
 - **A slower answer.** A hard case can take a second or two.
 
 ## What's proved, and what's tested
@@ -73,12 +72,13 @@ That plan has three changes of 9.06 litres of tap water and 36.86 of purified, a
 - In each change, the tap and purified litres add up to the litres changed, and neither is negative.
 - The tap and purified litres are each a whole number of the tank's measures.
 - The readings predicted after each change are the volume-weighted mix of the new water and the tank's water, build-up included. That the `nitrate_before` shown beside them is right is only tested.
-- Hardness is never predicted below the target minimum after a change. Nothing is proved about the maximum until the catch-up ends.
+- Hardness is never predicted below the target minimum after a change.
 - Nitrate is never predicted above 100,000.
 - An upkeep change finds nitrate in range. It leaves both readings in range, with room for the build-up until the next.
 
-**Proved of the planner:**
+**Proved of the planner,** and so of new plans:
 - A plan has at most 365 changes, and ends in both target ranges.
+- No change is predicted to leave hardness above both its maximum and its first reading. Only a measure of 0.01 may round past that, by at most a hundredth plus, for each change so far, what 0.01 litres of the harder water add.
 - A tank with no upkeep that's in range on `first_day` gets no changes.
 - A tank gets `wait_for_nitrate` if, and only if, its hardness is in range on `first_day` and its nitrate is too low but building up. The wait is the fewest days that are enough.
 - Apart from those two cases, a tank gets `tank_too_small` if, and only if, it tolerates less than one measure.
@@ -107,11 +107,10 @@ All of the proofs assume that the store and signing in work as their library say
 **Only tested:**
 - That a plan is found when one exists, with no more changes than needed. The planner is compared with 56,000 known plans of up to 365 changes, including ranges whose ends are equal, and with one mix repeated at the largest size, on 20,000 tanks of round numbers. If a range is very narrow or only just in reach, it may take many extra changes, or give `no_plan_found` though a plan exists. That's seen with about 1 in 70 of the hardest known plans, which have equal ends and a tank of under 25 litres.
 - The same with build-up, on about 13,000 more known plans. None is missed or longer unless a hundredth of a litre can step over its nitrate range, or that range has equal ends. With equal ends, about 1 in 40 of the plans of mixed changes is missed.
-- The same with a larger measure than 0.01. None of 5,600 known plans is missed or longer, where each range is at least 0.4 wide. Nor is any of over 1,000 short plans that were found by trying every way. With ranges a few hundredths wide, 2 of 385 are longer, and a miss is rare but possible. These leave out plans that go above the hardness range on the way, which may be passed over or missed.
+- The same with a larger measure than 0.01. None of 5,600 known plans is missed or longer, where each range is at least 0.4 wide. Nor is any of over 1,000 short plans that were found by trying every way. With ranges a few hundredths wide, 2 of 385 are longer, and a miss is rare but possible. These leave out plans that go above the hardness range on the way, which are never given.
 - That a measure of 0.01, or none, gives the same changes or refusal as before there were measures, on 6,000 tanks.
 - That a routine is found when one exists, and so that the longest `every_days` is right. That's compared with every possible change in 9,000 tanks of up to 200 measures. The search tries every size within 10,000 measures of its ideal. So where larger changes are tolerated and a range is very narrow, `cannot_keep_up` could be wrong, though that hasn't been seen.
 - That plans and routines aim well inside the ranges, in a few examples.
-- That hardness doesn't go above its maximum on the way, unless it began there. Rounding the litres can take it slightly over, and a large measure by what's said above.
 - That the other refusals give the right reason, which is worked out another way for 20,000 tanks, 3,000 with build-up and 2,000 with a larger measure. Where one gap's build-up could take nitrate past 100,000, a plan that isn't found is put down to `cannot_keep_up`.
 - The dates and times, that the tank that's planned is the one that was sent, and that the JSON, the CSV, the page and the mail show its numbers. The built server's plans are checked again in exact fractions, at the largest sizes.
 - That mail goes to the right keeper on each change day, and not for a past day or an old plan, through crashes and relay outages. A mail is withdrawn if its plan, its keeper's account or its day ends while the relay is taking it.

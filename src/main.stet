@@ -2,6 +2,8 @@
 // from breaking:
 // - A change is too large, its litres don't add up, its prediction isn't the mix, or it leaves the
 //   water too soft. The claims in schedule.stet rule those out, and nitrate passing 100,000.
+// - A new plan takes hardness above both its maximum and its first reading. A claim on
+//   `planner.plan` rules that out, beyond what a measure of 0.01 can round.
 // - A keeper is asked for an amount that they can't measure. A claim in schedule.stet rules it out.
 // - Build-up is counted for other days than the plan's. `State.save_plan` checks that they agree.
 // - Upkeep lets the tank leave its ranges on some day, or would if it went on. The claims on

@@ -178,7 +178,10 @@ fn days_to_wait(tank: Tank, timing: Timing) -> Int? {
 fn kept_up(tank: Tank, timing: Timing, upkeep: Upkeep) -> Schedule {
   require tank.upkeep == upkeep
 
-  claim if succeeds { is_plan_for(tank, timing, result) }
+  claim if succeeds {
+    is_plan_for(tank, timing, result) and is_never_too_hard(result)
+  }
+
   claim if succeeds {
     ends_in_routine(result, upkeep) and stays_in_range(result, upkeep)
   }
@@ -196,6 +199,7 @@ fn kept_up(tank: Tank, timing: Timing, upkeep: Upkeep) -> Schedule {
   spec catch_ups = schedule.changes.size
   for made in 0..upkeep.times {
     invariant is_plan_for(tank, timing, schedule) and schedule.changes.size == catch_ups + made
+    invariant is_never_too_hard(schedule)
     invariant every index, change in schedule.changes {
       if index < catch_ups {
         change.kind is :catch_up
@@ -229,7 +233,7 @@ fn refusal_with_no_routine(tank: Tank, timing: Timing) -> Refusal {
 
 fn caught_up(tank: Tank, timing: Timing) -> Schedule {
   claim if succeeds {
-    is_plan_for(tank, timing, result) and is_all_catch_up(result)
+    is_plan_for(tank, timing, result) and is_all_catch_up(result) and is_never_too_hard(result)
   }
 
   claim if starts_settled(tank, timing) { succeeds and result.changes.is_empty() }
@@ -266,7 +270,12 @@ fn obstacle(start: Schedule) -> Refusal? {
 // With build-up, what's in reach of some changes may be out of reach of more, so each count is
 // tried.
 fn is_in_reach(start: Schedule) -> Bool {
-  starts = if start.tank.starts_too_soft() { lifted_starts(start) } else { List.filled(1, start) }
+  if start.tank.starts_too_soft() and reach.lifts(start).is_empty() { return false }
+
+  // Where a large measure can only lift the tank too far, it's the measure that's in the way.
+  var starts = lifted_starts(start)
+  if starts.is_empty() { starts.push(start) }
+
   for from in starts {
     for count in 1..=max_changes - from.changes.size {
       if not reach.targets_within(from, count).is_empty() { return true }
@@ -334,11 +343,13 @@ fn shortest_by_rounding(start: Schedule) -> Schedule? {
   best
 }
 
-// Whether `schedule` is for the same tank and days as `start`, and adds no upkeep to a catch-up.
+// Whether `schedule` is for the same tank and days as `start`, and adds no upkeep to a catch-up,
+// nor any change that leaves the water too hard.
 spec fn continues(start: Schedule, schedule: Schedule) -> Bool {
   schedule.tank == start.tank
     and schedule.timing == start.timing
-    and if is_all_catch_up(start) { is_all_catch_up(schedule) }
+    and (if is_all_catch_up(start) { is_all_catch_up(schedule) })
+    and if is_never_too_hard(start) { is_never_too_hard(schedule) }
 }
 
 spec fn is_plan_for(tank: Tank, timing: Timing, schedule: Schedule) -> Bool {

@@ -270,7 +270,7 @@ test "a measure may be as large as the tolerated change, and no larger" {
   expect plan(Tank { ..planted_tank(), measure_litres: 50.01 }) fails :tank_too_small
 }
 
-test "a bucket lifts a soft tank past its range if nothing else will do" {
+test "a bucket that can only lift a soft tank past its range is refused, with build-up too" {
   tank = Tank {
     ..planted_tank(),
     max_change_fraction: 0.1,
@@ -279,7 +279,10 @@ test "a bucket lifts a soft tank past its range if nothing else will do" {
     targets: targets((5, 20), (6, 6.5)),
   }
 
-  expect hardnesses(plan(Tank { ..tank, measure_litres: 20 })) == [7, 6.3]
+  for nitrate_per_day in [Reading(0), Reading(0.5)] {
+    expect plan(Tank { ..tank, measure_litres: 20, nitrate_per_day }) fails :no_plan_found
+  }
+
   expect hardnesses(plan(Tank { ..tank, measure_litres: 5 })).all(level => level <= 6.5)
 }
 

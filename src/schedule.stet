@@ -127,8 +127,8 @@ pub fn Schedule.water_before_next(self, kind: Kind = :catch_up) -> Water {
 pub fn Schedule.is_on_target(self) -> Bool { @tank.is_settled_at(@final_readings()) }
 
 // Adds a change, or returns false if it's empty, is too large, isn't in whole measures, would leave
-// the water too soft or comes after nitrate has passed the highest reading. Upkeep also has to find
-// the schedule on target, and leave it so.
+// the water too soft or too hard, or comes after nitrate has passed the highest reading. Upkeep
+// also has to find the schedule on target, and leave it so.
 pub fn Schedule.add(edit self, recipe: Recipe, kind: Kind = :catch_up) -> Bool {
   spec that_day =
     aged(old @tank, old @water, days_before(old @tank, old @timing, (old @changes).size, kind))
@@ -147,6 +147,10 @@ pub fn Schedule.add(edit self, recipe: Recipe, kind: Kind = :catch_up) -> Bool {
           kind,
         },
       ]
+  }
+
+  claim if result {
+    not @tank.is_too_hard(@final_readings().hardness, @changes.size)
   }
 
   claim if result and kind is :upkeep { (old self).is_on_target() and @is_on_target() }
@@ -174,6 +178,7 @@ pub fn Schedule.add(edit self, recipe: Recipe, kind: Kind = :catch_up) -> Bool {
   mixed = after_change(@tank, before, recipe)
   predicted = mixed.rounded()
   if predicted.hardness < @tank.targets.hardness.min { return false }
+  if @tank.is_too_hard(predicted.hardness, @changes.size + 1) { return false }
   if kind is :upkeep and not (@is_on_target() and @tank.is_settled_at(predicted)) { return false }
 
   prove is_near(mixed, expected, 1e-8)

@@ -95,6 +95,16 @@ test "hardness may come down to the minimum, and no further" {
   expect schedule.final_readings().hardness == 6
 }
 
+test "hardness may go up to its first reading, and only the finest measure may round past it" {
+  // Each litre of tap water adds 0.02.
+  hard = Tank { ..planted_tank(), measure_litres: 0.05 }
+  for (tank, most) in [(hard, Litres(0.2)), (Tank { ..hard, measure_litres: 0.01 }, Litres(0.7))] {
+    var schedule = Schedule(tank)
+    expect not schedule.add(Recipe { tap: most + 0.1, purified: 0 })
+    expect schedule.add(Recipe { tap: most, purified: 0 })
+  }
+}
+
 test "changes that are each too small to show still add up" {
   var schedule = Schedule(planted_tank())
   for _ in 0..100 { expect schedule.add(Recipe { tap: 0, purified: 0.02 }) }

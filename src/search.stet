@@ -13,8 +13,7 @@ const later_spread = 4
 // gets the most, since that may be enough to try every way.
 fn tries_for(count: Int) -> Int { max(100_000 / count, 2_000) }
 
-// The shorter of `rounded` and what a search finds. Hardness only goes above its range and its
-// first reading if no other plan is found, and then by no more than one measure can add.
+// The shorter of `rounded` and what a search finds.
 fn improved(start: Schedule, rounded: Schedule?) -> Schedule? {
   require start.changes.is_empty()
   proved require if rounded is some(known) {
@@ -25,25 +24,12 @@ fn improved(start: Schedule, rounded: Schedule?) -> Schedule? {
     is_plan_for(start.tank, start.timing, done) and continues(start, done)
   }
 
-  tank = start.tank
-  usual = F64(max(tank.readings.hardness, tank.targets.hardness.max))
-  by_one_measure = F64(max(tank.tap.hardness, tank.purified.hardness)) * tank.measure_share()
-  for hardest in [usual, usual + by_one_measure] {
-    if rounded is some(known)
-        and known.changes.all(change => is_within(change.predicted, hardest)) {
-      return searched(start, known.changes.size - 1, hardest) else known
-    }
-
-    if searched(start, max_changes, hardest) is some(done) { return done }
-  }
-
-  none
+  known = rounded else return searched(start, max_changes)
+  searched(start, known.changes.size - 1) else known
 }
 
-fn is_within(readings: Readings, hardest: F64) -> Bool { F64(readings.hardness) <= hardest }
-
 // A plan of as few changes as are found, up to `most`.
-fn searched(start: Schedule, most: Int, hardest: F64) -> Schedule? {
+fn searched(start: Schedule, most: Int) -> Schedule? {
   claim if result is some(done) {
     continues(start, done)
       and done.is_on_target()
@@ -55,9 +41,7 @@ fn searched(start: Schedule, most: Int, hardest: F64) -> Schedule? {
     if reach.targets_within(start, count).is_empty() { continue }
 
     var tries = tries_for(count)
-    if is_worth_trying(misses) and explored(start, count, hardest, edit tries) is some(done) {
-      return done
-    }
+    if is_worth_trying(misses) and explored(start, count, edit tries) is some(done) { return done }
 
     misses += 1
   }
@@ -66,7 +50,7 @@ fn searched(start: Schedule, most: Int, hardest: F64) -> Schedule? {
 }
 
 // Adds up to `count` changes that bring the schedule on target, unless it runs out of tries.
-fn explored(schedule: Schedule, count: Int, hardest: F64, edit tries: Int) -> Schedule? {
+fn explored(schedule: Schedule, count: Int, edit tries: Int) -> Schedule? {
   decreases count
 
   claim if result is some(done) {
@@ -82,11 +66,11 @@ fn explored(schedule: Schedule, count: Int, hardest: F64, edit tries: Int) -> Sc
     tries -= 1
 
     var next = copy schedule
-    if not (next.add(recipe) and is_within(next.final_readings(), hardest)) { continue }
+    if not next.add(recipe) { continue }
     if next.is_on_target() { return next }
 
     // allow(deep-input): It goes one deeper for each change, and a plan has at most 365.
-    if explored(next, count - 1, hardest, edit tries) is some(done) { return done }
+    if explored(next, count - 1, edit tries) is some(done) { return done }
   }
 
   none

@@ -86,3 +86,13 @@ pub fn Tank.is_settled_at(self, readings: Readings) -> Bool {
 }
 
 pub fn Tank.starts_too_soft(self) -> Bool { @readings.hardness < @targets.hardness.min }
+
+// Whether a plan mustn't leave this hardness after that many changes. It may be as high as its
+// maximum or its first reading, and only the rounding to hundredths of a litre may take it higher.
+pub fn Tank.is_too_hard(self, hardness: Reading, changes: Size) -> Bool {
+  over = hardness - max(@readings.hardness, @targets.hardness.max)
+  if over <= 0 { return false }
+
+  by_rounding = i128(max(@tap.hardness, @purified.hardness).units) * changes
+  @has_large_measure() or (over.units - 1) * @litres.units > by_rounding
+}
