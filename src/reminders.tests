@@ -116,6 +116,47 @@ test "a day that passes while the server or the relay is down is never mailed" {
   })
 }
 
+fn bodies(since: Checkpoint) -> List<Text> {
+  since.outgoing_calls("MAIL ann@example.com").map(call => Text(last_as_reply([call]).body))
+}
+
+test "the mail for a replan's first change warns against doubling up, before its amounts" {
+  with_server(() => {
+    (ann, since) = (sign_up("ann"), checkpoint())
+    today = planted_with(`"days_between":7,"first_day":"2027-03-01"`)
+    saved = ann.post("/tanks", today)
+    wait(10s)
+
+    renamed = ann.put("/tanks/{saved.text_at("id")}", today.replace("Planted", "Hall"))
+    expect renamed.json_at("changes") == saved.json_at("changes")
+    wait(10s)
+    expect bodies(since)[1].lines()[..6] == [
+      "Hall is due a water change on 2027-03-01.",
+      "",
+      "This plan replaces an earlier one. If you changed water fewer than 7 days ago,",
+      "skip this change, and plan again from a later day.",
+      "",
+      "Take out 45.92 litres, and replace them with:",
+    ]
+
+    for _ in 0..2 { skip(day * 7) }
+
+    expect bodies(since).map(body => body.contains("earlier")) == [false, true, false, false]
+  })
+}
+
+test "that warning comes in tomorrow's mail, even if the server restarts meanwhile" {
+  with_server(() => {
+    (ann, weekly) = (sign_up("ann"), planted_with(`"days_between":7`))
+    expect ann.put("/tanks/{ann.post("/tanks", weekly).text_at("id")}", weekly).status() == 200
+    since = checkpoint()
+    kill()
+    start([])
+    skip(day)
+    expect bodies(since).map(body => body.contains("fewer than 7 days ago")) == [true]
+  })
+}
+
 type Ending = replanned | deleted | left
 
 // Ends Ann's plan for the tank at `path`. A new plan has two changes, and starts tomorrow.
