@@ -1,3 +1,4 @@
+import random
 import server/scenarios {
   Checkpoint, TestClient, listen_at, write, becomes_true, checkpoint, day, kill, last_as_reply,
   move_clock, set_peer, start, stored_rows, wait,
@@ -154,6 +155,59 @@ test "that warning comes in tomorrow's mail, even if the server restarts meanwhi
     start([])
     skip(day)
     expect bodies(since).map(body => body.contains("fewer than 7 days ago")) == [true]
+  })
+}
+
+type Act = replan | refused_replan | delete | restart | next_day
+
+const acts: List<Act> = [:replan, :refused_replan, :delete, :restart, :next_day, :next_day]
+
+// Ann has one tank at a time. This follows which of its mails have to warn her, and with what gap.
+test "whatever a keeper does, just the first mail of each replan has the warning" {
+  set_time_limit(120s)
+  var rng = random.new(each(0..4))
+  with_server(() => {
+    ann = sign_up("ann")
+    var path: Text? = none, warning: Text? = none, warned = 0
+    for _ in 0..50 {
+      (since, gap) = (checkpoint(), 1 + rng.below(3))
+      catch_up = planted_with("\"days_between\":{gap}")
+      upkeep_only = catch_up.replace(
+        `40,"hardness":12}`,
+        `10,"hardness":8},"nitrate_per_day":0.5,"upkeep":{"every_days":1,"times":3}`,
+      )
+      body = if rng.below(3) == 0 { upkeep_only } else { catch_up }
+      match (acts[rng.below(acts.size)], path) {
+        (:next_day, _) => skip(day)
+        (:restart, _) => {
+          kill()
+          start([])
+        }
+        (_, none) => path = "/tanks/{ann.post("/tanks", body).text_at("id")}"
+        (:replan, some(at)) => {
+          expect ann.put(at, body).status() == 200
+          warning = if gap == 1 { "fewer than 1 day ago" } else { "fewer than {gap} days ago" }
+        }
+        (:refused_replan, some(at)) =>
+          expect ann.put(at, catch_up.replace("0.25", "0.001")).status() == 422
+        (:delete, some(at)) => {
+          expect ann.delete(at).status() == 204
+          path = none
+          warning = none
+        }
+      }
+
+      for mail in bodies(since) {
+        if warning.take() is some(words) {
+          expect mail.cut_text("Take out").0.contains(words)
+          warned += 1
+        } else {
+          expect not mail.contains("earlier")
+        }
+      }
+    }
+
+    expect warned > 0
   })
 }
 
