@@ -17,6 +17,7 @@ None.
 11. Every amount that I'm asked to pour is a whole number of my measures, and is the same in the reply, the CSV, the page and the mail.
 12. With a measure of 0.01, or none, my tank gets the same changes or refusal as it did before there were measures.
 13. Beyond what 0.01 litres can round, no new plan predicts hardness above both my maximum and my first reading. A larger measure is allowed no rounding.
+14. The mail for a replan's first change warns me against doubling up, before its amounts. No other mail has that warning.
 
 ## Other rules that a keeper would notice
 - The tolerated litres are rounded down to a hundredth, and the page shows that limit. The largest change is the whole measures that fit in it.
@@ -33,7 +34,7 @@ None.
 - Replanning without `tested_on` takes the readings as today's, whatever day the tank had before. Without `measure_litres`, it goes back to 0.01.
 - Tanks that were saved before build-up was counted have none, and no `tested_on`. Those saved before there were measures show 0.01.
 - A refused request changes nothing, so after a refused replan the old plan and its mails go on.
-- The service doesn't know which changes were really made. A new plan may start today, and is mailed even if the old one had a change today.
+- A replan's warning gives the new plan's `days_between`, even if its first change is upkeep. A replan that was saved before there were warnings has none.
 - A mail that can't be sent on its day is dropped, since a late one could lead to two changes in a day.
 - Replanning, or deleting the tank or the account, stops any mail that the relay hasn't yet taken in full. One that it has can still arrive.
 - A mail can arrive twice if the server stops as it's sent. Both copies have the same Message-ID.

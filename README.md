@@ -52,6 +52,7 @@ That plan has three changes of 9.06 litres of tap water and 36.86 of purified, a
 - `upkeep` is optional, and needs `nitrate_per_day` above 0. Its `every_days` and `times` are both required, and 1 to 365. The catch-up then goes on until the tank will still be in range `every_days` later. Upkeep starts that long after the last catch-up change, or after `first_day` if there's none.
 - `measure_litres` (0.01, and 0.01 to 1,000,000) is the smallest amount that you measure out. In every change, the tap and the purified litres are each a whole number of measures, which may be none. The page gives it beside the tank's volume.
 - Each change has its `nitrate_before` and its `kind`, `catch_up` or `upkeep`. The CSV, the page and the mail show them too.
+- **A replan can double a change.** The service can't know what you poured, so the new plan keeps its dates, even if the old one had a change that same day. The mail for its first change says to skip it, and plan again from a later day, if you changed water fewer than `days_between` days ago. Only that mail says so, and a tank that's deleted and entered again gets no warning.
 - A keeper may have 200 tanks, and a plan 365 changes of both kinds together.
 - A tank with no plan gets 422 and a message. Its `error` is `out_of_reach` (no mix of these waters meets both ranges), `too_soft` (one change can't lift hardness to the minimum), `too_many_changes`, `tank_too_small` (the tolerated change is under one measure) or `no_plan_found` (usually a range too narrow to hit in whole measures, or a soft tank whose first change leaves no way into both ranges).
 - With build-up there are two more. `wait_for_nitrate` comes before any other, when only nitrate is too low on `first_day`, and says how many more days it needs. `cannot_keep_up` means that build-up rules out the catch-up, or that no routine holds both ranges. For a routine, it gives the longest `every_days` that one could hold, if there is one.
@@ -114,5 +115,6 @@ All of the proofs assume that the store and signing in work as their library say
 - That the other refusals give the right reason, which is worked out another way for 20,000 tanks, 3,000 with build-up and 2,000 with a larger measure. Where one gap's build-up could take nitrate past 100,000, a plan that isn't found is put down to `cannot_keep_up`.
 - The dates and times, that the tank that's planned is the one that was sent, and that the JSON, the CSV, the page and the mail show its numbers. The built server's plans are checked again in exact fractions, at the largest sizes.
 - That mail goes to the right keeper on each change day, and not for a past day or an old plan, through crashes and relay outages. A mail is withdrawn if its plan, its keeper's account or its day ends while the relay is taking it.
+- That the first mail of each replan has its warning, and that no other mail does.
 - That the reply to a write gives away nothing about another keeper's tanks.
 - Signing up, that saved tanks survive a crash, and that a tank saved before build-up was counted, or before there were measures, keeps its changes and mails.

@@ -12,6 +12,7 @@
 //   `State.save_plan` checks it.
 // - A tank's reminders aren't those of its plan. reminder_rule.stet is proved of every change.
 // - A mail asks for a change from an old plan or a past day. reminders.stet checks as it sends.
+// - A replan's first mail doubles a change without warning. `State.save_plan` marks every replan.
 // - Someone reads or changes another keeper's tank. access.stet and `State.rules` refuse that,
 //   whichever route tries, and privacy.stet proves that no GET gives one away.
 

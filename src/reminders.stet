@@ -69,12 +69,21 @@ fn subject(plan: Plan, index: Int) -> Text {
   "Water change {index + 1} of {plan.schedule.changes.size} for {plan.name}"
 }
 
+// The service can't know what was poured under the earlier plan, so it can only ask.
+fn warning(plan: Plan, index: Int) -> Text {
+  if not (plan.is_replan and index == 0) { return "" }
+
+  gap = plan.calendar.days_between.with_noun("day", "days")
+  "This plan replaces an earlier one. If you changed water fewer than {gap} ago,\n"
+    + "skip this change, and plan again from a later day.\n\n"
+}
+
 fn body(plan: Plan, index: Int) -> Text {
   change = plan.schedule.changes[index]
   """
     {plan.name} is due a water change on {plan.day_of(index)}.
 
-    Take out {change.litres} litres, and replace them with:
+    {warning(plan, index)}Take out {change.litres} litres, and replace them with:
     - {change.tap} litres of tap water
     - {change.purified} litres of purified water
 

@@ -160,7 +160,16 @@ test "that warning comes in tomorrow's mail, even if the server restarts meanwhi
 
 type Act = replan | refused_replan | delete | restart | next_day
 
-const acts: List<Act> = [:replan, :refused_replan, :delete, :restart, :next_day, :next_day]
+const acts: List<Act> = [
+  :replan,
+  :replan,
+  :refused_replan,
+  :delete,
+  :restart,
+  :next_day,
+  :next_day,
+  :next_day,
+]
 
 // Ann has one tank at a time. This follows which of its mails have to warn her, and with what gap.
 test "whatever a keeper does, just the first mail of each replan has the warning" {

@@ -18,7 +18,13 @@ pub type TankName = Text
     "must be one line of 1 to 200 characters"
 
 // Each new plan for a tank has a new id.
-pub data Plan { id: Text, name: Text, schedule: Schedule, calendar: Calendar }
+pub data Plan {
+  id: Text,
+  name: Text,
+  schedule: Schedule,
+  calendar: Calendar,
+  is_replan: Bool = false,  // Whether it took the place of another. `save_plan` sets this.
+}
 
 // The day of a change, counting the first as 0.
 pub fn Plan.day_of(self, index: Int) -> Date {
@@ -81,8 +87,9 @@ pub fn State.save_plan(edit self, key: (Text, Text), plan: Plan) {
   }
 
   (keeper, tank_id) = key
+  is_replan = @tanks.has(key)
   @remove_tank(key)
-  @tanks.insert(key, Private(keeper, plan))
+  @tanks.insert(key, Private(keeper, Plan { ..plan, is_replan }))
   for index in 0..plan.schedule.changes.size {
     invariant every other: ReminderKey {
       if (other.0, other.1) != key {
