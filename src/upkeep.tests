@@ -120,6 +120,26 @@ test "upkeep that can't be done is refused, with the longest gap that can" {
   })
 }
 
+test "upkeep that doesn't fit after the catch-up is told the most times that would" {
+  with_server(() => {
+    ann = sign_up("ann")
+    for (every_days, measure, catch_ups, most) in [(1, "0.01", 4, 361), (7, "5", 5, 360)] {
+      bodies = [365, most + 1, most].map(times => {
+        with_upkeep(every_days, times).replace(`"name"`, "\"measure_litres\":{measure},\"name\"")
+      })
+
+      for body in bodies[..2] {
+        refused = ann.post("/tanks", body)
+        expect refused.status() == 422 and refused.text_at("error") == "too_many_changes"
+        expect refused.text_at("message")
+          == "The catch-up takes {catch_ups} changes, and a plan may have 365, so times can be at most {most}."
+      }
+
+      expect ann.post("/tanks", bodies[2]).int_at("changes.size") == 365
+    }
+  })
+}
+
 test "bad upkeep is refused, and the tank that it would replace stays as it was" {
   with_server(() => {
     ann = sign_up("ann")
