@@ -4,7 +4,7 @@ import random
 import ./calendar { Timing }
 import ./examples { some_readings, targets }
 import ./planner { Refusal }
-import ./tank { Share, Tank, Target, Targets }
+import ./tank { Share, Tank, Target, Targets, Upkeep }
 import ./water { Concentration, Reading, Readings, Volume }
 
 // Nitrate and hardness.
@@ -143,4 +143,30 @@ test "with build-up, a tank with no plan is told what rules it out" {
   }
 
   expect blamed > 100
+}
+
+test "the targets are only said to be too many changes away if no smaller upkeep gets a plan" {
+  set_time_limit(120s)
+  var rng = random.new(19), crowded = 0
+  for _ in 0..3_000 {
+    least = Upkeep { every_days: 1 + rng.below(7), times: 1 }
+    tank = Tank {
+      ..some_tank(edit rng),
+      nitrate_per_day: Concentration.units(1 + rng.below(20)),
+      upkeep: least,
+      measure_litres: Volume.units([1, 50][rng.below(2)]),
+    }
+
+    catch_ups = (planner.plan(tank) catch _ { continue }).changes.size - 1
+    if catch_ups == 0 { continue }
+
+    most = Upkeep { ..least, times: 365 - catch_ups }
+    expect planner.plan(Tank { ..tank, upkeep: most }).changes.size == 365
+
+    given = refusal_of(Tank { ..tank, upkeep: Upkeep { ..most, times: most.times + 1 } })
+    expect given is not none | some(:too_many_changes)
+    crowded += 1
+  }
+
+  expect crowded > 100
 }
