@@ -27,7 +27,7 @@ None.
 - Nitrate may rise during catch-up, even above its first reading and its range.
 - Where build-up and something else both stand in the way, a refusal that the tank would get without build-up comes first. If it would get none, the answer is `cannot_keep_up`, even where over 365 changes would do. If neither the catch-up nor a routine is possible, the message is the routine's.
 - `wait_for_nitrate` is only for a tank whose hardness is in range. Any other tank that needs more nitrate gets a plan if build-up supplies it in time. That can include changes of one measure, which only pass the days.
-- Refusals are judged in whole measures, so a tank can be `too_soft`, say, with a bucket and not with a jug. Where the measure is above 0.01 and could be the cause, the message says so.
+- Refusals are judged in whole measures, so a tank can be `too_soft`, say, with a bucket and not with a jug. Where the measure is above 0.01 and could be the cause, the message says so, unless a smaller `times` would get a plan.
 - The days in a `wait_for_nitrate` message are counted from `first_day`.
 - A routine is in whole measures, and is held against the ranges as its predictions would be shown. The longest `every_days` in a refusal is about the routine alone, so the catch-up for it may still be refused.
 - A tank with upkeep that tolerates under one measure gets `tank_too_small`, even if it's in range.

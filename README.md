@@ -55,6 +55,7 @@ That plan has three changes of 9.06 litres of tap water and 36.86 of purified, a
 - **A replan can double a change.** The service can't know what you poured, so the new plan keeps its dates, even if the old one had a change that same day. The mail for its first change says to skip it, and plan again from a later day, if you changed water fewer than `days_between` days ago. Only that mail says so, and a tank that's deleted and entered again gets no warning.
 - A keeper may have 200 tanks, and a plan 365 changes of both kinds together.
 - A tank with no plan gets 422 and a message. Its `error` is `out_of_reach` (no mix of these waters meets both ranges), `too_soft` (one change can't lift hardness to the minimum), `too_many_changes`, `tank_too_small` (the tolerated change is under one measure) or `no_plan_found` (usually a range too narrow to hit in whole measures, or a soft tank whose first change leaves no way into both ranges).
+- Where a smaller `times` would get a plan, `too_many_changes` says how many changes the catch-up takes, and the largest `times` that fits.
 - With build-up there are two more. `wait_for_nitrate` comes before any other, when only nitrate is too low on `first_day`, and says how many more days it needs. `cannot_keep_up` means that build-up rules out the catch-up, or that no routine holds both ranges. For a routine, it gives the longest `every_days` that one could hold, if there is one.
 - **Very narrow ranges can be missed.** A plan may then have extra changes, or be refused though one exists. Upkeep narrows the nitrate range for the catch-up, by what builds up in `every_days`. "Only tested", below, says how often that's seen.
 
@@ -62,7 +63,7 @@ That plan has three changes of 9.06 litres of tap water and 36.86 of purified, a
 
 - **More changes.** The largest change is the whole measures that fit in what's tolerated, and there are fewer mixes to choose from. The tank above takes three changes with a 10-litre bucket, four with 20 litres and five with 30.
 - **A less even plan.** The catch-up changes may differ, and may use one water at a time. The readings may end at the very edge of a range.
-- **A refusal.** A range that's narrower than what one measure does to the tank may be stepped over, and give `no_plan_found` or many extra changes. You also get `no_plan_found` if whole measures can't keep hardness at or under its maximum on the way, or its first reading if that's higher. `too_soft`, `too_many_changes` and `cannot_keep_up` are judged in whole measures too, and with build-up so is `out_of_reach`. The message then gives the measure.
+- **A refusal.** A range that's narrower than what one measure does to the tank may be stepped over, and give `no_plan_found` or many extra changes. You also get `no_plan_found` if whole measures can't keep hardness at or under its maximum on the way, or its first reading if that's higher. `too_soft`, `too_many_changes` and `cannot_keep_up` are judged in whole measures too, and with build-up so is `out_of_reach`. The message then gives the measure, unless a smaller `times` would do.
 - **A shorter gap for upkeep, or none.** The routine is one change, repeated, so it can't make up for its rounding. The weekly upkeep above works with a 10-litre bucket. With 20 litres it has to be every six days, and with 30 there's none.
 - **A slower answer.** A hard case can take a second or two.
 

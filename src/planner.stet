@@ -25,6 +25,7 @@ pub type Refusal =
   | too_soft
   | out_of_reach
   | too_many_changes
+  | too_much_upkeep(catch_ups: Int)
   | no_plan_found
   | wait_for_nitrate(days: Int)
   | cannot_keep_up
@@ -194,9 +195,10 @@ fn kept_up(tank: Tank, timing: Timing, upkeep: Upkeep) -> Schedule {
 
   recipe = routine.find(tank, upkeep.every_days) else fail refusal_with_no_routine(tank, timing)
   var schedule = caught_up(tank, timing)
-  if schedule.changes.size + upkeep.times > max_changes { fail Refusal.too_many_changes }
+  catch_ups = schedule.changes.size
+  if catch_ups == max_changes { fail Refusal.too_many_changes }
+  if catch_ups + upkeep.times > max_changes { fail Refusal.too_much_upkeep(catch_ups) }
 
-  spec catch_ups = schedule.changes.size
   for made in 0..upkeep.times {
     invariant is_plan_for(tank, timing, schedule) and schedule.changes.size == catch_ups + made
     invariant is_never_too_hard(schedule)

@@ -87,6 +87,20 @@ test "a plan may have 365 changes, and no more" {
   expect plan(Tank { ..slow, targets: targets((0, 1.01), (0, 9)) }) fails :too_many_changes
 }
 
+test "upkeep is only blamed for too many changes if the catch-up leaves room for some" {
+  // 4000 × 0.99^365 is 102.07, and about 1 is left of what builds up.
+  slow = Tank {
+    ..planted_tank(),
+    max_change_fraction: 0.01,
+    readings: Readings { nitrate: 4000, hardness: 12 },
+    nitrate_per_day: 0.01,
+    upkeep: Upkeep { every_days: 1, times: 2 },
+  }
+
+  expect plan(Tank { ..slow, targets: targets((0, 104.5), (0, 9)) }) fails :too_much_upkeep(364)
+  expect plan(Tank { ..slow, targets: targets((0, 103.5), (0, 9)) }) fails :too_many_changes
+}
+
 test "a target that's only met once the prediction is rounded isn't refused" {
   // 50 litres of tap water take hardness from 4 to 6.9975, which shows as 7.00.
   soft = Tank {

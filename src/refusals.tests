@@ -164,7 +164,7 @@ test "the targets are only said to be too many changes away if no smaller upkeep
     expect planner.plan(Tank { ..tank, upkeep: most }).changes.size == 365
 
     given = refusal_of(Tank { ..tank, upkeep: Upkeep { ..most, times: most.times + 1 } })
-    expect given is not none | some(:too_many_changes)
+    expect given == :too_much_upkeep(catch_ups)
     crowded += 1
   }
 

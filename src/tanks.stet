@@ -165,6 +165,10 @@ fn error_for(refusal: Refusal, tank: Tank) -> error.Error {
       "too_many_changes",
       "Reaching the targets would take over {planner.max_changes} changes.{hint}",
     )
+    :too_much_upkeep(catch_ups) => no_plan(
+      "too_many_changes",
+      "The catch-up takes {in_changes(catch_ups)}, and a plan may have {planner.max_changes}, so times can be at most {planner.max_changes - catch_ups}.",
+    )
     :no_plan_found => no_plan(
       "no_plan_found",
       "No safe plan was found that ends inside both ranges. Try wider ones.{hint}",
@@ -192,6 +196,10 @@ fn no_plan(code: error.Sentence, why: error.Sentence) -> error.Error { error.new
 
 fn in_days(count: Int) -> error.Sentence {
   if count == 1 { "1 day" } else { "{count} days" }
+}
+
+fn in_changes(count: Int) -> error.Sentence {
+  if count == 1 { "1 change" } else { "{count} changes" }
 }
 
 fn TankForm.calendar(self, now: Moment) -> Calendar {
