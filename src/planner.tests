@@ -1,5 +1,5 @@
-import ./examples { every_three_days, planted_tank, targets }
-import ./water { Concentration, Reading, Readings }
+import ./examples { every_three_days, planted_tank, tank_of, targets }
+import ./water { Concentration, Measure, Reading, Readings }
 
 fn recipes(schedule: Schedule) -> List<Recipe> {
   schedule.changes.map(change => Recipe { tap: change.tap, purified: change.purified })
@@ -314,4 +314,28 @@ test "changes that only pass the days are counted as a whole measure each" {
   }
 
   expect plan(tank, every_three_days()).is_on_target()
+}
+
+fn count_changes(tank: Tank, days_between: Int, measure_litres: Measure) -> Int {
+  plan(Tank { ..tank, measure_litres }, Timing { days_to_first: 1, days_between }).changes.size
+}
+
+test "a plan in half litres is about as short as the one in litres" {
+  soft = tank_of(75, 0.2, (100, 4), (20, 16), (0, 0), (5, 7), (5, 9), per_day: 0.05)
+  expect count_changes(soft, 3, 1) <= 29 and count_changes(soft, 3, 0.5) <= 32
+
+  hard = tank_of(200, 0.2, (15, 15), (20, 25), (0, 0), (5, 7), (7, 9), per_day: 0.05)
+  expect count_changes(hard, 7, 1) <= 27 and count_changes(hard, 7, 0.5) <= 30
+}
+
+test "a plan in buckets doesn't stall where the targets are only just in reach" {
+  // Plans of 12, 40 and 22 changes are known.
+  daily = tank_of(75, 0.5, (50, 5), (30, 25), (1, 0), (0, 10), (6, 10), per_day: 1)
+  expect count_changes(daily, 1, 10) <= 15
+
+  fortnightly = tank_of(40, 0.15, (50, 10), (0, 25), (0, 0), (5, 10), (10, 11), per_day: 0.1)
+  expect count_changes(fortnightly, 14, 2) <= 40
+
+  narrow = tank_of(180, 0.15, (40, 2), (40, 20), (2, 0), (0, 10), (2, 2.5), per_day: 0.2)
+  expect count_changes(narrow, 2, 5) <= 22
 }
