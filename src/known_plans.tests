@@ -5,7 +5,7 @@ import ./calendar { Timing }
 import ./examples { some_readings, targets }
 import ./planner
 import ./tank { Share, Tank }
-import ./water { Concentration, Reading, Volume }
+import ./water { Concentration, Reading, Readings, Volume }
 
 // `hardest` is the most hardness that the plan reaches on its way.
 data Known { tank: Tank, changes: Int, timing: Timing, hardest: F64 }
@@ -287,4 +287,75 @@ test "in whole measures, ranges a few hundredths wide are hit, and seldom take m
   plans = plans_in_measures(:any_mixes, 2, 500)
   expect plans.count(known => planner.plan(known.tank, known.timing).changes.size > known.changes)
     <= 2
+}
+
+// A plan that takes nitrate about as low as these waters can. Each change is as large as is
+// tolerated, with the least tap water that keeps hardness at its minimum. The nitrate maximum is
+// the lowest level that it gets to, to the hundredth above.
+fn plan_at_the_limit(edit rng: random.Rng) -> Known? {
+  (largest, measure) = (2 + rng.below(40), [50, 100, 500, 1_000][rng.below(4)])
+  (in_tank, minimum) = (largest * (2 + rng.below(6)), 2 + rng.below(8))
+  tap = Readings {
+    nitrate: Concentration(5 + rng.below(36)),
+    hardness: Concentration(12 + rng.below(14)),
+  }
+
+  readings = Readings {
+    nitrate: Concentration(40 + rng.below(60)),
+    hardness: Concentration(minimum + rng.below(8)),
+  }
+
+  (per_day, maximum) = (Concentration.units([0, 5, 50][rng.below(3)]), minimum + 2 + rng.below(4))
+
+  var nitrate = F64(readings.nitrate), hardness = F64(readings.hardness)
+  var lowest = F64.infinity(), changes = 0, hardest = 0.0
+  keeps = 1 - F64(largest) / F64(in_tank)
+  for count in 1..=10 + rng.below(30) {
+    lacking = max(F64(minimum) - hardness * keeps, 0)
+    tap_share = (lacking / F64(tap.hardness) * F64(in_tank)).ceil() / F64(in_tank)
+    nitrate = (nitrate + F64(per_day)) * keeps + F64(tap.nitrate) * tap_share
+    hardness = hardness * keeps + F64(tap.hardness) * tap_share
+    hardest = max(hardest, hardness)
+    if hardness <= F64(maximum) and nitrate < lowest {
+      lowest = nitrate
+      changes = count
+    }
+  }
+
+  if changes == 0 or hardest > max(F64(readings.hardness), F64(maximum)) { return none }
+
+  tank = Tank {
+    litres: Volume.units(in_tank * measure),
+    max_change_fraction: Share.units((10_000 * largest).ceil_div(in_tank)),
+    readings,
+    tap,
+    purified: Readings { nitrate: 0, hardness: 0 },
+    targets: targets(
+      (0, around(lowest, lowest, 1).1),
+      (Concentration(minimum), Concentration(maximum)),
+    ),
+    nitrate_per_day: per_day,
+    measure_litres: Volume.units(measure),
+  }
+
+  Known { tank, changes, timing: Timing { days_to_first: 1, days_between: 1 }, hardest }
+}
+
+test "where the targets are only just in reach, a plan in that measure or half of it is about as short" {
+  set_time_limit(120s)
+  var rng = random.new(each(20, 21)), compared = 0
+  for _ in 0..100 {
+    known = plan_at_the_limit(edit rng) else continue
+    for parts in [1, 2] {
+      tank = Tank {
+        ..known.tank,
+        measure_litres: Volume.units(known.tank.measure_litres.units / parts),
+      }
+
+      expect planner.plan(tank, known.timing).changes.size <= known.changes + 1
+      compared += 1
+    }
+  }
+
+  expect compared > 150
 }
