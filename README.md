@@ -62,8 +62,9 @@ That plan has three changes of 9.06 litres of tap water and 36.86 of purified, a
 ## What a large measure can cost
 
 - **More changes.** The largest change is the whole measures that fit in what's tolerated, and there are fewer mixes to choose from. The tank above takes three changes with a 10-litre bucket, four with 20 litres and five with 30.
-- **A less even plan.** The catch-up changes may differ, and may use one water at a time. The readings may end at the very edge of a range.
+- **A less even plan.** The catch-up changes may differ, and may use one water at a time, so hardness may move up and down inside its limits. The readings may end at the very edge of a range.
 - **A refusal.** A range that's narrower than what one measure does to the tank may be stepped over, and give `no_plan_found` or many extra changes. You also get `no_plan_found` if whole measures can't keep hardness at or under its maximum on the way, or its first reading if that's higher. `too_soft`, `too_many_changes` and `cannot_keep_up` are judged in whole measures too, and with build-up so is `out_of_reach`. The message then gives the measure, unless a smaller `times` would do.
+- **A plan that's missed, or longer than it has to be.** The planner can't try every run of measures. Where a range can only be met within a few hundredths of its end, the plan may be several changes too long. Where a range is itself only a few hundredths wide, it may be much too long, or missed.
 - **A shorter gap for upkeep, or none.** The routine is one change, repeated, so it can't make up for its rounding. The weekly upkeep above works with a 10-litre bucket. With 20 litres it has to be every six days, and with 30 there's none.
 - **A slower answer.** A hard case can take a second or two.
 
@@ -110,6 +111,7 @@ All of the proofs assume that the store and signing in work as their library say
 - That a plan is found when one exists, with no more changes than needed. The planner is compared with 56,000 known plans of up to 365 changes, including ranges whose ends are equal, and with one mix repeated at the largest size, on 20,000 tanks of round numbers. If a range is very narrow or only just in reach, it may take many extra changes, or give `no_plan_found` though a plan exists. That's seen with about 1 in 70 of the hardest known plans, which have equal ends and a tank of under 25 litres.
 - The same with build-up, on about 13,000 more known plans. None is missed or longer unless a hundredth of a litre can step over its nitrate range, or that range has equal ends. With equal ends, about 1 in 40 of the plans of mixed changes is missed.
 - The same with a larger measure than 0.01. None of 5,600 known plans is missed or longer, where each range is at least 0.4 wide. Nor is any of over 1,000 short plans that were found by trying every way. With ranges a few hundredths wide, 2 of 385 are longer, and a miss is rare but possible. These leave out plans that go above the hardness range on the way, which are never given.
+- The same where the targets are only just in reach. About 200 plans that take nitrate as low as their waters can are each tried in their own measure and in half of it. None is missed, or more than one change longer.
 - That a measure of 0.01, or none, gives the same changes or refusal as before there were measures, on 6,000 tanks.
 - That a routine is found when one exists, and so that the longest `every_days` is right. That's compared with every possible change in 9,000 tanks of up to 200 measures. The search tries every size within 10,000 measures of its ideal. So where larger changes are tolerated and a range is very narrow, `cannot_keep_up` could be wrong, though that hasn't been seen.
 - That plans and routines aim well inside the ranges, in a few examples.

@@ -4,13 +4,14 @@
 // goes there in equal changes. That's a straight line, so hardness doesn't dip on the way. A tank
 // that starts below the hardness minimum may need a first change of its own, to lift it. With
 // build-up, the fewest changes may have to differ in size. Where the keeper's measure is above a
-// hundredth of a litre, search.stet then looks for a shorter plan.
+// hundredth of a litre, search.stet and sweep.stet then look for a shorter plan.
 part search
 
 import ./calendar { Timing }
 import ./reach
 import ./routine
 import ./schedule { Recipe, Schedule, is_near, water_after }
+import ./sweep
 import ./tank { Tank, Upkeep }
 import ./water { Litres, Readings, highest_reading }
 
@@ -325,7 +326,36 @@ fn shortest(start: Schedule) -> Schedule? {
   }
 
   rounded = shortest_by_rounding(start)
-  if start.tank.has_large_measure() { improved(start, rounded) } else { rounded }
+  if not start.tank.has_large_measure() { return rounded }
+
+  aimed = improved(start, rounded)
+  swept(start, aimed) else aimed
+}
+
+// A shorter plan than `known`, if sweep.stet finds one.
+fn swept(start: Schedule, known: Schedule?) -> Schedule? {
+  claim if result is some(done) {
+    is_plan_for(start.tank, start.timing, done) and continues(start, done)
+  }
+
+  to_beat = known?.changes.size else max_changes + 1
+  if (try soonest(start)) >= to_beat { return none }
+
+  var schedule = start
+  for recipe in try sweep.recipes(start, to_beat) {
+    if not schedule.add(recipe) { return none }
+  }
+
+  if schedule.is_on_target() and schedule.changes.size <= max_changes { schedule } else { none }
+}
+
+// No plan has fewer changes than this.
+fn soonest(start: Schedule) -> Int? {
+  for count in 1..=max_changes {
+    if not reach.targets_within(start, count).is_empty() { return count }
+  }
+
+  none
 }
 
 // This rounds the ideal litres, with or without a first change of its own to lift the tank.
