@@ -359,3 +359,49 @@ test "where the targets are only just in reach, a plan in that measure or half o
 
   expect compared > 150
 }
+
+// Full changes of purified water that soften a tank, a wait of `waited` times `days_between`, and
+// one more measure. Neither water has any nitrate, so only waiting can bring it back.
+fn plan_that_waits(edit rng: random.Rng, measure: Int, waited: Int) -> Known {
+  largest = if measure == 1 { 100 + rng.below(10_000) } else { 1 + rng.below(40) }
+  (in_tank, full_changes) = (largest * (3 + rng.below(8)), 1 + rng.below(8))
+  readings = Readings {
+    nitrate: Concentration(rng.below(10)),
+    hardness: Concentration(10 + rng.below(10)),
+  }
+
+  (per_day, days_between) = (Concentration.units(5 + rng.below(20)), 1 + rng.below(3))
+
+  var nitrate = F64(readings.nitrate), hardness = F64(readings.hardness)
+  for index in 0..=full_changes {
+    (size, gaps) = if index < full_changes { (largest, min(index, 1)) } else { (1, waited) }
+    keeps = 1 - F64(size) / F64(in_tank)
+    nitrate = (nitrate + F64(per_day) * F64(days_between * gaps)) * keeps
+    hardness *= keeps
+  }
+
+  (least, hardest) = (around(nitrate, nitrate, 1).0, around(hardness, hardness, 1).1)
+  tank = Tank {
+    litres: Volume.units(in_tank * measure),
+    max_change_fraction: Share.units((10_000 * largest).ceil_div(in_tank)),
+    readings,
+    tap: Readings { nitrate: 0, hardness: 20 },
+    purified: Readings { nitrate: 0, hardness: 0 },
+    targets: targets((least, least + 5), (max(hardest - 1, 0), hardest)),
+    nitrate_per_day: per_day,
+    measure_litres: Volume.units(measure),
+  }
+
+  timing = Timing { days_to_first: 0, days_between }
+  Known { tank, changes: full_changes + 1, timing, hardest: F64(readings.hardness) }
+}
+
+test "where a plan that waits is known, the planner's has about as few changes, in any measure" {
+  set_time_limit(120s)
+  measure = each(1, 100)
+  var rng = random.new(22)
+  for _ in 0..200 {
+    known = plan_that_waits(edit rng, measure, waited: 10 + rng.below(348))
+    expect planner.plan(known.tank, known.timing).changes.size <= known.changes + 1
+  }
+}

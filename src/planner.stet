@@ -63,6 +63,7 @@ pub fn plan(tank: Tank, timing: Timing = Timing {}) -> Schedule {
   }
 
   claim if succeeds { is_never_too_hard(result) }
+  claim if succeeds { lists_no_waiting(result) }
 
   // The catch-up is followed by just the upkeep that was asked for, which keeps the tank in range.
   claim if succeeds and tank.upkeep is none { is_all_catch_up(result) }
@@ -120,6 +121,18 @@ spec fn is_never_too_hard(schedule: Schedule) -> Bool {
       or (tank.measure_litres == 0.01
         and (change.predicted.hardness.units - limit - 1) * tank.litres.units
           <= (index + 1) * harder_water)
+  }
+}
+
+// With build-up, each change after the first replaces over a twentieth of what's tolerated, or
+// leaves nitrate at its minimum or above.
+spec fn lists_no_waiting(schedule: Schedule) -> Bool {
+  tank = schedule.tank
+  every index, change in schedule.changes {
+    if index > 0 and tank.nitrate_per_day > 0 {
+      change.litres.units * 20 > tank.tolerated_litres().units
+        or change.predicted.nitrate >= tank.targets.nitrate.min
+    }
   }
 }
 
