@@ -8,6 +8,9 @@ import zone
 pub type FirstDay = Date where it.year <= 9000, "is too far away"
 pub type DaysBetween = Int where 1 <= it <= 365
 
+// How many times `days_between` a catch-up change comes after the one before it.
+pub type Gaps = Int where 1 <= it <= 364
+
 pub type ZoneName = Text
   where tzdata.tzif(it) is not none, "isn't a time zone, such as Europe/London"
 

@@ -28,16 +28,17 @@ fn aged(tank: Tank, before: Water, days: DaysWaited) -> Water {
 pub spec fn water_after(tank: Tank, timing: Timing, changes: [Change]) -> Water {
   last = changes.last() else return tank.readings.water()
   earlier = water_after(tank, timing, changes[..changes.size - 1])
-  days = days_waited(tank, timing, last.kind, is_first: changes.size == 1)
+  days = days_waited(tank, timing, last, is_first: changes.size == 1)
   weighted_mix(tank, aged(tank, earlier, days), last.recipe())
 }
 
-// Catch-up starts on the first day. Upkeep comes `every_days` after that, or after the last change.
-spec fn days_waited(tank: Tank, timing: Timing, kind: Kind, is_first: Bool) -> DaysWaited {
+// Catch-up starts on the first day, and its changes are whole multiples of `days_between` apart.
+// Upkeep comes `every_days` after that, or after the last change.
+spec fn days_waited(tank: Tank, timing: Timing, change: Change, is_first: Bool) -> DaysWaited {
   to_first_day = if is_first { timing.days_to_first } else { 0 }
-  if kind is :upkeep { return to_first_day + (tank.upkeep?.every_days else 0) }
+  if change.kind is :upkeep { return to_first_day + (tank.upkeep?.every_days else 0) }
 
-  if is_first { to_first_day } else { timing.days_between }
+  if is_first { to_first_day } else { change.gaps * timing.days_between }
 }
 
 // Whether that change's prediction is the water that it leaves, to the nearest hundredth.
@@ -63,7 +64,7 @@ fn predictions_follow(tank: Tank, timing: Timing, changes: [Change], at_end: Wat
     invariant identical(mixed, water_after(tank, timing, changes[..index]))
     invariant every earlier in 0..index { is_predicted(tank, timing, changes, earlier) }
 
-    days = days_before(tank, timing, index, change.kind)
+    days = days_before(tank, timing, index, change.kind, change.gaps)
     mixed = weighted_mix(tank, aged(tank, mixed, days), change.recipe())
     if not is_near(change.predicted.water(), mixed, 0.005_002 + drift(index + 1)) {
       prove not is_predicted(tank, timing, changes, index)

@@ -3,7 +3,7 @@
 part predictions, proofs/predictions
 
 import server/store
-import ./calendar { DaysWaited, Timing }
+import ./calendar { DaysWaited, Gaps, Timing }
 import ./tank { Tank }
 import ./water { Concentration, Litres, Part, Readings, Water, highest_reading }
 
@@ -19,6 +19,7 @@ pub data Change {
   purified: Litres,
   predicted: Readings,
   kind: Kind = :catch_up,
+  gaps: Gaps = 1,  // It only counts for a catch-up change that isn't the first.
 }
 
 pub type Schedule {
@@ -52,14 +53,14 @@ pub type Schedule {
   // Nitrate never builds up past the highest reading, by the first day or before any change.
   claim @tank.nitrate_after(@timing.days_to_first) <= 100_000
   claim every index, change in @changes {
-    nitrate_before_change(@tank, @timing, @changes, index, change.kind) <= 100_000
+    nitrate_before_change(@tank, @timing, @changes, index, change.kind, change.gaps) <= 100_000
   }
 
   // An upkeep change finds the tank in range, and leaves it so until the next is due.
   claim every index, change in @changes {
     if change.kind is :upkeep {
       @tank.targets.nitrate.min
-          <= nitrate_before_change(@tank, @timing, @changes, index, :upkeep)
+          <= nitrate_before_change(@tank, @timing, @changes, index, :upkeep, change.gaps)
           <= @tank.targets.nitrate.max
         and @tank.is_settled_at(change.predicted)
     }
@@ -89,7 +90,7 @@ pub fn Schedule.final_readings(self) -> Readings {
 
 // The prediction for just before that change.
 pub fn Schedule.nitrate_before(self, index: Int) -> Concentration {
-  nitrate_before_change(@tank, @timing, @changes, index, @changes[index].kind)
+  nitrate_before_change(@tank, @timing, @changes, index, @changes[index].kind, @changes[index].gaps)
 }
 
 // Build-up comes in whole hundredths, so adding it to a rounded prediction loses nothing. Keep
@@ -101,15 +102,16 @@ fn nitrate_before_change(
   changes: [Change],
   index: Int,
   kind: Kind,
+  gaps: Gaps,
 ) -> Concentration {
   last = if 0 < index <= changes.size { changes[index - 1].predicted } else { tank.readings }
-  last.nitrate + tank.build_up(days_before(tank, timing, index, kind))
+  last.nitrate + tank.build_up(days_before(tank, timing, index, kind, gaps))
 }
 
 // The days since the change before that one, or since the readings.
-fn days_before(tank: Tank, timing: Timing, index: Int, kind: Kind) -> DaysWaited {
+fn days_before(tank: Tank, timing: Timing, index: Int, kind: Kind, gaps: Gaps) -> DaysWaited {
   match kind {
-    :catch_up => if index == 0 { timing.days_to_first } else { timing.days_between }
+    :catch_up => if index == 0 { timing.days_to_first } else { timing.days_between * gaps }
     :upkeep => if index == 0 {
       timing.days_to_first + tank.days_to_last()
     } else {
@@ -119,8 +121,8 @@ fn days_before(tank: Tank, timing: Timing, index: Int, kind: Kind) -> DaysWaited
 }
 
 // What the tank holds on the day of its next change.
-pub fn Schedule.water_before_next(self, kind: Kind = :catch_up) -> Water {
-  built_up = @tank.build_up(days_before(@tank, @timing, @changes.size, kind))
+pub fn Schedule.water_before_next(self, kind: Kind = :catch_up, gaps: Gaps = 1) -> Water {
+  built_up = @tank.build_up(days_before(@tank, @timing, @changes.size, kind, gaps))
   Water { ..@water, nitrate: @water.nitrate + F64(built_up) }
 }
 
@@ -129,9 +131,12 @@ pub fn Schedule.is_on_target(self) -> Bool { @tank.is_settled_at(@final_readings
 // Adds a change, or returns false if it's empty, is too large, isn't in whole measures, would leave
 // the water too soft or too hard, or comes after nitrate has passed the highest reading. Upkeep
 // also has to find the schedule on target, and leave it so.
-pub fn Schedule.add(edit self, recipe: Recipe, kind: Kind = :catch_up) -> Bool {
-  spec that_day =
-    aged(old @tank, old @water, days_before(old @tank, old @timing, (old @changes).size, kind))
+pub fn Schedule.add(edit self, recipe: Recipe, kind: Kind = :catch_up, gaps: Gaps = 1) -> Bool {
+  spec that_day = aged(
+    old @tank,
+    old @water,
+    days_before(old @tank, old @timing, (old @changes).size, kind, gaps),
+  )
   spec expected = weighted_mix(old @tank, that_day, recipe)
 
   claim @tank == old @tank and @timing == old @timing
@@ -145,6 +150,7 @@ pub fn Schedule.add(edit self, recipe: Recipe, kind: Kind = :catch_up) -> Bool {
           purified: recipe.purified,
           predicted: @water.rounded(),
           kind,
+          gaps,
         },
       ]
   }
@@ -171,8 +177,8 @@ pub fn Schedule.add(edit self, recipe: Recipe, kind: Kind = :catch_up) -> Bool {
   if not (@tank.can_measure(tap) and @tank.can_measure(purified)) { return false }
   litres: Litres = tap + purified
 
-  before = @water_before_next(kind)
-  shown_before = nitrate_before_change(@tank, @timing, @changes, @changes.size, kind)
+  before = @water_before_next(kind, gaps)
+  shown_before = nitrate_before_change(@tank, @timing, @changes, @changes.size, kind, gaps)
   if shown_before > highest_reading or not is_ordinary(before) { return false }
 
   mixed = after_change(@tank, before, recipe)
@@ -184,7 +190,7 @@ pub fn Schedule.add(edit self, recipe: Recipe, kind: Kind = :catch_up) -> Bool {
   prove is_near(mixed, expected, 1e-8)
   prove is_near(predicted.water(), expected, 0.005_002)
 
-  change = Change { litres, tap, purified, predicted, kind }
+  change = Change { litres, tap, purified, predicted, kind, gaps }
   proof one_more_follows(@tank, @timing, @changes, @water, change, mixed)
   @changes.push(change)
   @water = mixed

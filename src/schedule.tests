@@ -41,6 +41,21 @@ test "nitrate builds up before each change, and hardness doesn't drift" {
   expect not predictions_follow(tank, wrong, schedule.changes, schedule.water)
 }
 
+test "build-up is counted through days that are left out" {
+  tank = Tank { ..planted_tank(), nitrate_per_day: 0.5 }
+  var schedule = Schedule(tank, Timing { days_to_first: 4, days_between: 3 })
+
+  // 32 + 12 × 0.5, and then 180 × 38 / 200
+  expect schedule.add(Recipe { tap: 10, purified: 40 })
+  expect schedule.add(Recipe { tap: 0, purified: 20 }, gaps: 4)
+  expect schedule.nitrate_before(1) == 38 and schedule.final_readings().nitrate == 34.2
+
+  var wrong = copy schedule.changes
+  wrong[1].gaps = each(3, 5)
+  expect predictions_follow(tank, schedule.timing, schedule.changes, schedule.water)
+  expect not predictions_follow(tank, schedule.timing, wrong, schedule.water)
+}
+
 test "nitrate may build up to the highest reading, and no further" {
   for (per_day, is_allowed) in [(Concentration(99_970), true), (Concentration(99_970.01), false)] {
     var schedule = Schedule(Tank { ..planted_tank(), nitrate_per_day: per_day })

@@ -28,11 +28,15 @@ pub data Plan {
 
 // The day of a change, counting the first as 0.
 pub fn Plan.day_of(self, index: Int) -> Date {
-  catch_ups = @schedule.changes.count(change => change.kind is :catch_up)
-  if index < catch_ups { return @calendar.day_at(index * @calendar.days_between) }
+  var days = 0
+  for at, change in @schedule.changes[..index + 1] {
+    days += match change.kind {
+      :catch_up => if at == 0 { 0 } else { change.gaps * @calendar.days_between }
+      :upkeep => @schedule.tank.days_to_last()
+    }
+  }
 
-  last_catch_up = if catch_ups == 0 { 0 } else { (catch_ups - 1) * @calendar.days_between }
-  @calendar.day_at(last_catch_up + (index + 1 - catch_ups) * @schedule.tank.days_to_last())
+  @calendar.day_at(days)
 }
 
 pub fn Plan.reminder_at(self, index: Int) -> Moment { @calendar.reminder_on(@day_of(index)) }

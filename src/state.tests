@@ -4,6 +4,7 @@ import sim
 import tasks
 import ./examples
 import ./planner
+import ./schedule { Recipe }
 import ./tank { Tank }
 
 // Returns whether the rules let `user_id` make this edit, starting from a State in which Ann has
@@ -72,6 +73,17 @@ test "a new plan's reminders take the place of the old one's, one on each of its
   expect state.reminders.all().under(("ann", "0")).values().map(row => "{row.plan_id} {row.due}")
     == ["new 2027-03-02T08:00:00.000Z", "new 2027-03-04T08:00:00.000Z"]
   expect state.reminders.count_under(("ann", "1")) == 3
+}
+
+test "days that are left out put off a change, and those after it" {
+  var schedule = Schedule(examples.planted_tank())
+  for gaps in [1, 1, 20, 1] {
+    expect schedule.add(Recipe { tap: 5, purified: 10 }, gaps: gaps)
+  }
+
+  plan = Plan { ..some_plan(), schedule }
+  expect List.filled_by(4, index => "{plan.day_of(index)}")
+    == ["2027-03-02", "2027-03-04", "2027-04-13", "2027-04-15"]
 }
 
 test "a plan whose build-up was counted for other days is never saved" {

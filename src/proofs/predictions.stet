@@ -82,7 +82,7 @@ proof fn one_more_follows(
   change: Change,
   after: Water,
 ) {
-  spec days = days_before(tank, timing, changes.size, change.kind)
+  spec days = days_before(tank, timing, changes.size, change.kind, change.gaps)
 
   require changes.size <= 1 << 48, change.tap + change.purified <= tank.litres
   require is_ordinary(before), is_ordinary(aged(tank, before, days)), is_ordinary(after)
@@ -103,7 +103,7 @@ proof fn one_more_follows(
   )
   longer = changes + [change]
   exact = weighted_mix(tank, aged(tank, water_after(tank, timing, changes), days), change.recipe())
-  prove days == days_waited(tank, timing, change.kind, changes.size == 0)
+  prove days == days_waited(tank, timing, change, changes.size == 0)
   prove longer[..longer.size - 1] == changes
   prove identical(water_after(tank, timing, longer), exact)
   errors_add_up(
