@@ -53,11 +53,22 @@ That plan has three changes of 9.06 litres of tap water and 36.86 of purified, a
 - `measure_litres` (0.01, and 0.01 to 1,000,000) is the smallest amount that you measure out. In every change, the tap and the purified litres are each a whole number of measures, which may be none. The page gives it beside the tank's volume.
 - Each change has its `nitrate_before` and its `kind`, `catch_up` or `upkeep`. The CSV, the page and the mail show them too.
 - **A replan can double a change.** The service can't know what you poured, so the new plan keeps its dates, even if the old one had a change that same day. The mail for its first change says to skip it, and plan again from a later day, if you changed water fewer than `days_between` days ago. Only that mail says so, and a tank that's deleted and entered again gets no warning.
-- A keeper may have 200 tanks, and a plan 365 changes of both kinds together.
+- A keeper may have 200 tanks, and a plan 365 changes of both kinds together. Days that only wait don't count.
 - A tank with no plan gets 422 and a message. Its `error` is `out_of_reach` (no mix of these waters meets both ranges), `too_soft` (one change can't lift hardness to the minimum), `too_many_changes`, `tank_too_small` (the tolerated change is under one measure) or `no_plan_found` (usually a range too narrow to hit in whole measures, or a soft tank whose first change leaves no way into both ranges).
 - Where a smaller `times` would get a plan, `too_many_changes` says how many changes the catch-up takes, and the largest `times` that fits.
 - With build-up there are two more. `wait_for_nitrate` comes before any other, when only nitrate is too low on `first_day`, and says how many more days it needs. `cannot_keep_up` means that build-up rules out the catch-up, or that no routine holds both ranges. For a routine, it gives the longest `every_days` that one could hold, if there is one.
 - **Very narrow ranges can be missed.** A plan may then have extra changes, or be refused though one exists. Upkeep narrows the nitrate range for the catch-up, by what builds up in `every_days`. "Only tested", below, says how often that's seen.
+
+## Waiting for nitrate
+
+Softening a tank can take its nitrate below the range, and the catch-up then waits for it to build up. Days that only wait get no change, no row and no mail.
+
+**The rule:** in a tank with build-up, a change is only waiting if it replaces a twentieth of the tolerated litres or less, and leaves nitrate below its minimum. No plan lists such a change, except that the first is always on `first_day`, however small it is.
+
+- Catch-up changes may be any whole multiple of `days_between` apart, and build-up is counted through the gap.
+- The last one leaves both readings in range, and may be as small as one measure. It's at most 364 times `days_between` after the first.
+- The planner weighs changes against time, so it may wait a little longer to save you a change. With a jug or a bucket, it may leave out larger changes too.
+- A wait can be missed if it needs nearly all of the time that's allowed, or if a range has equal ends. The tank is then refused.
 
 ## What a large measure can cost
 
@@ -66,7 +77,7 @@ That plan has three changes of 9.06 litres of tap water and 36.86 of purified, a
 - **A refusal.** A range that's narrower than what one measure does to the tank may be stepped over, and give `no_plan_found` or many extra changes. You also get `no_plan_found` if whole measures can't keep hardness at or under its maximum on the way, or its first reading if that's higher. `too_soft`, `too_many_changes` and `cannot_keep_up` are judged in whole measures too, and with build-up so is `out_of_reach`. The message then gives the measure, unless a smaller `times` would do.
 - **A plan that's missed, or longer than it has to be.** The planner can't try every run of measures. Where a range can only be met within a few hundredths of its end, the plan may be several changes too long. Where a range is itself only a few hundredths wide, it may be much too long, or missed.
 - **A shorter gap for upkeep, or none.** The routine is one change, repeated, so it can't make up for its rounding. The weekly upkeep above works with a 10-litre bucket. With 20 litres it has to be every six days, and with 30 there's none.
-- **A slower answer.** A hard case can take a second or two.
+- **A slower answer.** A hard case can take a few seconds.
 
 ## What's proved, and what's tested
 
@@ -82,6 +93,7 @@ That plan has three changes of 9.06 litres of tap water and 36.86 of purified, a
 **Proved of the planner,** and so of new plans:
 - A plan has at most 365 changes, and ends in both target ranges.
 - No change is predicted to leave hardness above both its maximum and its first reading. Only a measure of 0.01 may round past that, by at most a hundredth plus, for each change so far, what 0.01 litres of the harder water add.
+- No change after the first is only waiting, by the rule above.
 - A tank with no upkeep that's in range on `first_day` gets no changes.
 - A tank gets `wait_for_nitrate` if, and only if, its hardness is in range on `first_day` and its nitrate is too low but building up. The wait is the fewest days that are enough.
 - Apart from those two cases, a tank gets `tank_too_small` if, and only if, it tolerates less than one measure.
@@ -93,7 +105,7 @@ That plan has three changes of 9.06 litres of tap water and 36.86 of purified, a
 - The upkeep change would hold both ranges if it were repeated for ever.
 
 **Where those proofs stop:**
-- They don't say that a plan is found, or that it's short. The size of a change, its whole measures and the limits on the readings are checked as each plan is made, and a plan that fails is never given.
+- They don't say that a plan is found, or that it's short. The size of a change, its whole measures, the limits on the readings and the rule about waiting are checked as each plan is made, and a plan that fails is never given.
 - They're about predictions as they're shown, to the nearest hundredth. The unrounded mix may be up to 0.0051 away, and so that far outside a range.
 - They're about the planner's numbers. Reading your request, putting dates to the changes, wording a refusal and showing the plan are only tested.
 
@@ -112,7 +124,8 @@ All of the proofs assume that the store and signing in work as their library say
 - The same with build-up, on about 13,000 more known plans. None is missed or longer unless a hundredth of a litre can step over its nitrate range, or that range has equal ends. With equal ends, about 1 in 40 of the plans of mixed changes is missed.
 - The same with a larger measure than 0.01. None of 5,600 known plans is missed or longer, where each range is at least 0.4 wide. Nor is any of over 1,000 short plans that were found by trying every way. With ranges a few hundredths wide, 2 of 385 are longer, and a miss is rare but possible. These leave out plans that go above the hardness range on the way, which are never given.
 - The same where the targets are only just in reach. About 200 plans that take nitrate as low as their waters can are each tried in their own measure and in half of it. None is missed, or more than one change longer.
-- That a measure of 0.01, or none, gives the same changes or refusal as before there were measures, on 6,000 tanks.
+- That a catch-up that has to wait is found, and lasts no longer than is allowed. On 400 known plans, half of them in litres, it has at most one more change, and ends at most two gaps later.
+- That a measure of 0.01, or none, gives the same changes or refusal as before there were measures, on 6,000 tanks, apart from 140 whose catch-up waits.
 - That a routine is found when one exists, and so that the longest `every_days` is right. That's compared with every possible change in 9,000 tanks of up to 200 measures. The search tries every size within 10,000 measures of its ideal. So where larger changes are tolerated and a range is very narrow, `cannot_keep_up` could be wrong, though that hasn't been seen.
 - That plans and routines aim well inside the ranges, in a few examples.
 - That the other refusals give the right reason, which is worked out another way for 20,000 tanks, 3,000 with build-up and 2,000 with a larger measure. Where one gap's build-up could take nitrate past 100,000, a plan that isn't found is put down to `cannot_keep_up`.
@@ -120,4 +133,4 @@ All of the proofs assume that the store and signing in work as their library say
 - That mail goes to the right keeper on each change day, and not for a past day or an old plan, through crashes and relay outages. A mail is withdrawn if its plan, its keeper's account or its day ends while the relay is taking it.
 - That the first mail of each replan has its warning, and that no other mail does.
 - That the reply to a write gives away nothing about another keeper's tanks.
-- Signing up, that saved tanks survive a crash, and that a tank saved before build-up was counted, or before there were measures, keeps its changes and mails.
+- Signing up, that saved tanks survive a crash, and that a tank saved before build-up was counted, before there were measures or before days were left out, keeps its changes and mails.

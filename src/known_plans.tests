@@ -401,7 +401,10 @@ test "where a plan that waits is known, the planner's has about as few changes, 
   measure = each(1, 100)
   var rng = random.new(22)
   for _ in 0..200 {
-    known = plan_that_waits(edit rng, measure, waited: 10 + rng.below(348))
-    expect planner.plan(known.tank, known.timing).changes.size <= known.changes + 1
+    waited = 10 + rng.below(348)
+    known = plan_that_waits(edit rng, measure, waited)
+    changes = planner.plan(known.tank, known.timing).changes
+    expect changes.size <= known.changes + 1
+    expect changes.sum(change => change.gaps) <= min(known.changes + waited + 1, 365)
   }
 }

@@ -4,6 +4,7 @@
 //   water too soft. The claims in schedule.stet rule those out, and nitrate passing 100,000.
 // - A new plan takes hardness above both its maximum and its first reading. A claim on
 //   `planner.plan` rules that out, beyond what a measure of 0.01 can round.
+// - A new plan lists a change that only waits for nitrate. A claim on `planner.plan` rules it out.
 // - A keeper is asked for an amount that they can't measure. A claim in schedule.stet rules it out.
 // - Build-up is counted for other days than the plan's. `State.save_plan` checks that they agree.
 // - Upkeep lets the tank leave its ranges on some day, or would if it went on. The claims on

@@ -4,13 +4,14 @@
 // goes there in equal changes. That's a straight line, so hardness doesn't dip on the way. A tank
 // that starts below the hardness minimum may need a first change of its own, to lift it. With
 // build-up, the fewest changes may have to differ in size. Where the keeper's measure is above a
-// hundredth of a litre, search.stet and sweep.stet then look for a shorter plan.
+// hundredth of a litre, search.stet and sweep.stet then look for a shorter plan. A plan that passes
+// the days with small changes is never given, and sweep.stet finds one that leaves those days out.
 part search
 
 import ./calendar { Timing }
 import ./reach
 import ./routine
-import ./schedule { Recipe, Schedule, is_near, water_after }
+import ./schedule { Change, Recipe, Schedule, is_near, water_after }
 import ./sweep
 import ./tank { Tank, Upkeep }
 import ./water { Litres, Readings, highest_reading }
@@ -194,7 +195,7 @@ fn kept_up(tank: Tank, timing: Timing, upkeep: Upkeep) -> Schedule {
   require tank.upkeep == upkeep
 
   claim if succeeds {
-    is_plan_for(tank, timing, result) and is_never_too_hard(result)
+    is_plan_for(tank, timing, result) and is_never_too_hard(result) and lists_no_waiting(result)
   }
 
   claim if succeeds {
@@ -215,7 +216,7 @@ fn kept_up(tank: Tank, timing: Timing, upkeep: Upkeep) -> Schedule {
 
   for made in 0..upkeep.times {
     invariant is_plan_for(tank, timing, schedule) and schedule.changes.size == catch_ups + made
-    invariant is_never_too_hard(schedule)
+    invariant is_never_too_hard(schedule) and lists_no_waiting(schedule)
     invariant every index, change in schedule.changes {
       if index < catch_ups {
         change.kind is :catch_up
@@ -249,7 +250,10 @@ fn refusal_with_no_routine(tank: Tank, timing: Timing) -> Refusal {
 
 fn caught_up(tank: Tank, timing: Timing) -> Schedule {
   claim if succeeds {
-    is_plan_for(tank, timing, result) and is_all_catch_up(result) and is_never_too_hard(result)
+    is_plan_for(tank, timing, result)
+      and is_all_catch_up(result)
+      and is_never_too_hard(result)
+      and lists_no_waiting(result)
   }
 
   claim if starts_settled(tank, timing) { succeeds and result.changes.is_empty() }
@@ -330,42 +334,71 @@ fn refusal_without_build_up(tank: Tank, readings: Readings) -> Refusal? {
   if shortest(start) is none { :no_plan_found } else { none }
 }
 
-// The shortest plan that's found.
+// The shortest plan that's found, with no change that only waits.
 fn shortest(start: Schedule) -> Schedule? {
   require start.changes.is_empty()
 
   claim if result is some(done) {
-    is_plan_for(start.tank, start.timing, done) and continues(start, done)
+    is_plan_for(start.tank, start.timing, done)
+      and continues(start, done)
+      and lists_no_waiting(done)
   }
 
-  rounded = shortest_by_rounding(start)
-  if not start.tank.has_large_measure() { return rounded }
+  tank = start.tank
+  var aimed = shortest_by_rounding(start)
+  if tank.has_large_measure() { aimed = improved(start, aimed) }
+  if aimed is some(found) and lists_waiting(found) { aimed = none }
 
-  aimed = improved(start, rounded)
-  swept(start, aimed) else aimed
+  may_need_to_wait = aimed is none and tank.has_build_up()
+  if tank.has_large_measure() or may_need_to_wait { swept(start, aimed) else aimed } else { aimed }
+}
+
+// Whether any change only passes the time until nitrate has built up. The first starts the plan,
+// and the last leaves nitrate in range, so either may be small.
+fn lists_waiting(schedule: Schedule) -> Bool {
+  claim result == not lists_no_waiting(schedule)
+
+  tank = schedule.tank
+  for index, change in schedule.changes {
+    if index > 0 and change.litres <= tank.small_change() and lacks_nitrate(tank, change) {
+      return true
+    }
+  }
+
+  false
+}
+
+// Whether a change leaves nitrate still to build up.
+fn lacks_nitrate(tank: Tank, change: Change) -> Bool {
+  tank.has_build_up() and change.predicted.nitrate < tank.targets.nitrate.min
 }
 
 // A shorter plan than `known`, if sweep.stet finds one.
 fn swept(start: Schedule, known: Schedule?) -> Schedule? {
   claim if result is some(done) {
-    is_plan_for(start.tank, start.timing, done) and continues(start, done)
+    is_plan_for(start.tank, start.timing, done)
+      and continues(start, done)
+      and lists_no_waiting(done)
   }
 
   to_beat = known?.changes.size else max_changes + 1
-  if (try soonest(start)) >= to_beat { return none }
+  could_wait =
+    known is some(found) and found.changes.any(change => lacks_nitrate(start.tank, change))
+  if (try soonest(start)) >= to_beat and not could_wait { return none }
 
   var schedule = start
-  for recipe in try sweep.recipes(start, to_beat) {
-    if not schedule.add(recipe) { return none }
+  for step in try sweep.steps(start, to_beat, max_changes) {
+    if not schedule.add(step.recipe, gaps: step.gaps) { return none }
   }
 
-  if schedule.is_on_target() and schedule.changes.size <= max_changes { schedule } else { none }
+  is_plan = schedule.is_on_target() and schedule.changes.size <= max_changes
+  if is_plan and not lists_waiting(schedule) { schedule } else { none }
 }
 
-// No plan has fewer changes than this.
+// No plan ends sooner than this many changes would with no wait.
 fn soonest(start: Schedule) -> Int? {
   for count in 1..=max_changes {
-    if not reach.targets_within(start, count).is_empty() { return count }
+    if not reach.targets_within(start, count, may_wait: true).is_empty() { return count }
   }
 
   none

@@ -37,13 +37,20 @@ const pieces_for_corners = 8
 const size_steps = 16
 
 // The shares that meet the targets after this many more changes, which may be tiny. With build-up,
-// its corners may be a little too far out, but it's only empty if there are none.
-pub fn targets_within(schedule: Schedule, changes: Int, leeway: F64 = rounding) -> Region {
+// its corners may be a little too far out, but it's only empty if there are none. With `may_wait`,
+// any of the changes may be left out.
+pub fn targets_within(
+  schedule: Schedule,
+  changes: Int,
+  leeway: F64 = rounding,
+  may_wait: Bool = false,
+) -> Region {
   every_way = replacing(most_replaced_by(schedule, changes))
   if not schedule.tank.has_build_up() { return every_way.meeting_targets(schedule, leeway) }
   if changes == 0 { return Region { corners: [] } }
 
-  pace = Pacing(schedule, changes)
+  var pace = Pacing(schedule, changes)
+  if may_wait { pace.small_keeps = 1 }
 
   // Each change replaces something. That's measured in litres, so that the slack doesn't hide it.
   most_kept = pace.most_kept()

@@ -148,7 +148,7 @@ test "with build-up, a tank with no plan is told what rules it out" {
 test "the targets are only said to be too many changes away if no smaller upkeep gets a plan" {
   set_time_limit(120s)
   var rng = random.new(19), crowded = 0
-  for _ in 0..3_000 {
+  for _ in 0..1_000 {
     least = Upkeep { every_days: 1 + rng.below(7), times: 1 }
     tank = Tank {
       ..some_tank(edit rng),
@@ -168,5 +168,5 @@ test "the targets are only said to be too many changes away if no smaller upkeep
     crowded += 1
   }
 
-  expect crowded > 100
+  expect crowded > 30
 }

@@ -126,11 +126,14 @@ fn outcome_text(tank: Tank) -> Text {
     return "{refusal}"
   }
 
+  if schedule.changes.any(change => change.gaps > 1) { return "waits" }
+
   schedule.changes.map(change => "{change.tap}+{change.purified} {change.kind}").join(",")
 }
 
-// The digest is of what the planner gave before there were measures.
-test "a tank with no measure gets the changes or refusal that it always did" {
+// The digest is of what the planner gave before there were measures, but for 140 tanks whose
+// catch-up waits. Two of those are then refused for their routine.
+test "a tank with no measure gets the changes or refusal that it always did, unless it waits" {
   set_time_limit(120s)
   var rng = random.new(14), outcomes = sha256.Sha256.new()
   for _ in 0..2_000 {
@@ -141,7 +144,7 @@ test "a tank with no measure gets the changes or refusal that it always did" {
   }
 
   expect codec.hex(outcomes.digest())
-    == "9cde29613fc30e9fb1ce8454319c3a1ffcaa568c3cf787bb05cb1e63e6eb2b0b"
+    == "45d9a8cb2b402392744222732ed5d6920c2323cc18f1b8a1103f96a6ffc0c4d7"
 }
 
 // A tank whose keeper has a jug or a bucket. Half have build-up.

@@ -47,6 +47,9 @@ pub fn Tank.measures(self, count: Int) -> Litres { Volume.units(count * @measure
 
 pub fn Tank.largest_change(self) -> Litres { @measures(@most_measures()) }
 
+// A change of this much or less only passes the time, if it leaves nitrate waiting to build up.
+pub fn Tank.small_change(self) -> Litres { Volume.units(@tolerated_litres().units / 20) }
+
 pub fn Tank.has_large_measure(self) -> Bool { @measure_litres > 0.01 }
 
 pub fn Tank.can_measure(self, amount: Litres) -> Bool { amount.units % @measure_litres.units == 0 }

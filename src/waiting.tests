@@ -1,9 +1,11 @@
 // Catch-ups that wait for nitrate to build up. Today is 2027-03-01, and the first day is the 2nd.
 import time { Date }
 import server/scenarios { checkpoint, day, last_as_reply, move_clock, wait }
-import ./examples { tank_of }
+import ./calendar { Timing }
+import ./examples { tank_of, targets }
+import ./planner
 import ./scenes { body_for, column, sign_up, with_server }
-import ./tank { Tank }
+import ./tank { Tank, Upkeep }
 import ./water { Concentration }
 
 // Softening either tank takes its nitrate far below its range, for about 340 and 135 days.
@@ -50,4 +52,47 @@ test "days that only wait for nitrate get no change, no row and no mail" with sc
 
     expect mailed == days
   })
+}
+
+test "upkeep follows the wait, and only listed changes count towards the 365" with scenarios {
+  with_server(() => {
+    tank = Tank { ..quicker_tank(), upkeep: Upkeep { every_days: 30, times: 359 } }
+    days = column(sign_up("ann").post("/tanks", body_for(tank, 2)), "day")
+    expect days.size == 365
+    expect days[3..8] == ["2027-03-08", "2027-03-10", "2027-07-16", "2027-08-15", "2027-09-14"]
+  })
+}
+
+test "a wait may last as long as 365 changes would, and no longer" {
+  // One change leaves nitrate at 5.00, and then it rises by 0.01 a day.
+  tank = tank_of(1_000, 0.5, (10, 10), (0, 5), (0, 0), (8.64, 20), (4, 5), per_day: 0.01)
+  expect planner.plan(tank).changes.map(change => change.gaps) == [1, 364]
+  expect planner.plan(Tank { ..tank, targets: targets((8.65, 20), (4, 5)) }) fails :out_of_reach
+}
+
+test "changes that bring nitrate up aren't waiting, though it would also build up" {
+  tank = tank_of(100, 0.25, (0, 12), (40, 8), (0, 0), (30, 35), (6, 9), per_day: 0.5)
+  changes = planner.plan(tank, Timing { days_to_first: 1, days_between: 1 }).changes
+  expect changes.size == 5 and changes.all(change => change.gaps == 1 and change.litres > 20)
+}
+
+test "a bucket that takes out more nitrate than builds up can still wait" {
+  tank = Tank { ..slow_tank(), measure_litres: 9, nitrate_per_day: 0.1 }
+  changes = planner.plan(tank).changes
+  expect changes.size <= 13 and changes.any(change => change.gaps > 60)
+}
+
+test "most of the water may be changed after the wait, if nitrate would step over its range" {
+  // Nitrate rises by 5.98 in each gap, and both waters soften the tank.
+  tank = tank_of(
+    1_402.74,
+    0.8995,
+    (5.05, 12.65),
+    (6.07, 0.53),
+    (0.19, 0.78),
+    (24.95, 25.29),
+    (10.95, 11.39),
+    per_day: 2.99,
+  )
+  expect planner.plan(tank, Timing { days_between: 2 }).changes.map(change => change.gaps) == [1, 4]
 }

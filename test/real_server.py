@@ -84,11 +84,15 @@ def check_plan(sent, reply):
     assert plan["measure_litres"] == measure, sent
 
     volume, water = given["litres"], dict(given["readings"])
-    day = date.fromisoformat(plan["first_day"])
+    day = first_day = date.fromisoformat(plan["first_day"])
     water["nitrate"] += per_day * (day - date.fromisoformat(plan["tested_on"])).days
     shown = dict(water)
     for index, change in enumerate(changes):
-        waited = upkeep["every_days"] if index >= catch_ups else plan["days_between"] if index > 0 else 0
+        waited = upkeep["every_days"] if index >= catch_ups else 0
+        if 0 < index < catch_ups:
+            waited = (date.fromisoformat(change["day"]) - day).days
+            assert waited > 0 and waited % plan["days_between"] == 0, sent
+            assert (day - first_day).days + waited <= 364 * plan["days_between"], sent
         day += timedelta(waited)
         water["nitrate"] += per_day * waited
         assert change["day"] == day.isoformat(), sent
@@ -108,6 +112,10 @@ def check_plan(sent, reply):
             water[name] = (water[name] * (volume - litres) + added) / volume
             assert abs(shown[name] - water[name]) <= ROUNDING, sent
         assert shown["hardness"] >= given["targets"]["hardness"]["min"], sent
+        if measure > Fraction("0.01"):
+            assert shown["hardness"] <= max(given["readings"]["hardness"], given["targets"]["hardness"]["max"]), sent
+        if per_day and index > 0 and shown["nitrate"] < given["targets"]["nitrate"]["min"]:
+            assert litres > volume * given["max_change_fraction"] / 20, sent
     assert is_in_range(given, shown), sent
     if upkeep:
         check_routine(given, changes[catch_ups:])
@@ -225,6 +233,13 @@ longest_upkeep = dict(
     upkeep={"every_days": 365, "times": 365},
 )
 
+# The longest wait, and then the most upkeep. One change leaves nitrate at 12,748.79, and it rises 3.65 in each gap.
+longest_wait = dict(
+    largest, max_change_fraction=0.5, readings={"nitrate": 0, "hardness": 100_000}, nitrate_per_day=0.01,
+    tested_on="2020-01-01", upkeep={"every_days": 365, "times": 363},
+    targets={"nitrate": {"min": 14_076, "max": 100_000}, "hardness": {"min": 50_000, "max": 50_001}},
+)
+
 # Every strategy runs for hundreds of changes on this tank, which starts too soft and has no room to miss.
 slowest = tank(10, 0.01, (9000, 5990), (700, 9000), (0, 0), (850, 850), (6000, 6000))
 
@@ -240,6 +255,12 @@ slowest_with_measure = tank(
     1, 0.6823, (28.9, 0.67), (100_000, 7), (1, 42_963.4), (40_110.26, 40_110.26), (0.93, 34_997.79),
     nitrate_per_day=1, days_between=3, measure_litres=0.34,
     tested_on=(date.today() - timedelta(998)).isoformat(),
+)
+
+# The sweep keeps the most waters for this one, in each of 365 rounds. It's among the slowest of 15,000.
+slowest_to_sweep = tank(
+    1000, 0.05, (100_000, 25_954.25), (100_000, 0.01), (0, 5000), (98_024.05, 98_024.55), (5000, 5000),
+    nitrate_per_day=0.01, days_between=1, measure_litres=3.12,
 )
 
 # The largest measure, which is the whole of the largest tank.
@@ -260,15 +281,26 @@ try:
     check_random_tanks(path)
     check_random_tanks_with_build_up(path)
     check_random_tanks_with_measures(path)
-    for slow in [slowest, slowest_with_build_up, slowest_with_measure]:
+    for slow in [slowest, slowest_to_sweep]:
         status, reply = call("PUT", path, slow)
         assert status == 422 and json.loads(reply)["error"] == "no_plan_found", reply
+
+    # Aiming fails for these, and they only have a plan because it can wait.
+    for slow in [slowest_with_build_up, slowest_with_measure]:
+        status, reply = call("PUT", path, slow)
+        assert status == 200 and check_plan(slow, reply), reply
 
     for sent, count in [
         (largest_measure, 1), (longest_in_measures, 365), (dict(longest_upkeep, measure_litres=100), 365),
     ]:
         status, reply = call("PUT", path, sent)
         assert status == 200 and len(check_plan(sent, reply)) == count, reply
+
+    status, reply = call("PUT", path, longest_wait)
+    assert status == 200, reply
+    changes = check_plan(longest_wait, reply)
+    assert len(changes) == 365 and changes[1]["day"].startswith("9364-"), changes[:3]
+    check_spreadsheet(path, reply)
 
     status, reply = call("PUT", path, longest_upkeep)
     assert status == 200 and len(check_plan(longest_upkeep, reply)) == 365, reply
