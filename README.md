@@ -92,7 +92,7 @@ Softening a tank can take its nitrate below the range, and the catch-up then wai
 
 **Proved of the planner,** and so of new plans:
 - A plan has at most 365 changes, and ends in both target ranges.
-- No change is predicted to leave hardness above both its maximum and its first reading. Only a measure of 0.01 may round past that, by at most a hundredth plus, for each change so far, what 0.01 litres of the harder water add.
+- No change is predicted to leave hardness above both its maximum and its first reading. Only a measure of 0.01 may round past that, by at most 0.01 plus a step for each change so far. A step is the harder water's hardness, times 0.01 litres over the tank's volume.
 - No change after the first is only waiting, by the rule above.
 - A tank with no upkeep that's in range on `first_day` gets no changes.
 - A tank gets `wait_for_nitrate` if, and only if, its hardness is in range on `first_day` and its nitrate is too low but building up. The wait is the fewest days that are enough.
@@ -121,8 +121,8 @@ All of the proofs assume that the store and signing in work as their library say
 
 **Only tested:**
 - That a plan is found when one exists, with no more changes than needed. The planner is compared with 56,000 known plans of up to 365 changes, including ranges whose ends are equal, and with one mix repeated at the largest size, on 20,000 tanks of round numbers. If a range is very narrow or only just in reach, it may take many extra changes, or give `no_plan_found` though a plan exists. That's seen with about 1 in 70 of the hardest known plans, which have equal ends and a tank of under 25 litres.
-- The same with build-up, on about 13,000 more known plans. None is missed or longer unless a hundredth of a litre can step over its nitrate range, or that range has equal ends. With equal ends, about 1 in 40 of the plans of mixed changes is missed.
-- The same with a larger measure than 0.01. None of 5,600 known plans is missed or longer, where each range is at least 0.4 wide. Nor is any of over 1,000 short plans that were found by trying every way. With ranges a few hundredths wide, 2 of 385 are longer, and a miss is rare but possible. These leave out plans that go above the hardness range on the way, which are never given.
+- The same with build-up, on about 13,000 more known plans. None is missed or longer unless a hundredth of a litre can step over its nitrate range, or that range has equal ends. With equal ends, about 1 in 200 of the plans of mixed changes is missed.
+- The same with a larger measure than 0.01. None of 5,600 known plans is missed or longer, where each range is at least 0.4 wide. Nor is any of over 1,000 short plans that were found by trying every way. Nor is any of 385 whose ranges are a few hundredths wide, though that can happen. These leave out plans that go above the hardness range on the way, which are never given.
 - The same where the targets are only just in reach. About 200 plans that take nitrate as low as their waters can are each tried in their own measure and in half of it. None is missed, or more than one change longer.
 - That a catch-up that has to wait is found, and lasts no longer than is allowed. On 400 known plans, half of them in litres, it has at most one more change, and ends at most two gaps later.
 - That a measure of 0.01, or none, gives the same changes or refusal as before there were measures, on 6,000 tanks, apart from 140 whose catch-up waits.

@@ -242,8 +242,7 @@ test "where a plan with build-up is known, the planner's has no more changes" {
 test "with build-up, a range whose ends are equal is seldom missed, and never called unreachable" {
   set_time_limit(120s)
   style = each(Style.all)
-  expect count_misses(plans_with_build_up(style, 0, 500))
-    <= if style is :any_mixes { 11 } else { 0 }
+  expect count_misses(plans_with_build_up(style, 0, 500)) <= if style is :any_mixes { 2 } else { 0 }
 }
 
 // Plans whose largest change is 1 to 100 measures, and most often a few. Every twentieth is a long
@@ -282,11 +281,11 @@ test "where a plan in whole measures is known, the planner's has no more changes
   }
 }
 
-test "in whole measures, ranges a few hundredths wide are hit, and seldom take more changes" {
+test "in whole measures, ranges a few hundredths wide are hit, and take no more changes" {
   set_time_limit(120s)
   plans = plans_in_measures(:any_mixes, 2, 500)
   expect plans.count(known => planner.plan(known.tank, known.timing).changes.size > known.changes)
-    <= 2
+    == 0
 }
 
 // A plan that takes nitrate about as low as these waters can. Each change is as large as is
