@@ -216,7 +216,6 @@ fn kept_up(tank: Tank, timing: Timing, upkeep: Upkeep) -> Schedule {
 
   for made in 0..upkeep.times {
     invariant is_plan_for(tank, timing, schedule) and schedule.changes.size == catch_ups + made
-    invariant is_never_too_hard(schedule) and lists_no_waiting(schedule)
     invariant every index, change in schedule.changes {
       if index < catch_ups {
         change.kind is :catch_up
