@@ -1,5 +1,5 @@
 import server/scenarios { anonymous, becomes_true, day, stored_rows, wait }
-import ./scenes { mailed_code, planted, sign_up, try_joining, with_server }
+import ./scenes { mailed_code, planted, sign_up, try_joining, try_logging_in, with_server }
 
 with scenarios
 
@@ -11,6 +11,15 @@ test "an old session needs the password to delete the account, and its tanks go 
     expect ann.delete("/me").status() == 403
     expect ann.call("DELETE", "/me", `{"password":"ann password"}`).status() == 204
     expect becomes_true(1m, () => stored_rows("tanks").is_empty())
+  })
+}
+
+test "a new session needs no password to delete the account" {
+  with_server(() => {
+    ann = sign_up("ann")
+    expect ann.delete("/me").status() == 204
+    expect ann.get("/tanks").status() == 401
+    expect try_logging_in("ann").status() == 401
   })
 }
 

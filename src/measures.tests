@@ -1,9 +1,11 @@
 // Measures as a keeper sees them. Today is 2027-03-01.
 import server/scenarios { Reply, checkpoint, last_as_reply, stored_rows, wait }
-import ./examples { tank_of }
-import ./scenes { body_for, column, planted, planted_with, sign_up, with_server }
+import ./examples { planted_tank, tank_of, targets }
+import ./scenes {
+  amounts, body_for, column, last_readings, planted, planted_with, sign_up, with_server,
+}
 import ./tank { Tank }
-import ./water { Concentration, Volume }
+import ./water { Concentration, Readings, Volume }
 
 with scenarios
 
@@ -28,6 +30,30 @@ test "the planted tank gets three changes, in whole measures" {
       expect reply.json_at("measure_litres") == shown and reply.int_at("changes.size") == 3
       expect is_in_measures(reply, Volume.read(shown) else panic("it's a volume"))
     }
+  })
+}
+
+test "a larger bucket takes more changes, and less even ones" {
+  with_server(() => {
+    ann = sign_up("ann")
+    for (bucket, poured, readings) in [
+      ("10", "10+40 10+40 10+40", Readings { nitrate: 18.03, hardness: 6.91 }),
+      ("20", "0+40 20+20 0+40 20+20", Readings { nitrate: 18.02, hardness: 7.54 }),
+      ("30", "0+30 0+30 0+30 0+30 30+0", Readings { nitrate: 19.25, hardness: 7.72 }),
+    ] {
+      reply = ann.post("/tanks", with_measure(bucket))
+      expect amounts(reply) == poured and last_readings(reply) == readings
+    }
+  })
+}
+
+test "a plan in buckets may end at the very edge of its ranges" {
+  with_server(() => {
+    daily = tank_of(75, 0.5, (50, 5), (30, 25), (1, 0), (0, 10), (6, 10), per_day: 1)
+    reply = sign_up("ann").post("/tanks", body_for(Tank { ..daily, measure_litres: 10 }, 1))
+    expect amounts(reply)
+      == "10+20 10+10 10+20 10+20 10+10 10+20 10+20 10+20 10+10 10+20 10+10 0+30"
+    expect last_readings(reply) == Readings { nitrate: 9.97, hardness: 6.00 }
   })
 }
 
@@ -128,6 +154,25 @@ test "a refusal that's down to the measure says so" {
       == "The largest change that's tolerated is under a hundredth of a litre."
     expect ann.post("/tanks", with_measure("0.01").replace("0.25", "0.001")).text_at("message")
       == "Reaching the targets would take over 365 changes."
+  })
+}
+
+test "a tank that's out of reach is only told about its measure if it has build-up" {
+  with_server(() => {
+    ann = sign_up("ann")
+    still = Tank { ..planted_tank(), targets: targets((0, 1), (6, 9)), measure_litres: 5 }
+    for (tank, hint) in [
+      (still, ""),
+      (
+        Tank { ..still, nitrate_per_day: 0.5 },
+        " That's in whole measures of 5.00 litres, so a smaller measure may help.",
+      ),
+    ] {
+      refused = ann.post("/tanks", body_for(tank, 3))
+      expect refused.status() == 422 and refused.text_at("error") == "out_of_reach"
+      expect refused.text_at("message")
+        == "No mix of these waters brings both nitrate and hardness into range.{hint}"
+    }
   })
 }
 

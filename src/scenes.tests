@@ -1,12 +1,14 @@
 // Steps that the scenario tests share. They run the real server on a simulated network, disk and
 // clock, which starts on 2027-03-01 just after 09:00 UTC.
 import json
+import time { Date }
 import server/scenarios {
   Reply, TestClient, anonymous, as_user, becomes_true, checkpoint, last_as_reply,
   mail_relay_address,
 }
 import ./main
 import ./tank { Tank }
+import ./water { Readings }
 
 pub fn with_server(scene: fn()) { with_saved_server([], scene) }
 
@@ -42,9 +44,9 @@ pub fn sign_up(name: Str) -> TestClient {
   as_user(name).with_login(try_joining(name, mailed_code("/codes", name)))
 }
 
-pub fn log_in(name: Str) -> TestClient {
-  as_user(name).with_login(anonymous().post("/login", login_form(name).finish()))
-}
+pub fn try_logging_in(name: Str) -> Reply { anonymous().post("/login", login_form(name).finish()) }
+
+pub fn log_in(name: Str) -> TestClient { as_user(name).with_login(try_logging_in(name)) }
 
 // That field of each change.
 pub fn column(reply: Reply, field: Str) -> List<Text> {
@@ -52,6 +54,26 @@ pub fn column(reply: Reply, field: Str) -> List<Text> {
     Text(reply.json_at("changes.{index}.{field}").trim_chars("\""))
   })
 }
+
+// Each change's tap and purified litres, as in "10+40", joined by spaces.
+pub fn amounts(reply: Reply) -> Text {
+  (tap, purified) = (column(reply, "tap_litres"), column(reply, "purified_litres"))
+  List.filled_by(tap.size, index => "{tap[index]}+{purified[index]}").join(" ").replace(".00", "")
+}
+
+// The nitrate and hardness that are predicted after the last change.
+pub fn last_readings(reply: Reply) -> Readings {
+  text = reply.json_at("changes.{reply.int_at("changes.size") - 1}.predicted")
+  json.decode<Readings>(text)
+}
+
+// How long after the first day each change comes.
+pub fn days_after_first(reply: Reply) -> List<Int> {
+  first = day_number(reply.text_at("first_day"))
+  column(reply, "day").map(text => day_number(text) - first)
+}
+
+fn day_number(date: Str) -> Int { (Date.parse(date) else panic("it's a date")).day_number() }
 
 // The body of a request for this tank.
 pub fn body_for(tank: Tank, days_between: Int) -> Text {

@@ -116,6 +116,20 @@ test "build-up is counted from the day of the readings, which is today by the ke
   })
 }
 
+test "a replan with no tested_on takes its readings as today's" {
+  with_server(() => {
+    (ann, rising) = (sign_up("ann"), `"days_between":3,"nitrate_per_day":0.5`)
+    saved = ann.post("/tanks", planted_with(rising + `,"tested_on":"2027-02-26"`))
+    expect saved.int_at("changes.size") == 4
+      and saved.json_at("changes.0.nitrate_before") == "42.00"
+
+    reply = ann.put("/tanks/{saved.text_at("id")}", planted_with(rising))
+    expect reply.text_at("tested_on") == "2027-03-01"
+    expect reply.int_at("changes.size") == 3
+      and reply.json_at("changes.0.nitrate_before") == "40.50"
+  })
+}
+
 test "bad build-up is refused, and the tank that it would replace stays as it was" {
   with_server(() => {
     ann = sign_up("ann")
@@ -198,6 +212,20 @@ test "new readings replace a tank's plan, and a refusal leaves it as it was" {
     expect ann.get("/tanks/{id}").body == replanned.body
     expect ann.get("/tanks").body == `{"tanks":[{"id":"` + id + `","name":"Planted"}]}`
     expect ann.put("/tanks/unknown", planted).status() == 404
+  })
+}
+
+test "a keeper with 200 tanks can replan one, and has to delete one to enter another" {
+  set_time_limit(120s)
+  with_server(() => {
+    ann = sign_up("ann")
+    ids = List.filled_by(200, _ => Text(ann.post("/tanks", planted).text_at("id")))
+    refused = ann.post("/tanks", planted)
+    expect refused.status() == 409 and refused.text_at("message") == "You have too many tanks."
+    expect ann.put("/tanks/{ids[0]}", planted).status() == 200
+
+    expect ann.delete("/tanks/{ids[0]}").status() == 204
+    expect ann.post("/tanks", planted).status() == 201
   })
 }
 

@@ -1,8 +1,10 @@
 // Upkeep as a keeper sees it. Readings are from 2027-03-01, and the first day is the 2nd.
 import json
-import time { Date }
 import server/scenarios { Reply, checkpoint, day, last_as_reply, move_clock, stored_rows, wait }
-import ./scenes { column, planted, planted_with, sign_up, with_server }
+import ./examples { planted_tank }
+import ./scenes { body_for, column, days_after_first, planted, planted_with, sign_up, with_server }
+import ./tank { Tank, Upkeep }
+import ./water { Readings }
 
 with scenarios
 
@@ -18,12 +20,6 @@ fn with_nitrate(body: Str, nitrate: Int) -> Text {
 
 fn levels(reply: Reply, field: Str) -> List<F64> {
   column(reply, field).map(text => text.to_float() else panic("it's a number"))
-}
-
-fn days_after_first(reply: Reply) -> List<Int> {
-  first = Date { year: 2027, month: 3, day: 2 }
-  column(reply, "day")
-    .map(text => (Date.parse(text) else panic("it's a date")).day_number() - first.day_number())
 }
 
 const catch_up_days: List<Int> = [0, 3, 6, 9, 12]
@@ -137,6 +133,26 @@ test "upkeep that doesn't fit after the catch-up is told the most times that wou
 
       expect ann.post("/tanks", bodies[2]).int_at("changes.size") == 365
     }
+  })
+}
+
+test "a catch-up of one change leaves room for 364 of upkeep" {
+  with_server(() => {
+    ann = sign_up("ann")
+    tank = Tank {
+      ..planted_tank(),
+      readings: Readings { nitrate: 19, hardness: 8 },
+      nitrate_per_day: 0.5,
+      upkeep: Upkeep { every_days: 7, times: 365 },
+    }
+
+    refused = ann.post("/tanks", body_for(tank, 3))
+    expect refused.status() == 422 and refused.text_at("error") == "too_many_changes"
+    expect refused.text_at("message")
+      == "The catch-up takes 1 change, and a plan may have 365, so times can be at most 364."
+
+    fewer = Tank { ..tank, upkeep: Upkeep { every_days: 7, times: 364 } }
+    expect ann.post("/tanks", body_for(fewer, 3)).int_at("changes.size") == 365
   })
 }
 

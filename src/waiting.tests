@@ -4,9 +4,9 @@ import server/scenarios { checkpoint, day, last_as_reply, move_clock, wait }
 import ./calendar { Timing }
 import ./examples { tank_of, targets }
 import ./planner
-import ./scenes { body_for, column, sign_up, with_server }
+import ./scenes { amounts, body_for, column, days_after_first, last_readings, sign_up, with_server }
 import ./tank { Tank, Upkeep }
-import ./water { Concentration }
+import ./water { Concentration, Readings }
 
 // Softening either tank takes its nitrate far below its range, for about 340 and 135 days.
 fn slow_tank() -> Tank {
@@ -51,6 +51,15 @@ test "days that only wait for nitrate get no change, no row and no mail" with sc
     }
 
     expect mailed == days
+  })
+}
+
+test "a wait is a whole number of gaps, and may end in a change of one measure" with scenarios {
+  with_server(() => {
+    reply = sign_up("ann").post("/tanks", body_for(quicker_tank(), 7))
+    expect amounts(reply) == "0+40 0+40 0+40 0+40 0.79+39.21 0.01+0"
+    expect days_after_first(reply) == [0, 7, 14, 21, 28, 147]
+    expect last_readings(reply) == Readings { nitrate: 10.11, hardness: 3.99 }
   })
 }
 
