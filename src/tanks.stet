@@ -7,6 +7,7 @@ import server/http { Created, Reply, Request, Response, SignedIn }
 import server/verbs { Verbs }
 import ./access { Viewer }
 import ./calendar { Calendar, DaysBetween, FirstDay, Timing, ZoneName }
+import ./plan_rules { max_changes }
 import ./planner { Refusal }
 import ./schedule { Kind, Schedule }
 import ./state { database, Plan, State, TankName }
@@ -163,11 +164,11 @@ fn error_for(refusal: Refusal, tank: Tank) -> error.Error {
     }
     :too_many_changes => no_plan(
       "too_many_changes",
-      "Reaching the targets would take over {planner.max_changes} changes.{hint}",
+      "Reaching the targets would take over {max_changes} changes.{hint}",
     )
     :too_much_upkeep(catch_ups) => no_plan(
       "too_many_changes",
-      "The catch-up takes {in_changes(catch_ups)}, and a plan may have {planner.max_changes}, so times can be at most {planner.max_changes - catch_ups}.",
+      "The catch-up takes {in_changes(catch_ups)}, and a plan may have {max_changes}, so times can be at most {max_changes - catch_ups}.",
     )
     :no_plan_found => no_plan(
       "no_plan_found",
