@@ -2,7 +2,10 @@
 //
 // It tries the recipes around the ideal, nearest first, and goes back to try another as soon as the
 // targets are out of reach of the changes that are left.
-part of planner
+import ./aiming
+import ./plan_rules { continues }
+import ./reach
+import ./schedule { Recipe, Schedule }
 
 // How many measures of each water a change may be from the ideal. The first has more room, since it
 // may be the only one, or have to lift a soft tank.
@@ -13,23 +16,8 @@ const later_spread = 4
 // gets the most, since that may be enough to try every way.
 fn tries_for(count: Int) -> Int { max(100_000 / count, 2_000) }
 
-// The shorter of `rounded` and what a search finds.
-fn improved(start: Schedule, rounded: Schedule?) -> Schedule? {
-  require start.changes.is_empty()
-  proved require if rounded is some(known) {
-    is_plan_for(start.tank, start.timing, known) and continues(start, known)
-  }
-
-  claim if result is some(done) {
-    is_plan_for(start.tank, start.timing, done) and continues(start, done)
-  }
-
-  known = rounded else return searched(start, max_changes)
-  searched(start, known.changes.size - 1) else known
-}
-
 // A plan of as few changes as are found, up to `most`.
-fn searched(start: Schedule, most: Int) -> Schedule? {
+pub fn shortest_plan(start: Schedule, most: Int) -> Schedule? {
   claim if result is some(done) {
     continues(start, done)
       and done.is_on_target()
@@ -41,7 +29,10 @@ fn searched(start: Schedule, most: Int) -> Schedule? {
     if reach.targets_within(start, count).is_empty() { continue }
 
     var tries = tries_for(count)
-    if is_worth_trying(misses) and explored(start, count, edit tries) is some(done) { return done }
+    if aiming.is_worth_trying(misses)
+        and finish_depth_first(start, count, edit tries) is some(done) {
+      return done
+    }
 
     misses += 1
   }
@@ -50,7 +41,7 @@ fn searched(start: Schedule, most: Int) -> Schedule? {
 }
 
 // Adds up to `count` changes that bring the schedule on target, unless it runs out of tries.
-fn explored(schedule: Schedule, count: Int, edit tries: Int) -> Schedule? {
+fn finish_depth_first(schedule: Schedule, count: Int, edit tries: Int) -> Schedule? {
   decreases count
 
   claim if result is some(done) {
@@ -61,7 +52,8 @@ fn explored(schedule: Schedule, count: Int, edit tries: Int) -> Schedule? {
 
   if count <= 0 { return none }
 
-  for recipe in recipes_around(schedule, first_change(schedule, count) else return none) {
+  ideal = try aiming.first_change(schedule, count)
+  for recipe in recipes_around(schedule, ideal) {
     if tries == 0 { return none }
     tries -= 1
 
@@ -70,7 +62,7 @@ fn explored(schedule: Schedule, count: Int, edit tries: Int) -> Schedule? {
     if next.is_on_target() { return next }
 
     // allow(deep-input): It goes one deeper for each change, and a plan has at most 365.
-    if explored(next, count - 1, edit tries) is some(done) { return done }
+    if finish_depth_first(next, count - 1, edit tries) is some(done) { return done }
   }
 
   none
