@@ -23,19 +23,21 @@ pub fn Line.at(self, kept: F64) -> F64 { @fixed + @per_kept * kept }
 // Less than this can't show in a reading, and is lost in the floats' rounding.
 const least_kept = 1e-12
 
-pub fn Pacing.new(schedule: Schedule, changes: Int) -> Pacing {
+// With `may_wait`, any of the changes may be left out. That's the same as changing no water, so the
+// smallest change then keeps the whole tank.
+pub fn Pacing.new(schedule: Schedule, changes: Int, may_wait: Bool = false) -> Pacing {
   tank = schedule.tank
   Pacing {
     changes,
     rise: F64(tank.build_up(schedule.timing.days_between)),
     large_keeps: 1 - tank.largest_share(),
-    small_keeps: kept_by_smallest(tank, changes),
+    small_keeps: if may_wait { 1 } else { kept_by_smallest(tank, changes) },
   }
 }
 
-// The smallest change is one measure. But where that many of those would keep under a millionth of
-// the tank, the floats' rounding would swamp the bounds. So a large measure is then taken to be
-// smaller, which only makes them too generous.
+// The smallest change that's made is one measure. But where that many of those would keep under a
+// millionth of the tank, the floats' rounding would swamp the bounds. So a large measure is then
+// taken to be smaller, which only makes them too generous.
 fn kept_by_smallest(tank: Tank, changes: Int) -> F64 {
   by_measure = 1 - tank.measure_share()
   if not tank.has_large_measure() { return by_measure }

@@ -1,19 +1,14 @@
 // Chooses the changes that bring a tank into its target ranges.
-//
-// aiming.stet rounds the ideal litres. Where the keeper's measure is above a hundredth of a litre,
-// search.stet and sweep.stet then look for a shorter plan. A plan that passes the days with small
-// changes is never given, and sweep.stet finds one that leaves those days out.
 import ./aiming
 import ./calendar { Timing }
+import ./catch_up
 import ./plan_rules {
-  continues, ends_in_routine, is_all_catch_up, is_in_range_after, is_never_too_hard, is_plan_for,
+  ends_in_routine, is_all_catch_up, is_in_range_after, is_never_too_hard, is_plan_for,
   lists_no_waiting, max_changes, starts_settled, stays_in_range,
 }
 import ./reach
 import ./routine
 import ./schedule { Change, Recipe, Schedule, is_near, water_after }
-import ./search
-import ./sweep
 import ./tank { Tank, Upkeep }
 import ./water { Litres, Readings, highest_reading }
 
@@ -194,7 +189,7 @@ fn caught_up(tank: Tank, timing: Timing) -> Schedule {
 
   start = Schedule(tank, timing)
   if not tank.has_build_up() and obstacle(start) is some(refusal) { fail refusal }
-  if shortest(start) is some(found) { return found }
+  if catch_up.shortest(start) is some(found) { return found }
 
   is_ruled_out = tank.has_build_up() and (may_pass_highest(start) or not is_in_reach(start))
   fail if is_ruled_out { refusal_with_build_up(tank, timing) } else { Refusal.no_plan_found }
@@ -253,81 +248,5 @@ fn refusal_without_build_up(tank: Tank, readings: Readings) -> Refusal? {
   if start.is_on_target() { return none }
   if obstacle(start) is some(refusal) { return refusal }
 
-  if shortest(start) is none { :no_plan_found } else { none }
-}
-
-// The shortest plan that's found, with no change that only waits.
-fn shortest(start: Schedule) -> Schedule? {
-  require start.changes.is_empty()
-
-  claim if result is some(done) {
-    is_plan_for(start.tank, start.timing, done)
-      and continues(start, done)
-      and lists_no_waiting(done)
-  }
-
-  tank = start.tank
-  var aimed = aiming.shortest_plan(start)
-  if tank.has_large_measure() {
-    aimed = search.shortest_plan(start, most: changes_to_beat(aimed) - 1) else aimed
-  }
-
-  if aimed is some(found) and lists_waiting(found) { aimed = none }
-
-  may_need_to_wait = aimed is none and tank.has_build_up()
-  if tank.has_large_measure() or may_need_to_wait { swept(start, aimed) else aimed } else { aimed }
-}
-
-// A plan is only worth having if it has fewer changes than this.
-fn changes_to_beat(known: Schedule?) -> Int { known?.changes.size else max_changes + 1 }
-
-// Whether any change only passes the time until nitrate has built up. The first starts the plan,
-// and the last leaves nitrate in range, so either may be small.
-fn lists_waiting(schedule: Schedule) -> Bool {
-  claim result == not lists_no_waiting(schedule)
-
-  tank = schedule.tank
-  for index, change in schedule.changes {
-    if index > 0 and change.litres <= tank.small_change() and lacks_nitrate(tank, change) {
-      return true
-    }
-  }
-
-  false
-}
-
-// Whether a change leaves nitrate still to build up.
-fn lacks_nitrate(tank: Tank, change: Change) -> Bool {
-  tank.has_build_up() and change.predicted.nitrate < tank.targets.nitrate.min
-}
-
-// A shorter plan than `known`, if sweep.stet finds one.
-fn swept(start: Schedule, known: Schedule?) -> Schedule? {
-  claim if result is some(done) {
-    is_plan_for(start.tank, start.timing, done)
-      and continues(start, done)
-      and lists_no_waiting(done)
-  }
-
-  to_beat = changes_to_beat(known)
-  could_wait =
-    known is some(found) and found.changes.any(change => lacks_nitrate(start.tank, change))
-  if (try soonest(start)) >= to_beat and not could_wait { return none }
-
-  var schedule = start
-  for step in try sweep.steps(start, to_beat, max_changes) {
-    if not schedule.add(step.recipe, gaps: step.gaps) { return none }
-  }
-
-  is_plan = schedule.is_on_target() and schedule.changes.size <= max_changes
-  if is_plan and not lists_waiting(schedule) { schedule } else { none }
-}
-
-// No plan ends sooner than this many changes would with no wait.
-fn soonest(start: Schedule) -> Int? {
-  for count in 1..=max_changes {
-    if not reach.targets_within(start, count, may_wait: true).is_empty() { return count }
-  }
-
-  none
+  if catch_up.shortest(start) is none { :no_plan_found } else { none }
 }

@@ -49,10 +49,10 @@ pub fn targets_within(
   if not schedule.tank.has_build_up() { return every_way.meeting_targets(schedule, leeway) }
   if changes == 0 { return Region { corners: [] } }
 
-  var pace = Pacing(schedule, changes)
-  if may_wait { pace.small_keeps = 1 }
+  pace = Pacing(schedule, changes, may_wait)
 
-  // Each change replaces something. That's measured in litres, so that the slack doesn't hide it.
+  // Each change that's made replaces something. That's measured in litres, so that the slack
+  // doesn't hide it.
   most_kept = pace.most_kept()
   var region = every_way.meeting_hardness(schedule, leeway)
     .clipped(shares => (most_kept - shares.kept()) * F64(schedule.tank.litres))

@@ -17,7 +17,7 @@ const small_sizes_to_try = 4
 const mixes_to_try = 8
 
 // Once it has a plan that waits, it tries up to this many more changes to shorten the wait.
-const spare_changes = 10
+const changes_to_shorten_wait = 10
 
 pub data Step { recipe: Recipe, gaps: Gaps }
 
@@ -51,7 +51,7 @@ pub fn steps(start: Schedule, to_beat: Int, most: Int) -> List<Step>? {
   var rounds: List<List<Point>> = [[first]], best: Ending? = none
   for changes in 1..to_beat {
     if best is some(end)
-        and (F64(changes) >= end.length() or changes > end.changes + spare_changes) {
+        and (F64(changes) >= end.length() or changes > end.changes + changes_to_shorten_wait) {
       break
     }
 
