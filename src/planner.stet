@@ -1,27 +1,18 @@
-// Chooses the changes that bring a tank into its target ranges.
-import ./aiming
+// Plans a tank: a catch-up that brings it into its ranges, and then any upkeep that holds it there.
+//
+// The claims on `plan` are what every new plan promises, in terms that plan_rules.stet defines.
+// catch_up.stet finds the catch-up, routine.stet finds the upkeep, and refusals.stet says why a
+// tank has no plan.
 import ./calendar { Timing }
 import ./catch_up
 import ./plan_rules {
   ends_in_routine, is_all_catch_up, is_in_range_after, is_never_too_hard, is_plan_for,
   lists_no_waiting, max_changes, starts_settled, stays_in_range,
 }
-import ./reach
+import ./refusals { Refusal }
 import ./routine
-import ./schedule { Change, Recipe, Schedule, is_near, water_after }
+import ./schedule { Schedule, is_near, water_after }
 import ./tank { Tank, Upkeep }
-import ./water { Litres, Readings, highest_reading }
-
-pub type Refusal =
-  | tank_too_small
-  | too_soft
-  | out_of_reach
-  | too_many_changes
-  | too_much_upkeep(catch_ups: Int)
-  | no_plan_found
-  | wait_for_nitrate(days: Int)
-  | cannot_keep_up
-  | no_routine(longest_gap: Int?)
 
 pub fn plan(tank: Tank, timing: Timing = Timing {}) -> Schedule {
   spec first_nitrate =
@@ -88,7 +79,7 @@ pub fn plan(tank: Tank, timing: Timing = Timing {}) -> Schedule {
       == (tank.litres.units * tank.max_change_fraction.units < 10_000 * tank.measure_litres.units)
   }
 
-  if days_to_wait(tank, timing) is some(days) { fail Refusal.wait_for_nitrate(days) }
+  if refusals.days_to_wait(tank, timing) is some(days) { fail Refusal.wait_for_nitrate(days) }
 
   found = if tank.upkeep is some(upkeep) {
     kept_up(tank, timing, upkeep)
@@ -98,18 +89,6 @@ pub fn plan(tank: Tank, timing: Timing = Timing {}) -> Schedule {
 
   proof found.drift_is_small()
   found
-}
-
-// For a tank that only lacks nitrate on the first day, how many more days it takes to build up.
-fn days_to_wait(tank: Tank, timing: Timing) -> Int? {
-  lacking = tank.targets.nitrate.min - tank.nitrate_after(timing.days_to_first)
-  if tank.has_build_up()
-      and lacking > 0
-      and tank.targets.hardness.min <= tank.readings.hardness <= tank.targets.hardness.max {
-    return lacking.units.ceil_div(tank.nitrate_per_day.units)
-  }
-
-  none
 }
 
 // The catch-up, and then the routine.
@@ -169,6 +148,7 @@ fn refusal_with_no_routine(tank: Tank, timing: Timing) -> Refusal {
   :no_routine(routine.longest_gap(tank))
 }
 
+// The catch-up alone, which has no changes if the tank is settled on its first day.
 fn caught_up(tank: Tank, timing: Timing) -> Schedule {
   claim if succeeds {
     is_plan_for(tank, timing, result)
@@ -185,68 +165,10 @@ fn caught_up(tank: Tank, timing: Timing) -> Schedule {
   first = tank.readings_after(timing.days_to_first)
   if first is some(readings) and tank.is_settled_at(readings) { return Schedule(tank, timing) }
   if tank.largest_change() == 0 { fail Refusal.tank_too_small }
-  if first is none { fail refusal_with_build_up(tank, timing) }
+  if first is none { fail refusals.build_up_or_other_cause(tank, timing) }
 
   start = Schedule(tank, timing)
-  if not tank.has_build_up() and obstacle(start) is some(refusal) { fail refusal }
-  if catch_up.shortest(start) is some(found) { return found }
+  if not tank.has_build_up() and refusals.obstacle(start) is some(refusal) { fail refusal }
 
-  is_ruled_out = tank.has_build_up() and (may_pass_highest(start) or not is_in_reach(start))
-  fail if is_ruled_out { refusal_with_build_up(tank, timing) } else { Refusal.no_plan_found }
-}
-
-// What rules out any plan for a tank that has no build-up.
-fn obstacle(start: Schedule) -> Refusal? {
-  if reach.targets_ever(start).is_empty() { return :out_of_reach }
-  if start.tank.starts_too_soft() and reach.lifts(start).is_empty() { return :too_soft }
-  if reach.targets_within(start, max_changes).is_empty() { return :too_many_changes }
-
-  none
-}
-
-// With build-up, what's in reach of some changes may be out of reach of more, so each count is
-// tried.
-fn is_in_reach(start: Schedule) -> Bool {
-  if start.tank.starts_too_soft() and reach.lifts(start).is_empty() { return false }
-
-  // Where a large measure can only lift the tank too far, it's the measure that's in the way.
-  var starts = aiming.lifted_starts(start)
-  if starts.is_empty() { starts.push(start) }
-
-  for from in starts {
-    for count in 1..=max_changes - from.changes.size {
-      if not reach.targets_within(from, count).is_empty() { return true }
-    }
-  }
-
-  false
-}
-
-// Whether nitrate could pass the highest reading between two changes, which reach.stet overlooks.
-fn may_pass_highest(start: Schedule) -> Bool {
-  tank = start.tank
-  [
-    start.final_readings().nitrate,
-    tank.tap.nitrate,
-    tank.purified.nitrate,
-    tank.targets.nitrate.max,
-  ].any(level => level + tank.build_up(start.timing.days_between) > highest_reading)
-}
-
-// Build-up is to blame if the tank would have a plan without it, from its readings or its first
-// day.
-fn refusal_with_build_up(tank: Tank, timing: Timing) -> Refusal {
-  claim result is not :tank_too_small | :wait_for_nitrate(_)
-
-  as_tested = refusal_without_build_up(tank, tank.readings) else return :cannot_keep_up
-  first = tank.readings_after(timing.days_to_first) else return as_tested
-  if refusal_without_build_up(tank, first) is none { :cannot_keep_up } else { as_tested }
-}
-
-fn refusal_without_build_up(tank: Tank, readings: Readings) -> Refusal? {
-  start = Schedule(Tank { ..tank, readings, nitrate_per_day: 0, upkeep: none })
-  if start.is_on_target() { return none }
-  if obstacle(start) is some(refusal) { return refusal }
-
-  if catch_up.shortest(start) is none { :no_plan_found } else { none }
+  catch_up.shortest(start) else fail refusals.when_none_is_found(start)
 }

@@ -1,4 +1,5 @@
 import ./examples { every_three_days, planted_tank, tank_of, targets }
+import ./schedule { Recipe }
 import ./water { Concentration, Measure, Reading, Readings }
 
 fn recipes(schedule: Schedule) -> List<Recipe> {

@@ -3,7 +3,7 @@
 import random
 import ./calendar { Timing }
 import ./examples { some_readings, targets }
-import ./planner { Refusal }
+import ./planner
 import ./tank { Share, Tank, Target, Targets, Upkeep }
 import ./water { Concentration, Reading, Readings, Volume }
 

@@ -8,7 +8,8 @@ import server/verbs { Verbs }
 import ./access { Viewer }
 import ./calendar { Calendar, DaysBetween, FirstDay, Timing, ZoneName }
 import ./plan_rules { max_changes }
-import ./planner { Refusal }
+import ./planner
+import ./refusals { Refusal }
 import ./schedule { Kind, Schedule }
 import ./state { database, Plan, State, TankName }
 import ./tank { Tank }
