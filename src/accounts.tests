@@ -1,12 +1,13 @@
 import server/scenarios { anonymous, becomes_true, day, stored_rows, wait }
-import ./scenes { mailed_code, planted, sign_up, try_joining, try_logging_in, with_server }
+import ./bodies { planted }
+import ./scenes { mailed_code, sign_up, try_joining, try_logging_in, with_server }
 
 with scenarios
 
 test "an old session needs the password to delete the account, and its tanks go too" {
   with_server(() => {
     ann = sign_up("ann")
-    expect ann.post("/tanks", planted).status() == 201
+    expect ann.post("/tanks", planted.json).status() == 201
     wait(day)
     expect ann.delete("/me").status() == 403
     expect ann.call("DELETE", "/me", `{"password":"ann password"}`).status() == 204
@@ -39,7 +40,7 @@ test "signing up takes the code that was mailed to that address" {
 test "a keeper who forgets their password gets back to their tanks" {
   with_server(() => {
     ann = sign_up("ann")
-    expect ann.post("/tanks", planted).status() == 201
+    expect ann.post("/tanks", planted.json).status() == 201
     reset = json.object().put("code", mailed_code("/forgot", "ann")).put("password", "a newer one")
     expect anonymous().post("/reset", reset.finish()).status() == 204
     expect ann.get("/tanks").status() == 401

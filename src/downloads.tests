@@ -1,12 +1,13 @@
 import server/scenarios
-import ./scenes { nano, nano_rows, planted, planted_with, sign_up, with_server }
+import ./bodies { nano, nano_rows, planted }
+import ./scenes { sign_up, with_server }
 
 with scenarios
 
 test "the spreadsheet has a row for each change" {
   with_server(() => {
     ann = sign_up("ann")
-    sheet = ann.get("/tanks/{ann.post("/tanks", planted).text_at("id")}/schedule.csv")
+    sheet = ann.get("/tanks/{ann.post("/tanks", planted.json).text_at("id")}/schedule.csv")
     expect sheet.header("content-type") == "text/csv; charset=utf-8"
     expect sheet.header("content-disposition").contains("water-changes.csv")
     expect sheet.body
@@ -24,7 +25,7 @@ test "the spreadsheet has a row for each change" {
 test "the printed page has each change, and shows the tank's name as text" {
   with_server(() => {
     ann = sign_up("ann")
-    id = ann.post("/tanks", planted.replace("Planted", "<b>Reef</b>")).text_at("id")
+    id = ann.post("/tanks", planted.set("name", "<b>Reef</b>").json).text_at("id")
     printed = ann.get("/tanks/{id}/schedule.html").body
     expect printed.contains("<h1>Water changes for &lt;b&gt;Reef&lt;/b&gt;</h1>")
     expect printed.contains("Change at most 50.00 litres") and printed.count("<td>2027-03-") == 3
@@ -44,7 +45,7 @@ fn table_cells(printed: Str, index: Int) -> List<List<Text>> {
 test "changes that all differ are each shown in their own row" {
   with_server(() => {
     ann = sign_up("ann")
-    path = "/tanks/{ann.post("/tanks", nano).text_at("id")}"
+    path = "/tanks/{ann.post("/tanks", nano.json).text_at("id")}"
     sheet = ann.get("{path}/schedule.csv").body.lines()
     expect sheet[1..].join("\n") == nano_rows.map(row => row.join(",")).join("\n")
 
@@ -59,7 +60,7 @@ test "changes that all differ are each shown in their own row" {
 test "the printed page has the starting, tap, purified and target readings" {
   with_server(() => {
     ann = sign_up("ann")
-    printed = ann.get("/tanks/{ann.post("/tanks", nano).text_at("id")}/schedule.html").body
+    printed = ann.get("/tanks/{ann.post("/tanks", nano.json).text_at("id")}/schedule.html").body
     expect printed.contains("The tank holds 10.00 litres. Change at most 3.00 litres at once.")
     expect table_cells(printed, 0) == [
       ["", "Tank at the start", "Tap", "Purified", "Target"],
@@ -72,7 +73,8 @@ test "the printed page has the starting, tap, purified and target readings" {
 test "the printed page has the daily build-up and the day of the readings" {
   with_server(() => {
     ann = sign_up("ann")
-    reply = ann.post("/tanks", planted_with(`"nitrate_per_day":0.05,"tested_on":"2027-02-26"`))
+    body = planted.set("nitrate_per_day", 0.05).set("tested_on", "2027-02-26")
+    reply = ann.post("/tanks", body.json)
     expect ann.get("/tanks/{reply.text_at("id")}/schedule.html").body
       .contains("Nitrate builds up by 0.05 a day. The readings are from 2027-02-26.")
   })
@@ -81,8 +83,7 @@ test "the printed page has the daily build-up and the day of the readings" {
 test "a tank that's in range has an empty schedule" {
   with_server(() => {
     ann = sign_up("ann")
-    in_range = planted.replace(`"nitrate":40,"hardness":12`, `"nitrate":10,"hardness":8`)
-    id = ann.post("/tanks", in_range).text_at("id")
+    id = ann.post("/tanks", planted.with_readings(10, 8).json).text_at("id")
     expect ann.get("/tanks/{id}/schedule.csv").body.lines().size == 1
     expect ann.get("/tanks/{id}/schedule.html").contains("no changes are needed")
   })

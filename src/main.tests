@@ -4,7 +4,8 @@ import server/access_test { Customer }
 import server/request_search
 import server/scenarios { anonymous }
 import server/two_worlds
-import ./scenes { log_in, mailed_code, planted, planted_with, sign_up, with_server }
+import ./bodies { planted }
+import ./scenes { log_in, mailed_code, sign_up, with_server }
 
 with scenarios
 
@@ -14,11 +15,13 @@ fn set_up_keeper(name: Str) -> Customer {
   expect anonymous().post("/reset", reset.finish()).status() == 204
 
   (owner, spare) = (log_in(name), log_in(name))
-  tank = planted_with(
-    `"nitrate_per_day":0.5,"upkeep":{"every_days":7,"times":2},"measure_litres":0.5`
-  ).replace("Planted", "{name}'s tank")
-  id = owner.post("/tanks", tank).text_at("id")
-  expect owner.put("/tanks/{id}", tank).status() == 200
+  tank = planted
+    .set("name", "{name}'s tank")
+    .set("nitrate_per_day", 0.5)
+    .with_upkeep(7, 2)
+    .set("measure_litres", 0.5)
+  id = owner.post("/tanks", tank.json).text_at("id")
+  expect owner.put("/tanks/{id}", tank.json).status() == 200
   Customer { people: [owner], leavers: [(spare, spare.new_request("POST", "/logout", ""))] }
 }
 
@@ -36,8 +39,12 @@ test "no sequence of requests breaks a rule" (seed: request_search.Seed) {
 test "nobody else can tell that Ann has entered a tank" {
   two_worlds.run(with_server, worlds => {
     (ann, bo) = (set_up_keeper("ann").people[0], set_up_keeper("bo").people[0])
-    _ = worlds.secretly(owner: ann, outsiders: [bo, anonymous()], () => ann.post("/tanks", planted))
+    _ = worlds.secretly(
+      owner: ann,
+      outsiders: [bo, anonymous()],
+      () => ann.post("/tanks", planted.json),
+    )
     own_id = bo.get("/tanks").text_at("tanks.0.id")
-    expect bo.put("/tanks/{own_id}", planted).status() == 200
+    expect bo.put("/tanks/{own_id}", planted.json).status() == 200
   })
 }

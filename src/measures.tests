@@ -1,20 +1,16 @@
 // Measures as a keeper sees them. Today is 2027-03-01.
 import server/scenarios { Reply, checkpoint, last_as_reply, stored_rows, wait }
-import ./examples { planted_tank, tank_of, targets }
-import ./scenes {
-  amounts, body_for, column, last_readings, planted, planted_with, sign_up, with_server,
-}
+import ./bodies { Body, body_for, planted }
+import ./examples { tank_of }
+import ./scenes { amounts, column, last_readings, sign_up, with_server }
 import ./tank { Tank }
 import ./water { Concentration, Readings, Volume }
 
 with scenarios
 
-// The planted tank, with changes three days apart.
-fn with_measure(litres: Str) -> Text {
-  planted_with("\"days_between\":3,\"measure_litres\":{litres}")
-}
+const unmeasured = planted.set("days_between", 3)
 
-fn in_range(body: Str) -> Text { body.replace(`40,"hardness":12`, `10,"hardness":8`) }
+fn with_measure(litres: F64) -> Body { unmeasured.set("measure_litres", litres) }
 
 fn is_in_measures(reply: Reply, measure: Volume) -> Bool {
   (column(reply, "tap_litres") + column(reply, "purified_litres")).all(
@@ -25,8 +21,8 @@ fn is_in_measures(reply: Reply, measure: Volume) -> Bool {
 test "the planted tank gets three changes, in whole measures" {
   with_server(() => {
     ann = sign_up("ann")
-    for (sent, shown) in [("1", "1.00"), ("5", "5.00"), ("2.5", "2.50")] {
-      reply = ann.post("/tanks", with_measure(sent))
+    for (sent, shown) in [(1.0, "1.00"), (5.0, "5.00"), (2.5, "2.50")] {
+      reply = ann.post("/tanks", with_measure(sent).json)
       expect reply.json_at("measure_litres") == shown and reply.int_at("changes.size") == 3
       expect is_in_measures(reply, Volume.read(shown) else panic("it's a volume"))
     }
@@ -37,11 +33,11 @@ test "a larger bucket takes more changes, and less even ones" {
   with_server(() => {
     ann = sign_up("ann")
     for (bucket, poured, readings) in [
-      ("10", "10+40 10+40 10+40", Readings { nitrate: 18.03, hardness: 6.91 }),
-      ("20", "0+40 20+20 0+40 20+20", Readings { nitrate: 18.02, hardness: 7.54 }),
-      ("30", "0+30 0+30 0+30 0+30 30+0", Readings { nitrate: 19.25, hardness: 7.72 }),
+      (10.0, "10+40 10+40 10+40", Readings { nitrate: 18.03, hardness: 6.91 }),
+      (20.0, "0+40 20+20 0+40 20+20", Readings { nitrate: 18.02, hardness: 7.54 }),
+      (30.0, "0+30 0+30 0+30 0+30 30+0", Readings { nitrate: 19.25, hardness: 7.72 }),
     ] {
-      reply = ann.post("/tanks", with_measure(bucket))
+      reply = ann.post("/tanks", with_measure(bucket).json)
       expect amounts(reply) == poured and last_readings(reply) == readings
     }
   })
@@ -50,7 +46,7 @@ test "a larger bucket takes more changes, and less even ones" {
 test "a plan in buckets may end at the very edge of its ranges" {
   with_server(() => {
     daily = tank_of(75, 0.5, (50, 5), (30, 25), (1, 0), (0, 10), (6, 10), per_day: 1)
-    reply = sign_up("ann").post("/tanks", body_for(Tank { ..daily, measure_litres: 10 }, 1))
+    reply = sign_up("ann").post("/tanks", body_for(Tank { ..daily, measure_litres: 10 }, 1).json)
     expect amounts(reply)
       == "10+20 10+10 10+20 10+20 10+10 10+20 10+20 10+20 10+10 10+20 10+10 0+30"
     expect last_readings(reply) == Readings { nitrate: 9.97, hardness: 6.00 }
@@ -60,7 +56,7 @@ test "a plan in buckets may end at the very edge of its ranges" {
 test "the spreadsheet, the page and the mail give the reply's amounts, and the page the measure" {
   with_server(() => {
     (ann, since) = (sign_up("ann"), checkpoint())
-    reply = ann.post("/tanks", with_measure(`5,"first_day":"2027-03-01"`))
+    reply = ann.post("/tanks", with_measure(5).set("first_day", "2027-03-01").json)
     expect reply.int_at("changes.size") == 3 and is_in_measures(reply, 5)
 
     path = "/tanks/{reply.text_at("id")}"
@@ -87,7 +83,7 @@ test "the spreadsheet, the page and the mail give the reply's amounts, and the p
 test "the page gives what the livestock tolerates, though it isn't a whole number of measures" {
   with_server(() => {
     ann = sign_up("ann")
-    id = ann.post("/tanks", with_measure("12")).text_at("id")
+    id = ann.post("/tanks", with_measure(12).json).text_at("id")
     expect ann.get("/tanks/{id}/schedule.html").body.contains("Change at most 50.00 litres")
   })
 }
@@ -95,9 +91,9 @@ test "the page gives what the livestock tolerates, though it isn't a whole numbe
 test "replanning with no measure, or with 0.01, goes back to hundredths" {
   with_server(() => {
     ann = sign_up("ann")
-    for body in [planted_with(`"days_between":3`), with_measure("0.01")] {
-      path = "/tanks/{ann.post("/tanks", with_measure("2.5")).text_at("id")}"
-      reply = ann.put(path, body)
+    for body in [unmeasured, with_measure(0.01)] {
+      path = "/tanks/{ann.post("/tanks", with_measure(2.5).json).text_at("id")}"
+      reply = ann.put(path, body.json)
       expect reply.json_at("measure_litres") == "0.01" and ann.get(path).body == reply.body
       expect column(reply, "tap_litres") == List.filled(3, Text("9.06"))
       expect column(reply, "purified_litres") == List.filled(3, Text("36.86"))
@@ -107,8 +103,8 @@ test "replanning with no measure, or with 0.01, goes back to hundredths" {
 
 test "upkeep is in whole measures too" {
   with_server(() => {
-    body = in_range(with_measure(`1,"nitrate_per_day":0.1,"upkeep":{"every_days":7,"times":3}`))
-    reply = sign_up("ann").post("/tanks", body)
+    body = with_measure(1).with_readings(10, 8).set("nitrate_per_day", 0.1).with_upkeep(7, 3)
+    reply = sign_up("ann").post("/tanks", body.json)
     expect column(reply, "kind") == List.filled(3, Text("upkeep")) and is_in_measures(reply, 1)
   })
 }
@@ -116,43 +112,38 @@ test "upkeep is in whole measures too" {
 test "a measure doesn't matter to a tank that's in range, or out of reach" {
   with_server(() => {
     ann = sign_up("ann")
-    for measure in ["10", "1000000"] {
-      expect ann.post("/tanks", in_range(with_measure(measure))).int_at("changes.size") == 0
+    for measure in [10.0, 1_000_000.0] {
+      in_range = with_measure(measure).with_readings(10, 8)
+      expect ann.post("/tanks", in_range.json).int_at("changes.size") == 0
     }
 
-    polluted = with_measure("1")
-      .replace(`"nitrate":10`, `"nitrate":30`)
-      .replace(`"nitrate":0`, `"nitrate":25`)
-    expect ann.post("/tanks", polluted).text_at("error") == "out_of_reach"
+    polluted = with_measure(1).set("tap.nitrate", 30).set("purified.nitrate", 25)
+    expect ann.post("/tanks", polluted.json).text_at("error") == "out_of_reach"
   })
 }
 
 test "a refusal that's down to the measure says so" {
   with_server(() => {
     ann = sign_up("ann")
-    for (measure, good, bad, code) in [
-      ("50.01", "Planted", "Planted", "tank_too_small"),
-      ("30.00", `"hardness":12`, `"hardness":3.5`, "too_soft"),
-      ("0.30", "0.25", "0.0025", "too_many_changes"),
-      ("50.00", `"max":9`, `"max":6`, "no_plan_found"),
-      ("30.00", `"name"`, `"nitrate_per_day":1.2,"name"`, "cannot_keep_up"),
-      (
-        "20.00",
-        `"name"`,
-        `"nitrate_per_day":0.5,"upkeep":{"every_days":7,"times":3},"name"`,
-        "cannot_keep_up",
-      ),
+    fine = with_measure(0.01)
+    for (measure, body, code) in [
+      (Volume(50.01), fine, "tank_too_small"),
+      (Volume(30), fine.set("readings.hardness", 3.5), "too_soft"),
+      (Volume(0.3), fine.set("max_change_fraction", 0.0025), "too_many_changes"),
+      (Volume(50), fine.set("targets.hardness.max", 6), "no_plan_found"),
+      (Volume(30), fine.set("nitrate_per_day", 1.2), "cannot_keep_up"),
+      (Volume(20), fine.set("nitrate_per_day", 0.5).with_upkeep(7, 3), "cannot_keep_up"),
     ] {
-      expect ann.post("/tanks", with_measure("0.01").replace(good, bad)).status() == 201
+      expect ann.post("/tanks", body.json).status() == 201
 
-      refused = ann.post("/tanks", with_measure(measure).replace(good, bad))
+      refused = ann.post("/tanks", body.set("measure_litres", measure).json)
       expect refused.status() == 422 and refused.text_at("error") == code
       expect refused.text_at("message").contains("of {measure} litres")
     }
 
-    expect ann.post("/tanks", with_measure("0.01").replace(":200", ":0.03")).text_at("message")
+    expect ann.post("/tanks", fine.set("litres", 0.03).json).text_at("message")
       == "The largest change that's tolerated is under a hundredth of a litre."
-    expect ann.post("/tanks", with_measure("0.01").replace("0.25", "0.001")).text_at("message")
+    expect ann.post("/tanks", fine.set("max_change_fraction", 0.001).json).text_at("message")
       == "Reaching the targets would take over 365 changes."
   })
 }
@@ -160,15 +151,15 @@ test "a refusal that's down to the measure says so" {
 test "a tank that's out of reach is only told about its measure if it has build-up" {
   with_server(() => {
     ann = sign_up("ann")
-    still = Tank { ..planted_tank(), targets: targets((0, 1), (6, 9)), measure_litres: 5 }
-    for (tank, hint) in [
+    still = with_measure(5).with_nitrate_target(0, 1)
+    for (body, hint) in [
       (still, ""),
       (
-        Tank { ..still, nitrate_per_day: 0.5 },
+        still.set("nitrate_per_day", 0.5),
         " That's in whole measures of 5.00 litres, so a smaller measure may help.",
       ),
     ] {
-      refused = ann.post("/tanks", body_for(tank, 3))
+      refused = ann.post("/tanks", body.json)
       expect refused.status() == 422 and refused.text_at("error") == "out_of_reach"
       expect refused.text_at("message")
         == "No mix of these waters brings both nitrate and hardness into range.{hint}"
@@ -179,10 +170,16 @@ test "a tank that's out of reach is only told about its measure if it has build-
 test "a bad measure is refused, and the tank that it would replace stays as it was" {
   with_server(() => {
     ann = sign_up("ann")
-    saved = ann.post("/tanks", planted)
+    saved = ann.post("/tanks", planted.json)
     path = "/tanks/{saved.text_at("id")}"
-    for bad in ["0", "-1", "0.125", "1000000.01", `"bucket"`] {
-      for refused in [ann.post("/tanks", with_measure(bad)), ann.put(path, with_measure(bad))] {
+    for bad in [
+      with_measure(0),
+      with_measure(-1),
+      with_measure(0.125),
+      with_measure(1_000_000.01),
+      unmeasured.set("measure_litres", "bucket"),
+    ] {
+      for refused in [ann.post("/tanks", bad.json), ann.put(path, bad.json)] {
         expect refused.status() == 400 and refused.text_at("field") == "measure_litres"
       }
     }
@@ -200,11 +197,11 @@ test "a bucket that can't keep hardness under its maximum is refused, and a smal
       (at_minimum, Volume(20), Volume(10), 16),
       (at_maximum, Volume(10), Volume(1), 5),
     ] {
-      refused = ann.post("/tanks", body_for(Tank { ..tank, measure_litres: bucket }, 2))
+      refused = ann.post("/tanks", body_for(Tank { ..tank, measure_litres: bucket }, 2).json)
       expect refused.status() == 422 and refused.text_at("error") == "no_plan_found"
       expect refused.text_at("message").contains("a smaller measure may help")
 
-      reply = ann.post("/tanks", body_for(Tank { ..tank, measure_litres: smaller }, 2))
+      reply = ann.post("/tanks", body_for(Tank { ..tank, measure_litres: smaller }, 2).json)
       expect reply.int_at("changes.size") == changes
       for text in column(reply, "predicted.hardness") {
         expect Concentration.read(text) is some(level) and level <= tank.targets.hardness.max

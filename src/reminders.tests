@@ -3,9 +3,12 @@ import server/scenarios {
   Checkpoint, TestClient, listen_at, write, becomes_true, checkpoint, day, kill, last_as_reply,
   move_clock, set_peer, start, stored_rows, wait,
 }
-import ./scenes { nano, nano_rows, planted, planted_with, sign_up, with_server }
+import ./bodies { nano, nano_rows, planted }
+import ./scenes { sign_up, with_server }
 
 with scenarios
+
+const from_today = planted.set("first_day", "2027-03-01")
 
 fn subjects(since: Checkpoint) -> List<Text> {
   since.outgoing_calls("MAIL ann@example.com")
@@ -20,7 +23,7 @@ fn skip(time: Duration) {
 
 test "a keeper gets one mail on each change day, and none on the others" {
   with_server(() => {
-    expect sign_up("ann").post("/tanks", planted).status() == 201
+    expect sign_up("ann").post("/tanks", planted.json).status() == 201
     since = checkpoint()
     var counts = List<Int>()
     for _ in 0..7 {
@@ -45,7 +48,7 @@ test "a keeper gets one mail on each change day, and none on the others" {
 
 test "each day's mail has that day's change" {
   with_server(() => {
-    expect sign_up("ann").post("/tanks", nano).status() == 201
+    expect sign_up("ann").post("/tanks", nano.json).status() == 201
     for index, row in nano_rows {
       since = checkpoint()
       skip(day)
@@ -68,7 +71,7 @@ test "tanks that are due at the same moment are each mailed to their own keeper"
   with_server(() => {
     (ann, bo) = (sign_up("ann"), sign_up("bo"))
     for (keeper, name) in [(ann, "Hall"), (bo, "Shed"), (ann, "Loft")] {
-      expect keeper.post("/tanks", planted.replace("Planted", name)).status() == 201
+      expect keeper.post("/tanks", planted.set("name", name).json).status() == 201
     }
 
     since = checkpoint()
@@ -82,8 +85,11 @@ test "tanks that are due at the same moment are each mailed to their own keeper"
 
 test "the mail comes at 8 by the keeper's clock, even when that changes" {
   with_server(() => {
-    timing = `"time_zone":"America/New_York","first_day":"2027-03-13","days_between":1`
-    expect sign_up("ann").post("/tanks", planted_with(timing)).status() == 201
+    body = planted
+      .set("time_zone", "America/New_York")
+      .set("first_day", "2027-03-13")
+      .set("days_between", 1)
+    expect sign_up("ann").post("/tanks", body.json).status() == 201
     since = checkpoint()
 
     // 8 in New York is 13:00 UTC on the 13th, and 12:00 UTC on the 14th.
@@ -98,7 +104,7 @@ test "a change that's planned for today is mailed at once" {
   with_server(() => {
     ann = sign_up("ann")
     since = checkpoint()
-    expect ann.post("/tanks", planted_with(`"first_day":"2027-03-01"`)).status() == 201
+    expect ann.post("/tanks", from_today.json).status() == 201
     expect becomes_true(10s, () => subjects(since).size == 1)
   })
 }
@@ -106,7 +112,7 @@ test "a change that's planned for today is mailed at once" {
 test "a day that passes while the server or the relay is down is never mailed" {
   is_relay = each(false, true)
   with_server(() => {
-    expect sign_up("ann").post("/tanks", planted).status() == 201
+    expect sign_up("ann").post("/tanks", planted.json).status() == 201
     since = checkpoint()
     if is_relay { set_peer("smtp", :down) } else { kill() }
     for _ in 0..3 { skip(day) }
@@ -124,11 +130,11 @@ fn bodies(since: Checkpoint) -> List<Text> {
 test "the mail for a replan's first change warns against doubling up, before its amounts" {
   with_server(() => {
     (ann, since) = (sign_up("ann"), checkpoint())
-    today = planted_with(`"days_between":7,"first_day":"2027-03-01"`)
-    saved = ann.post("/tanks", today)
+    weekly = from_today.set("days_between", 7)
+    saved = ann.post("/tanks", weekly.json)
     wait(10s)
 
-    renamed = ann.put("/tanks/{saved.text_at("id")}", today.replace("Planted", "Hall"))
+    renamed = ann.put("/tanks/{saved.text_at("id")}", weekly.set("name", "Hall").json)
     expect renamed.json_at("changes") == saved.json_at("changes")
     wait(10s)
     expect bodies(since)[1].lines()[..6] == [
@@ -148,7 +154,7 @@ test "the mail for a replan's first change warns against doubling up, before its
 
 test "that warning comes in tomorrow's mail, even if the server restarts meanwhile" {
   with_server(() => {
-    (ann, weekly) = (sign_up("ann"), planted_with(`"days_between":7`))
+    (ann, weekly) = (sign_up("ann"), planted.set("days_between", 7).json)
     expect ann.put("/tanks/{ann.post("/tanks", weekly).text_at("id")}", weekly).status() == 200
     since = checkpoint()
     kill()
@@ -180,11 +186,8 @@ test "whatever a keeper does, just the first mail of each replan has the warning
     var path: Text? = none, warning: Text? = none, warned = 0
     for _ in 0..50 {
       (since, gap) = (checkpoint(), 1 + rng.below(3))
-      catch_up = planted_with("\"days_between\":{gap}")
-      upkeep_only = catch_up.replace(
-        `40,"hardness":12}`,
-        `10,"hardness":8},"nitrate_per_day":0.5,"upkeep":{"every_days":1,"times":3}`,
-      )
+      catch_up = planted.set("days_between", gap)
+      upkeep_only = catch_up.with_readings(10, 8).set("nitrate_per_day", 0.5).with_upkeep(1, 3)
       body = if rng.below(3) == 0 { upkeep_only } else { catch_up }
       match (acts[rng.below(acts.size)], path) {
         (:next_day, _) => skip(day)
@@ -192,13 +195,13 @@ test "whatever a keeper does, just the first mail of each replan has the warning
           kill()
           start([])
         }
-        (_, none) => path = "/tanks/{ann.post("/tanks", body).text_at("id")}"
+        (_, none) => path = "/tanks/{ann.post("/tanks", body.json).text_at("id")}"
         (:replan, some(at)) => {
-          expect ann.put(at, body).status() == 200
+          expect ann.put(at, body.json).status() == 200
           warning = if gap == 1 { "fewer than 1 day ago" } else { "fewer than {gap} days ago" }
         }
         (:refused_replan, some(at)) =>
-          expect ann.put(at, catch_up.replace("0.25", "0.001")).status() == 422
+          expect ann.put(at, catch_up.set("max_change_fraction", 0.001).json).status() == 422
         (:delete, some(at)) => {
           expect ann.delete(at).status() == 204
           path = none
@@ -225,7 +228,7 @@ type Ending = replanned | deleted | left
 // Ends Ann's plan for the tank at `path`. A new plan has two changes, and starts tomorrow.
 fn end_plan(ann: TestClient, path: Str, ending: Ending) {
   reply = match ending {
-    :replanned => ann.put(path, planted.replace(`"nitrate":40`, `"nitrate":30`))
+    :replanned => ann.put(path, planted.set("readings.nitrate", 30).json)
     :deleted => ann.delete(path)
     :left => ann.call("DELETE", "/me", `{"password":"ann password"}`)
   }
@@ -237,7 +240,7 @@ test "a plan that has ended sends no more mail, even one that's waiting for the 
   ending = each(Ending.all)
   with_server(() => {
     ann = sign_up("ann")
-    path = "/tanks/{ann.post("/tanks", planted).text_at("id")}"
+    path = "/tanks/{ann.post("/tanks", planted.json).text_at("id")}"
     since = checkpoint()
     set_peer("smtp", :down)
     skip(day)
@@ -266,7 +269,7 @@ fn is_handed_over(meanwhile: fn(TestClient, Str)) -> Bool {
   kill()
   listen_at("relay", 465)
   start(["SMTP=127.0.0.1:465"])
-  id = ann.post("/tanks", planted_with(`"first_day":"2027-03-01"`)).text_at("id")
+  id = ann.post("/tanks", from_today.json).text_at("id")
 
   expect relay_says("220 ready").starts_with("EHLO")
   expect relay_says("250 hello").starts_with("MAIL FROM:<planner@example.org>")
@@ -300,7 +303,7 @@ test "a relay that's slow to confirm a mail isn't sent it twice" {
     ann = sign_up("ann")
     set_peer("smtp", :slow(90s))
     since = checkpoint()
-    expect ann.post("/tanks", planted_with(`"first_day":"2027-03-01"`)).status() == 201
+    expect ann.post("/tanks", from_today.json).status() == 201
     wait(5m)
     expect subjects(since).size == 1
   })
@@ -309,7 +312,7 @@ test "a relay that's slow to confirm a mail isn't sent it twice" {
 test "whatever fails, the day's mail arrives, and a second copy is marked as the same mail" {
   set_time_limit(2m)
   with_server(() => {
-    expect sign_up("ann").post("/tanks", planted).status() == 201
+    expect sign_up("ann").post("/tanks", planted.json).status() == 201
     since = checkpoint()
     simulate(() => skip(day))
 

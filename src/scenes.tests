@@ -7,7 +7,6 @@ import server/scenarios {
   mail_relay_address,
 }
 import ./main
-import ./tank { Tank }
 import ./water { Readings }
 
 pub fn with_server(scene: fn()) { with_saved_server([], scene) }
@@ -74,33 +73,3 @@ pub fn days_after_first(reply: Reply) -> List<Int> {
 }
 
 fn day_number(date: Str) -> Int { (Date.parse(date) else panic("it's a date")).day_number() }
-
-// The body of a request for this tank.
-pub fn body_for(tank: Tank, days_between: Int) -> Text {
-  json.encode(tank)
-    .replace(`"litres"`, "\"name\":\"Reef\",\"days_between\":{days_between},\"litres\"")
-}
-
-// The body of a request for a planted tank with too much nitrate.
-pub const planted = `{"name":"Planted","litres":200,"max_change_fraction":0.25,`
-  + `"readings":{"nitrate":40,"hardness":12},`
-  + `"tap":{"nitrate":10,"hardness":16},"purified":{"nitrate":0,"hardness":0},`
-  + `"targets":{"nitrate":{"min":5,"max":20},"hardness":{"min":6,"max":9}}}`
-
-// That body, with more members, such as `"days_between":7`.
-pub fn planted_with(members: Str) -> Text { planted.replace(`"litres"`, "{members},\"litres\"") }
-
-// A small, soft tank with a narrow range. No two of its numbers are the same, and nor are any two
-// in its plan, so one that's shown in the wrong place is noticed.
-pub const nano = `{"name":"Nano","litres":10,"max_change_fraction":0.3,"days_between":1,`
-  + `"readings":{"nitrate":42,"hardness":4},`
-  + `"tap":{"nitrate":11,"hardness":17},"purified":{"nitrate":0.5,"hardness":0.2},`
-  + `"targets":{"nitrate":{"min":18.84,"max":18.85},"hardness":{"min":7,"max":7.5}}}`
-
-// Its plan: each change's day, litres, tap litres, purified litres, nitrate and hardness, and then
-// its nitrate before and its kind.
-pub const nano_rows: List<List<Text>> = [
-  ["2027-03-02", "2.75", "2.56", "0.19", "33.28", "7.26", "42.00", "catch_up"],
-  ["2027-03-03", "2.98", "1.22", "1.76", "24.79", "7.20", "33.28", "catch_up"],
-  ["2027-03-04", "2.96", "1.19", "1.77", "18.85", "7.13", "24.79", "catch_up"],
-]

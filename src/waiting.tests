@@ -1,10 +1,11 @@
 // Catch-ups that wait for nitrate to build up. Today is 2027-03-01, and the first day is the 2nd.
 import time { Date }
 import server/scenarios { checkpoint, day, last_as_reply, move_clock, wait }
+import ./bodies { body_for }
 import ./calendar { Timing }
 import ./examples { tank_of, targets }
 import ./planner
-import ./scenes { amounts, body_for, column, days_after_first, last_readings, sign_up, with_server }
+import ./scenes { amounts, column, days_after_first, last_readings, sign_up, with_server }
 import ./tank { Tank, Upkeep }
 import ./water { Concentration, Readings }
 
@@ -22,7 +23,7 @@ test "days that only wait for nitrate get no change, no row and no mail" with sc
   (tank, most) = each((slow_tank(), 16), (quicker_tank(), 10))
   with_server(() => {
     ann = sign_up("ann")
-    reply = ann.post("/tanks", body_for(tank, 1))
+    reply = ann.post("/tanks", body_for(tank, 1).json)
     days = column(reply, "day")
     expect days.size <= most and days[0] == "2027-03-02"
 
@@ -56,7 +57,7 @@ test "days that only wait for nitrate get no change, no row and no mail" with sc
 
 test "a wait is a whole number of gaps, and may end in a change of one measure" with scenarios {
   with_server(() => {
-    reply = sign_up("ann").post("/tanks", body_for(quicker_tank(), 7))
+    reply = sign_up("ann").post("/tanks", body_for(quicker_tank(), 7).json)
     expect amounts(reply) == "0+40 0+40 0+40 0+40 0.79+39.21 0.01+0"
     expect days_after_first(reply) == [0, 7, 14, 21, 28, 147]
     expect last_readings(reply) == Readings { nitrate: 10.11, hardness: 3.99 }
@@ -66,7 +67,7 @@ test "a wait is a whole number of gaps, and may end in a change of one measure" 
 test "upkeep follows the wait, and only listed changes count towards the 365" with scenarios {
   with_server(() => {
     tank = Tank { ..quicker_tank(), upkeep: Upkeep { every_days: 30, times: 359 } }
-    days = column(sign_up("ann").post("/tanks", body_for(tank, 2)), "day")
+    days = column(sign_up("ann").post("/tanks", body_for(tank, 2).json), "day")
     expect days.size == 365
     expect days[3..8] == ["2027-03-08", "2027-03-10", "2027-07-16", "2027-08-15", "2027-09-14"]
   })
