@@ -1,6 +1,6 @@
 import server/scenarios { anonymous, becomes_true, day, stored_rows, wait }
 import ./bodies { planted }
-import ./scenes { mailed_code, sign_up, try_joining, try_logging_in, with_server }
+import ./scenes { mailed_code, reset_by_mail, sign_up, try_joining, try_logging_in, with_server }
 
 with scenarios
 
@@ -41,8 +41,7 @@ test "a keeper who forgets their password gets back to their tanks" {
   with_server(() => {
     ann = sign_up("ann")
     expect ann.post("/tanks", planted.json).status() == 201
-    reset = json.object().put("code", mailed_code("/forgot", "ann")).put("password", "a newer one")
-    expect anonymous().post("/reset", reset.finish()).status() == 204
+    reset_by_mail("ann", "a newer one")
     expect ann.get("/tanks").status() == 401
 
     login = anonymous().post("/login", `{"email":"ann@example.com","password":"a newer one"}`)

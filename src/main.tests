@@ -1,18 +1,16 @@
 // Tests that try every route, including any that's added later.
-import json
 import server/access_test { Customer }
 import server/request_search
 import server/scenarios { anonymous }
 import server/two_worlds
 import ./bodies { planted }
-import ./scenes { log_in, mailed_code, sign_up, with_server }
+import ./scenes { log_in, reset_by_mail, sign_up, with_server }
 
 with scenarios
 
 fn set_up_keeper(name: Str) -> Customer {
   _ = sign_up(name)
-  reset = json.object().put("code", mailed_code("/forgot", name)).put("password", "{name} password")
-  expect anonymous().post("/reset", reset.finish()).status() == 204
+  reset_by_mail(name, "{name} password")
 
   (owner, spare) = (log_in(name), log_in(name))
   tank = planted

@@ -2,7 +2,7 @@
 import server/scenarios { Reply, checkpoint, last_as_reply, stored_rows, wait }
 import ./bodies { Body, body_for, planted }
 import ./examples { tank_of }
-import ./scenes { amounts, column, last_readings, sign_up, with_server }
+import ./scenes { amounts, column, expect_bad_bodies, last_readings, sign_up, with_server }
 import ./tank { Tank }
 import ./water { Concentration, Readings, Volume }
 
@@ -169,22 +169,14 @@ test "a tank that's out of reach is only told about its measure if it has build-
 
 test "a bad measure is refused, and the tank that it would replace stays as it was" {
   with_server(() => {
-    ann = sign_up("ann")
-    saved = ann.post("/tanks", planted.json)
-    path = "/tanks/{saved.text_at("id")}"
-    for bad in [
+    bad = [
       with_measure(0),
       with_measure(-1),
       with_measure(0.125),
       with_measure(1_000_000.01),
       unmeasured.set("measure_litres", "bucket"),
-    ] {
-      for refused in [ann.post("/tanks", bad.json), ann.put(path, bad.json)] {
-        expect refused.status() == 400 and refused.text_at("field") == "measure_litres"
-      }
-    }
-
-    expect ann.get(path).body == saved.body and stored_rows("tanks").size == 1
+    ]
+    expect_bad_bodies(bad, field: "measure_litres")
   })
 }
 

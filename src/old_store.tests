@@ -2,9 +2,8 @@
 // it, the planted one, with changes three days apart from 2027-03-02. old_store/before_measures/ is
 // a later one. It has that tank, and then one with a catch-up change and two weekly ones.
 // old_store/before_waiting/ has two plans that the planner no longer gives.
-import json
-import server/scenarios { TestClient, anonymous, checkpoint, day, move_clock, wait }
-import ./scenes { column, log_in, mailed_code, with_saved_server }
+import server/scenarios { TestClient, wait }
+import ./scenes { column, log_in, mails_by_day, reset_by_mail, with_saved_server }
 
 with scenarios
 
@@ -17,23 +16,12 @@ const faulty_1: [u8] = embed "old_store/before_waiting/state.1"
 
 // A scene can't check a password that the real server hashed.
 fn ann_after_reset() -> TestClient {
-  reset = json.object().put("code", mailed_code("/forgot", "ann")).put("password", "ann password")
-  expect anonymous().post("/reset", reset.finish()).status() == 204
+  reset_by_mail("ann", "ann password")
   log_in("ann")
 }
 
-// How many mails Ann has had by the end of each of the next days.
-fn mails_by_day(days: Int) -> List<Int> {
-  since = checkpoint()
-  var counts = List<Int>()
-  for _ in 0..days {
-    move_clock(day)
-    wait(10s)
-    counts.push(since.outgoing_calls("MAIL ann@example.com").size)
-  }
-
-  counts
-}
+// How many mails Ann gets on each of the next days.
+fn mail_counts(days: Int) -> List<Int> { mails_by_day(days).map(mails => mails.size) }
 
 test "a tank that was saved before build-up was counted keeps its changes and mails" {
   with_saved_server([("data/state.0", state_0), ("data/state.1", state_1)], () => {
@@ -49,7 +37,7 @@ test "a tank that was saved before build-up was counted keeps its changes and ma
     expect reply.json_at("nitrate_per_day") == "0.00" and not reply.contains("tested_on")
     expect reply.json_at("measure_litres") == "0.01"
     expect ann.get("{path}/schedule.html").body.contains("builds up by 0.00 a day.</p>")
-    expect mails_by_day(8) == [1, 1, 1, 2, 2, 2, 3, 3]
+    expect mail_counts(8) == [1, 0, 0, 1, 0, 0, 1, 0]
   })
 }
 
@@ -71,7 +59,7 @@ test "tanks that were saved before there were measures keep their changes and ma
 
     for path in paths { expect ann.get(path).json_at("measure_litres") == "0.01" }
 
-    expect mails_by_day(16) == [2, 2, 2, 3, 3, 3, 4, 5, 5, 5, 5, 5, 5, 5, 6, 6]
+    expect mail_counts(16) == [2, 0, 0, 1, 0, 0, 1, 1, 0, 0, 0, 0, 0, 0, 1, 0]
   })
 }
 
@@ -88,6 +76,6 @@ test "saved plans keep their changes and mails, even if they go too hard or only
 
     // One has a change every other day from tomorrow, and the other has had one daily since
     // January.
-    expect mails_by_day(6) == [2, 3, 5, 6, 8, 9]
+    expect mail_counts(6) == [2, 1, 2, 1, 2, 1]
   })
 }

@@ -4,7 +4,7 @@ import server/scenarios {
   move_clock, set_peer, start, stored_rows, wait,
 }
 import ./bodies { nano, nano_rows, planted }
-import ./scenes { sign_up, with_server }
+import ./scenes { mails_by_day, sign_up, skip, with_server }
 
 with scenarios
 
@@ -15,23 +15,11 @@ fn subjects(since: Checkpoint) -> List<Text> {
     .map(call => Text(last_as_reply([call]).header("subject")))
 }
 
-// Moves the clock, and gives any mail that's then due some time to arrive.
-fn skip(time: Duration) {
-  move_clock(time)
-  wait(10s)
-}
-
 test "a keeper gets one mail on each change day, and none on the others" {
   with_server(() => {
     expect sign_up("ann").post("/tanks", planted.json).status() == 201
     since = checkpoint()
-    var counts = List<Int>()
-    for _ in 0..7 {
-      skip(day)
-      counts.push(since.outgoing_calls("MAIL").size)
-    }
-
-    expect counts == [1, 1, 2, 2, 3, 3, 3]
+    expect mails_by_day(7).map(mails => mails.size) == [1, 0, 1, 0, 1, 0, 0]
     expect subjects(since) == [1, 2, 3].map(number => "Water change {number} of 3 for Planted")
     expect last_as_reply(since.outgoing_calls("MAIL")).body.lines()[..8] == [
       "Planted is due a water change on 2027-03-06.",

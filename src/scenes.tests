@@ -3,9 +3,10 @@
 import json
 import time { Date }
 import server/scenarios {
-  Reply, TestClient, anonymous, as_user, becomes_true, checkpoint, last_as_reply,
-  mail_relay_address,
+  Reply, TestClient, anonymous, as_user, becomes_true, checkpoint, day, last_as_reply,
+  mail_relay_address, move_clock, stored_rows, wait,
 }
+import ./bodies { Body, planted }
 import ./main
 import ./water { Readings }
 
@@ -46,6 +47,45 @@ pub fn sign_up(name: Str) -> TestClient {
 pub fn try_logging_in(name: Str) -> Reply { anonymous().post("/login", login_form(name).finish()) }
 
 pub fn log_in(name: Str) -> TestClient { as_user(name).with_login(try_logging_in(name)) }
+
+// Gives `name` this password, by the code that's mailed to a keeper who forgets theirs.
+pub fn reset_by_mail(name: Str, password: Str) {
+  form = json.object().put("code", mailed_code("/forgot", name)).put("password", password)
+  expect anonymous().post("/reset", form.finish()).status() == 204
+}
+
+// Moves the clock, and gives any mail that's then due some time to arrive.
+pub fn skip(time: Duration, then_wait: Duration = 10s) {
+  move_clock(time)
+  wait(then_wait)
+}
+
+// Moves through the next days, and returns each day's mails. They all have to be for Ann.
+pub fn mails_by_day(days: Int) -> List<List<Reply>> {
+  List.filled_by(days, _ => {
+    since = checkpoint()
+    skip(day, then_wait: 5s)
+    calls = since.outgoing_calls("MAIL")
+    expect since.outgoing_calls("MAIL ann@example.com").size == calls.size
+    calls.map(call => last_as_reply([call]))
+  })
+}
+
+// Each of these bodies has to get 400, both as a new tank and as a replan, and to leave Ann's one
+// tank as it was. If `field` is given, each refusal has to name it.
+pub fn expect_bad_bodies(bodies: [Body], field: Str? = none) {
+  ann = sign_up("ann")
+  saved = ann.post("/tanks", planted.json)
+  path = "/tanks/{saved.text_at("id")}"
+  for body in bodies {
+    for refused in [ann.post("/tanks", body.json), ann.put(path, body.json)] {
+      expect refused.status() == 400
+      if field is some(name) { expect refused.text_at("field") == name }
+    }
+  }
+
+  expect ann.get(path).body == saved.body and stored_rows("tanks").size == 1
+}
 
 // That field of each change.
 pub fn column(reply: Reply, field: Str) -> List<Text> {

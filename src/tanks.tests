@@ -1,7 +1,7 @@
 import tasks
 import server/scenarios { anonymous, day, kill, move_clock, start, stored_rows }
 import ./bodies { nano, nano_rows, planted }
-import ./scenes { sign_up, with_server }
+import ./scenes { expect_bad_bodies, sign_up, with_server }
 
 with scenarios
 
@@ -138,10 +138,7 @@ test "a replan with no tested_on takes its readings as today's" {
 
 test "bad build-up is refused, and the tank that it would replace stays as it was" {
   with_server(() => {
-    ann = sign_up("ann")
-    saved = ann.post("/tanks", planted.json)
-    path = "/tanks/{saved.text_at("id")}"
-    for bad in [
+    expect_bad_bodies([
       planted.set("nitrate_per_day", -1),
       planted.set("nitrate_per_day", 0.125),
       planted.set("nitrate_per_day", 100_000.01),
@@ -149,12 +146,7 @@ test "bad build-up is refused, and the tank that it would replace stays as it wa
       planted.set("tested_on", "2027-03-01").set("time_zone", "Pacific/Honolulu"),
       planted.set("tested_on", "2027-03-02").set("nitrate_per_day", 3),
       planted.set("first_day", "2027-02-28").set("nitrate_per_day", 3),
-    ] {
-      expect ann.post("/tanks", bad.json).status() == 400
-      expect ann.put(path, bad.json).status() == 400
-    }
-
-    expect ann.get(path).body == saved.body and stored_rows("tanks").size == 1
+    ])
   })
 }
 

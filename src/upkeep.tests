@@ -1,7 +1,7 @@
 // Upkeep as a keeper sees it. Readings are from 2027-03-01, and the first day is the 2nd.
-import server/scenarios { Reply, checkpoint, day, last_as_reply, move_clock, stored_rows, wait }
+import server/scenarios { Reply, stored_rows }
 import ./bodies { planted }
-import ./scenes { column, days_after_first, sign_up, with_server }
+import ./scenes { column, days_after_first, expect_bad_bodies, mails_by_day, sign_up, with_server }
 
 with scenarios
 
@@ -44,16 +44,12 @@ test "a mail comes on each day of the catch-up and of the upkeep, and on no othe
   with_server(() => {
     reply = sign_up("ann").post("/tanks", weekly.json)
     var mailed = List<Int>()
-    for days in 0..105 {
-      since = checkpoint()
-      move_clock(day)
-      wait(5s)
-      for call in since.outgoing_calls("MAIL") {
+    for days, mails in mails_by_day(105) {
+      for mail in mails {
         (kind, before) =
           (column(reply, "kind")[mailed.size], column(reply, "nitrate_before")[mailed.size])
-        body = last_as_reply([call]).body
-        expect body.contains("due a water change on {column(reply, "day")[mailed.size]}.")
-        expect body.contains("Just before this {kind} change, expect nitrate of {before}.")
+        expect mail.body.contains("due a water change on {column(reply, "day")[mailed.size]}.")
+        expect mail.body.contains("Just before this {kind} change, expect nitrate of {before}.")
         mailed.push(days)
       }
     }
@@ -145,10 +141,7 @@ test "a catch-up of one change leaves room for 364 of upkeep" {
 
 test "bad upkeep is refused, and the tank that it would replace stays as it was" {
   with_server(() => {
-    ann = sign_up("ann")
-    saved = ann.post("/tanks", planted.json)
-    path = "/tanks/{saved.text_at("id")}"
-    for bad in [
+    expect_bad_bodies([
       weekly.set("nitrate_per_day", 0),
       weekly.without("nitrate_per_day"),
       weekly.set("upkeep.every_days", 0),
@@ -158,11 +151,6 @@ test "bad upkeep is refused, and the tank that it would replace stays as it was"
       weekly.without("upkeep.times"),
       weekly.without("upkeep.every_days"),
       weekly.set("upkeep.every_days", 7.5),
-    ] {
-      expect ann.post("/tanks", bad.json).status() == 400
-        and ann.put(path, bad.json).status() == 400
-    }
-
-    expect ann.get(path).body == saved.body and stored_rows("tanks").size == 1
+    ])
   })
 }

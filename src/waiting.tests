@@ -1,11 +1,13 @@
 // Catch-ups that wait for nitrate to build up. Today is 2027-03-01, and the first day is the 2nd.
 import time { Date }
-import server/scenarios { checkpoint, day, last_as_reply, move_clock, wait }
+import server/scenarios
 import ./bodies { body_for }
 import ./calendar { Timing }
 import ./examples { tank_of, targets }
 import ./planner
-import ./scenes { amounts, column, days_after_first, last_readings, sign_up, with_server }
+import ./scenes {
+  amounts, column, days_after_first, last_readings, mails_by_day, sign_up, with_server,
+}
 import ./tank { Tank, Upkeep }
 import ./water { Concentration, Readings }
 
@@ -39,14 +41,11 @@ test "days that only wait for nitrate get no change, no row and no mail" with sc
     expect days.all(date => printed.contains("<tr><td>{date}</td>"))
 
     var mailed = List<Text>(), today = Date { year: 2027, month: 3, day: 1 }
-    for _ in 0..370 {
-      since = checkpoint()
-      move_clock(day)
-      wait(5s)
+    for mails in mails_by_day(370) {
       today = today.plus_days(1) else panic("there's a tomorrow")
-      for call in since.outgoing_calls("MAIL") {
+      for mail in mails {
         before = column(reply, "nitrate_before")[mailed.size]
-        expect last_as_reply([call]).body.contains("change, expect nitrate of {before}.")
+        expect mail.body.contains("change, expect nitrate of {before}.")
         mailed.push("{today}")
       }
     }
