@@ -142,71 +142,67 @@ def sign_up():
     token = json.loads(joined)["token"]
 
 
-def check_random_tanks(path):
-    rng, planned = random.Random(1), 0
-
-    def level(most):
-        return rng.randrange(most * 100) / 100
-
-    for _ in range(500):
-        sent = tank(
-            1 + rng.randrange(100_000) / 4, rng.randrange(1, 101) / 100,
-            (level(100), level(25)), (level(30), level(25)), (level(2), level(1)),
-            sorted([level(10), level(40)]), sorted([level(12), level(20)]),
-        )
-        status, reply = call("PUT", path, sent)
-        if status == 200:
-            planned += bool(check_plan(sent, reply))
-        else:
-            assert status == 422 and json.loads(reply)["error"] in ["too_soft", "out_of_reach"], (sent, reply)
-    assert planned > 200, planned
+def level(rng, most):
+    return rng.randrange(most * 100) / 100
 
 
-def check_random_tanks_with_build_up(path):
-    rng, planned = random.Random(2), Counter()
-
-    def level(most):
-        return rng.randrange(most * 100) / 100
-
-    for _ in range(1000):
-        sent = tank(
-            5 + rng.randrange(10_000) / 4, rng.randrange(1, 101) / 100,
-            (level(60), level(25)), (level(30), level(25)), (level(2), level(1)),
-            sorted([level(10), level(40)]), sorted([level(12), level(20)]),
-            nitrate_per_day=rng.randrange(1, 100) / 100, days_between=rng.randrange(1, 8),
-            tested_on=(date.today() - timedelta(rng.randrange(2, 10))).isoformat(),
-            upkeep=rng.choice([None, {"every_days": rng.randrange(1, 15), "times": rng.randrange(1, 30)}]),
-        )
-        status, reply = call("PUT", path, sent)
-        if status == 200:
-            planned.update({change["kind"] for change in check_plan(sent, reply)})
-        else:
-            reasons = ["too_soft", "out_of_reach", "wait_for_nitrate", "cannot_keep_up"]
-            assert status == 422 and json.loads(reply)["error"] in reasons, (sent, reply)
-    assert planned["catch_up"] > 300 and planned["upkeep"] > 100, planned
+def random_waters(rng, most_nitrate):
+    """The readings of a tank, its tap water and its purified water, and then its two targets."""
+    return (
+        (level(rng, most_nitrate), level(rng, 25)), (level(rng, 30), level(rng, 25)), (level(rng, 2), level(rng, 1)),
+        sorted([level(rng, 10), level(rng, 40)]), sorted([level(rng, 12), level(rng, 20)]),
+    )
 
 
-def check_random_tanks_with_measures(path):
-    rng, planned = random.Random(3), Counter()
+def plain_tank(rng):
+    return tank(1 + rng.randrange(100_000) / 4, rng.randrange(1, 101) / 100, *random_waters(rng, 100))
 
-    def level(most):
-        return rng.randrange(most * 100) / 100
 
-    for _ in range(500):
-        per_day = rng.choice([0, 0.05, 0.3])
-        sent = tank(
-            20 + rng.randrange(2000) / 4, rng.randrange(5, 61) / 100,
-            (level(60), level(25)), (level(30), level(25)), (level(2), level(1)),
-            sorted([level(10), level(40)]), sorted([level(12), level(20)]),
-            nitrate_per_day=per_day, upkeep=rng.choice([None, {"every_days": 7, "times": 3}]) if per_day else None,
-            measure_litres=rng.choice([0.03, 0.5, 1, 2.5, 3.79, 10]),
-        )
+def tank_with_build_up(rng):
+    return tank(
+        5 + rng.randrange(10_000) / 4, rng.randrange(1, 101) / 100, *random_waters(rng, 60),
+        nitrate_per_day=rng.randrange(1, 100) / 100, days_between=rng.randrange(1, 8),
+        tested_on=(date.today() - timedelta(rng.randrange(2, 10))).isoformat(),
+        upkeep=rng.choice([None, {"every_days": rng.randrange(1, 15), "times": rng.randrange(1, 30)}]),
+    )
+
+
+def tank_with_measure(rng):
+    per_day = rng.choice([0, 0.05, 0.3])
+    return tank(
+        20 + rng.randrange(2000) / 4, rng.randrange(5, 61) / 100, *random_waters(rng, 60),
+        nitrate_per_day=per_day, upkeep=rng.choice([None, {"every_days": 7, "times": 3}]) if per_day else None,
+        measure_litres=rng.choice([0.03, 0.5, 1, 2.5, 3.79, 10]),
+    )
+
+
+def check_drawn_tanks(path, draw, seed, count, reasons=None):
+    """Checks each tank's plan and spreadsheet, or that it's refused, for one of `reasons` if those are given.
+
+    Returns how many of the plans had each kind of change.
+    """
+    rng, planned = random.Random(seed), Counter()
+    for _ in range(count):
+        sent = draw(rng)
         status, reply = call("PUT", path, sent)
         if status == 200:
             planned.update({change["kind"] for change in check_plan(sent, reply)})
             check_spreadsheet(path, reply)
         else:
-            assert status == 422, (sent, reply)
+            assert status == 422 and (reasons is None or json.loads(reply)["error"] in reasons), (sent, reply)
+    return planned
+
+
+def check_random_tanks(path):
+    reasons = ["too_soft", "out_of_reach"]
+    planned = check_drawn_tanks(path, plain_tank, seed=1, count=500, reasons=reasons)
+    assert planned["catch_up"] > 200, planned
+
+    reasons += ["wait_for_nitrate", "cannot_keep_up"]
+    planned = check_drawn_tanks(path, tank_with_build_up, seed=2, count=1000, reasons=reasons)
+    assert planned["catch_up"] > 300 and planned["upkeep"] > 100, planned
+
+    planned = check_drawn_tanks(path, tank_with_measure, seed=3, count=500)
     assert planned["catch_up"] > 200 and planned["upkeep"] > 50, planned
 
 
@@ -271,56 +267,82 @@ longest_in_measures = dict(
     largest, measure_litres=100, targets={**largest["targets"], "hardness": {"min": 50_000, "max": 50_010}},
 )
 
-server = start()
-try:
-    sign_up()
+
+def enter_largest_tank():
+    """Returns its path, and the reply."""
     status, created = call("POST", "/tanks", largest)
     assert status == 201 and len(check_plan(largest, created)) == 365, created
-    path = "/tanks/" + json.loads(created)["id"]
+    return "/tanks/" + json.loads(created)["id"], created
 
-    check_random_tanks(path)
-    check_random_tanks_with_build_up(path)
-    check_random_tanks_with_measures(path)
+
+def replan(path, sent):
+    """Checks the plan that this tank has to get, and returns its changes and the reply."""
+    status, reply = call("PUT", path, sent)
+    assert status == 200, reply
+    return check_plan(sent, reply), reply
+
+
+def check_slowest_tanks(path):
     for slow in [slowest, slowest_to_sweep]:
         status, reply = call("PUT", path, slow)
         assert status == 422 and json.loads(reply)["error"] == "no_plan_found", reply
 
     # Aiming fails for these, and they only have a plan because it can wait.
     for slow in [slowest_with_build_up, slowest_with_measure]:
-        status, reply = call("PUT", path, slow)
-        assert status == 200 and check_plan(slow, reply), reply
+        changes, reply = replan(path, slow)
+        assert changes, reply
 
+
+def check_longest_plans(path):
     for sent, count in [
         (largest_measure, 1), (longest_in_measures, 365), (dict(longest_upkeep, measure_litres=100), 365),
     ]:
-        status, reply = call("PUT", path, sent)
-        assert status == 200 and len(check_plan(sent, reply)) == count, reply
+        changes, reply = replan(path, sent)
+        assert len(changes) == count, reply
 
-    status, reply = call("PUT", path, longest_wait)
-    assert status == 200, reply
-    changes = check_plan(longest_wait, reply)
+    changes, reply = replan(path, longest_wait)
     assert len(changes) == 365 and changes[1]["day"].startswith("9364-"), changes[:3]
     check_spreadsheet(path, reply)
 
-    status, reply = call("PUT", path, longest_upkeep)
-    assert status == 200 and len(check_plan(longest_upkeep, reply)) == 365, reply
+    changes, reply = replan(path, longest_upkeep)
+    assert len(changes) == 365, reply
     assert call("GET", path + "/schedule.csv")[1].count(",upkeep") == 365
     assert call("GET", path + "/schedule.html")[1].count("<td>upkeep</td>") == 365
-    assert call("PUT", path, largest) == (200, created)
 
+
+def fill_account(path, created):
+    """Puts the largest tank back as it was, and then enters as many more as a keeper may have."""
+    assert call("PUT", path, largest) == (200, created)
     assert [call("POST", "/tanks", largest)[0] for _ in range(200)] == [201] * 199 + [409]
 
-    server.kill()
-    server.wait()
-    server = start()
+
+def check_full_account(path, created):
     assert call("GET", path) == (200, created)
     assert len(json.loads(call("GET", "/tanks")[1])["tanks"]) == 200
-
     check_spreadsheet(path, created)
     assert call("GET", path + "/schedule.html")[1].count("<tr><td>9") == 365
 
-    assert call("DELETE", "/me", {"password": "a long password"})[0] == 204
-    server.terminate()
-    assert server.wait(30) == 0
-finally:
-    server.kill()
+
+def main():
+    server = start()
+    try:
+        sign_up()
+        path, created = enter_largest_tank()
+        check_random_tanks(path)
+        check_slowest_tanks(path)
+        check_longest_plans(path)
+        fill_account(path, created)
+
+        server.kill()
+        server.wait()
+        server = start()
+        check_full_account(path, created)
+
+        assert call("DELETE", "/me", {"password": "a long password"})[0] == 204
+        server.terminate()
+        assert server.wait(30) == 0
+    finally:
+        server.kill()
+
+
+main()
