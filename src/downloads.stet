@@ -21,21 +21,16 @@ const headings: List<Text> = [
 
 // A row for each change, with a cell for each heading.
 fn rows(plan: Plan) -> List<List<Text>> {
-  var found = List<List<Text>>()
-  for index, change in plan.schedule.changes {
-    found.push([
-      "{plan.day_of(index)}",
-      "{change.litres}",
-      "{change.tap}",
-      "{change.purified}",
-      "{change.predicted.nitrate}",
-      "{change.predicted.hardness}",
-      "{plan.schedule.nitrate_before(index)}",
-      change.kind.name,
-    ])
-  }
-
-  found
+  plan.dated_changes().map(change => [
+    "{change.day}",
+    "{change.litres}",
+    "{change.tap_litres}",
+    "{change.purified_litres}",
+    "{change.predicted.nitrate}",
+    "{change.predicted.hardness}",
+    "{change.nitrate_before}",
+    change.kind.name,
+  ])
 }
 
 // Each GET only passes its inputs to a function that privacy.stet covers, so put any logic there.

@@ -79,16 +79,16 @@ fn warning(plan: Plan, index: Int) -> Text {
 }
 
 fn body(plan: Plan, index: Int) -> Text {
-  change = plan.schedule.changes[index]
+  change = plan.dated_change(index)
   """
-    {plan.name} is due a water change on {plan.day_of(index)}.
+    {plan.name} is due a water change on {change.day}.
 
     {warning(plan, index)}Take out {change.litres} litres, and replace them with:
-    - {change.tap} litres of tap water
-    - {change.purified} litres of purified water
+    - {change.tap_litres} litres of tap water
+    - {change.purified_litres} litres of purified water
 
     Afterwards, expect nitrate of {change.predicted.nitrate} and hardness of {change.predicted.hardness}.
-    Just before this {change.kind.name} change, expect nitrate of {plan.schedule.nitrate_before(index)}.
+    Just before this {change.kind.name} change, expect nitrate of {change.nitrate_before}.
     If you missed a change, don't double up. Test the water, and make a new plan.
 
     """

@@ -3,7 +3,7 @@
 part predictions, proofs/predictions
 
 import server/store
-import ./calendar { DaysWaited, Gaps, Timing }
+import ./calendar { DaysBetween, DaysWaited, Gaps, Timing }
 import ./tank { Tank }
 import ./water { Concentration, Litres, Part, Readings, Water, highest_reading }
 
@@ -118,6 +118,18 @@ fn days_before(tank: Tank, timing: Timing, index: Int, kind: Kind, gaps: Gaps) -
       tank.days_to_last()
     }
   }
+}
+
+// How long after the first day that change comes. The caller gives `days_between`, since `@timing`
+// only has the keeper's if the tank has build-up.
+pub fn Schedule.days_after_first(self, index: Int, days_between: DaysBetween) -> Int {
+  from_first_day = Timing { days_to_first: 0, days_between }
+  var days = 0
+  for at, change in @changes[..index + 1] {
+    days += days_before(@tank, from_first_day, at, change.kind, change.gaps)
+  }
+
+  days
 }
 
 // What the tank holds on the day of its next change.

@@ -7,7 +7,8 @@ import server/private_rows { Private }
 import server/saved_state { Tx }
 import server/store
 import ./calendar { Calendar }
-import ./schedule { Schedule }
+import ./schedule { Kind, Schedule }
+import ./water { Concentration, Litres, Readings }
 
 const max_tanks_per_keeper = 200
 
@@ -28,15 +29,35 @@ pub data Plan {
 
 // The day of a change, counting the first as 0.
 pub fn Plan.day_of(self, index: Int) -> Date {
-  var days = 0
-  for at, change in @schedule.changes[..index + 1] {
-    days += match change.kind {
-      :catch_up => if at == 0 { 0 } else { change.gaps * @calendar.days_between }
-      :upkeep => @schedule.tank.days_to_last()
-    }
-  }
+  @calendar.day_at(@schedule.days_after_first(index, @calendar.days_between))
+}
 
-  @calendar.day_at(days)
+// A change as the reply, the CSV, the page and the mail show it. The reply has just these fields.
+pub data DatedChange {
+  day: Date,
+  litres: Litres,
+  tap_litres: Litres,
+  purified_litres: Litres,
+  predicted: Readings,
+  nitrate_before: Concentration,
+  kind: Kind,
+}
+
+pub fn Plan.dated_change(self, index: Int) -> DatedChange {
+  change = @schedule.changes[index]
+  DatedChange {
+    day: @day_of(index),
+    litres: change.litres,
+    tap_litres: change.tap,
+    purified_litres: change.purified,
+    predicted: change.predicted,
+    nitrate_before: @schedule.nitrate_before(index),
+    kind: change.kind,
+  }
+}
+
+pub fn Plan.dated_changes(self) -> List<DatedChange> {
+  List.filled_by(@schedule.changes.size, index => @dated_change(index))
 }
 
 pub fn Plan.reminder_at(self, index: Int) -> Moment { @calendar.reminder_on(@day_of(index)) }

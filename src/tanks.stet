@@ -10,10 +10,9 @@ import ./calendar { Calendar, DaysBetween, FirstDay, Timing, ZoneName }
 import ./plan_rules { max_changes }
 import ./planner
 import ./refusals { Refusal }
-import ./schedule { Kind, Schedule }
-import ./state { database, Plan, State, TankName }
+import ./schedule { Schedule }
+import ./state { database, DatedChange, Plan, State, TankName }
 import ./tank { Tank }
-import ./water { Concentration, Litres, Readings }
 
 pub fn add_routes(edit router: http.Router<Text>) {
   router.write("POST /tanks", create)
@@ -36,22 +35,12 @@ data TankForm is Json {
 // and a repeat of a request that was saved has to get its first reply even after midnight.
 type Proposal = planned(Schedule, Calendar) | refused(error.Error)
 
-data ChangeResponse {
-  day: Date,
-  litres: Litres,
-  tap_litres: Litres,
-  purified_litres: Litres,
-  predicted: Readings,
-  nitrate_before: Concentration,
-  kind: Kind,
-}
-
 pub data TankResponse is Json {
   id: Text,
   name: Text,
   tank: format.Flat<Tank>,
   calendar: format.Flat<Calendar>,
-  changes: List<ChangeResponse>,
+  changes: List<DatedChange>,
 }
 
 data TankSummary { id: Text, name: Text }
@@ -117,14 +106,19 @@ fn proposal_for(request: Request, form: TankForm) -> Proposal {
 
 fn TankForm.planned(self, now: Moment) -> Proposal {
   (tank, days) = (@tank.value, @calendar(now))
-  var timing = Timing {}
-  if tank.has_build_up() {
-    check_first_day(days, now)  // Or it could be before the readings.
-    timing = days.timing()
-  }
-
+  timing = timing_for(tank, days, now)
   schedule = planner.plan(tank, timing) catch refusal { fail error_for(refusal, tank) }
   :planned(schedule, days)
+}
+
+// A timing only counts build-up, so a tank that has none gets the default, whatever its days. Its
+// first day may have passed, and so be before its readings, which no timing can say. That's only
+// refused as the plan is saved, so a tank that has no plan is told that first.
+fn timing_for(tank: Tank, days: Calendar, now: Moment) -> Timing {
+  if not tank.has_build_up() { return Timing {} }
+
+  check_first_day(days, now)  // Or it could be before the readings.
+  days.timing()
 }
 
 fn Proposal.plan(self, id: Str, name: Str) -> Plan {
@@ -222,24 +216,11 @@ fn check_first_day(days: Calendar, now: Moment) {
 }
 
 fn response_for(id: Str, plan: Plan) -> TankResponse {
-  var changes = List<ChangeResponse>()
-  for index, change in plan.schedule.changes {
-    changes.push(ChangeResponse {
-      day: plan.day_of(index),
-      litres: change.litres,
-      tap_litres: change.tap,
-      purified_litres: change.purified,
-      predicted: change.predicted,
-      nitrate_before: plan.schedule.nitrate_before(index),
-      kind: change.kind,
-    })
-  }
-
   TankResponse {
     id,
     name: plan.name,
     tank: format.Flat(plan.schedule.tank),
     calendar: format.Flat(plan.calendar),
-    changes,
+    changes: plan.dated_changes(),
   }
 }
