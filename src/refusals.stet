@@ -1,4 +1,5 @@
-// Why a tank has no plan. planner.stet says when each of these is asked.
+// Why a tank has no plan. planner.stet says when each of these is asked, and refusal_messages.stet
+// puts the answer in words.
 import ./aiming
 import ./calendar { Timing }
 import ./catch_up
