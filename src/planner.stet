@@ -13,6 +13,7 @@ import ./refusals { Refusal }
 import ./routine
 import ./schedule { Schedule, is_near, water_after }
 import ./tank { Tank, Upkeep }
+import ./tolerances { plan_error }
 
 pub fn plan(tank: Tank, timing: Timing = Timing {}) -> Schedule {
   spec first_nitrate =
@@ -39,7 +40,7 @@ pub fn plan(tank: Tank, timing: Timing = Timing {}) -> Schedule {
       is_near(
         change.predicted.water(),
         water_after(tank, timing, result.changes[..index + 1]),
-        0.005_1,
+        plan_error,
       )
     }
   }

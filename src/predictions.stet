@@ -45,7 +45,7 @@ spec fn days_waited(tank: Tank, timing: Timing, change: Change, is_first: Bool) 
 spec fn is_predicted(tank: Tank, timing: Timing, changes: [Change], index: Int) -> Bool {
   change = changes.get(index) else return false
   mixed = water_after(tank, timing, changes[..index + 1])
-  is_near(change.predicted.water(), mixed, 0.005_002 + drift(index + 1))
+  is_near(change.predicted.water(), mixed, change_error + drift(index + 1))
 }
 
 // This isn't a spec function, since each schedule that's read from the disk is tested by it.
@@ -66,6 +66,9 @@ fn predictions_follow(tank: Tank, timing: Timing, changes: [Change], at_end: Wat
 
     days = days_before(tank, timing, index, change.kind, change.gaps)
     mixed = weighted_mix(tank, aged(tank, mixed, days), change.recipe())
+
+    // That's `change_error`, and the claim above holds the two together. It's written out because
+    // saved/ records this code, and after an edit here no earlier build could open the data.
     if not is_near(change.predicted.water(), mixed, 0.005_002 + drift(index + 1)) {
       prove not is_predicted(tank, timing, changes, index)
       return false

@@ -11,6 +11,7 @@ import ./calendar { DaysBetween }
 import ./pacing { Line, Pacing }
 import ./schedule { Schedule }
 import ./tank { Tank }
+import ./tolerances { possible_leeway }
 import ./water { Water }
 
 // The fractions of the tank that are new water of each kind.
@@ -26,10 +27,6 @@ pub type Region { pub readonly corners: List<Shares> }
 // losing those, and is far too small to show in a reading.
 const slack = 1e-7
 
-// Predictions are held against the targets once they're rounded, so water that's this far outside a
-// range still meets it.
-const rounding = 0.005
-
 // After this many pieces of the span's ends, a region is only made exact at its middle.
 const pieces_for_corners = 8
 
@@ -42,7 +39,7 @@ const size_steps = 16
 pub fn targets_within(
   schedule: Schedule,
   changes: Int,
-  leeway: F64 = rounding,
+  leeway: F64 = possible_leeway,
   may_wait: Bool = false,
 ) -> Region {
   every_way = replacing(most_replaced_by(schedule, changes))
@@ -106,7 +103,7 @@ pub fn equal_change(schedule: Schedule, times: Int) -> Shares? {
 }
 
 pub fn full_change(schedule: Schedule, times: Int) -> Shares? {
-  change_of_size(schedule, times, schedule.tank.largest_share(), rounding)
+  change_of_size(schedule, times, schedule.tank.largest_share(), possible_leeway)
 }
 
 // The shares of one change that replaces this much of the tank, and safely meets the targets once
@@ -131,7 +128,7 @@ fn change_of_size(schedule: Schedule, times: Int, size: F64, leeway: F64) -> Sha
 
 // The shares that meet the targets if nothing builds up, however many changes they take.
 pub fn targets_ever(schedule: Schedule) -> Region {
-  replacing(1).meeting_targets(schedule, rounding)
+  replacing(1).meeting_targets(schedule, possible_leeway)
 }
 
 // Shares that one change can bring about, and that lift hardness into its range. It only counts on
@@ -139,7 +136,7 @@ pub fn targets_ever(schedule: Schedule) -> Region {
 pub fn lifts(schedule: Schedule) -> Region {
   one_change = replacing(schedule.tank.largest_share())
   exactly = one_change.meeting_hardness(schedule, leeway: 0)
-  if exactly.is_empty() { one_change.meeting_hardness(schedule, rounding) } else { exactly }
+  if exactly.is_empty() { one_change.meeting_hardness(schedule, possible_leeway) } else { exactly }
 }
 
 // The shares of one change that holds both ranges if it's made this often for ever. It narrows the
@@ -147,7 +144,7 @@ pub fn lifts(schedule: Schedule) -> Region {
 // to.
 pub fn routine(tank: Tank, every_days: DaysBetween) -> Shares? {
   rise = F64(tank.build_up(every_days))
-  barely = routines(tank, rise, Water { nitrate: rounding, hardness: rounding })
+  barely = routines(tank, rise, Water { nitrate: possible_leeway, hardness: possible_leeway })
   if barely.is_empty() { return none }
 
   (nitrate, hardness) = (tank.targets.nitrate, tank.targets.hardness)

@@ -18,10 +18,11 @@ fn diluted(tank: Tank, source: Readings, share: F64) -> Point {
   )
 }
 
-// The lowest and highest levels that show as in range. A tie counts as in.
-fn ends(target: Target) -> List<F64> {
-  [F64(target.min) - 0.005_000_1, F64(target.max) + 0.005_000_1]
-}
+// Half a hundredth, and just enough more that a tie counts as in range despite the floats.
+const leeway = 0.005_000_1
+
+// The lowest and highest levels that show as in range.
+fn ends(target: Target) -> List<F64> { [F64(target.min) - leeway, F64(target.max) + leeway] }
 
 // Replacing up to this share gives a triangle of waters, and the targets are a box. Those meet
 // unless a line that's parallel to a side of one of them lies between the two.

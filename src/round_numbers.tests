@@ -75,6 +75,10 @@ test "nor does a plan with build-up" {
   expect planned > 300
 }
 
+// A level that's this far outside a range is sure to show as inside it. It's a little less than the
+// planner's own, so that no plan that's found here hangs on the floats' rounding.
+const sure_leeway = 0.004_99
+
 // How many of the largest tolerated change meet the targets safely, if `tap` hundredths of a litre
 // of each are tap water. This calls none of the planner's arithmetic.
 fn changes_needed(tank: Tank, tap: Int) -> Int? {
@@ -82,8 +86,6 @@ fn changes_needed(tank: Tank, tap: Int) -> Int? {
   (tap_share, purified_share) =
     (F64(tap) / F64(tank.litres.units), F64(largest - tap) / F64(tank.litres.units))
 
-  // A level that's this far outside a range is sure to show as inside it.
-  rounding = 0.004_99
   Targets { nitrate: for_nitrate, hardness: for_hardness } = tank.targets
 
   var nitrate = F64(tank.readings.nitrate), hardness = F64(tank.readings.hardness)
@@ -92,9 +94,9 @@ fn changes_needed(tank: Tank, tap: Int) -> Int? {
       + (F64(tank.purified.nitrate) - nitrate) * purified_share
     hardness += (F64(tank.tap.hardness) - hardness) * tap_share
       + (F64(tank.purified.hardness) - hardness) * purified_share
-    if hardness < F64(for_hardness.min) - rounding { return none }
-    if hardness <= F64(for_hardness.max) + rounding
-        and F64(for_nitrate.min) - rounding <= nitrate <= F64(for_nitrate.max) + rounding {
+    if hardness < F64(for_hardness.min) - sure_leeway { return none }
+    if hardness <= F64(for_hardness.max) + sure_leeway
+        and F64(for_nitrate.min) - sure_leeway <= nitrate <= F64(for_nitrate.max) + sure_leeway {
       return count
     }
   }
@@ -162,7 +164,7 @@ const daily = Timing { days_to_first: 0, days_between: 1 }
 // leaving the water too soft or needlessly hard. This calls none of the planner's arithmetic.
 fn has_plan(tank: Tank, nitrate: F64, hardness: F64, count: Int) -> Bool {
   Targets { nitrate: for_nitrate, hardness: for_hardness } = tank.targets
-  (measure, rounding) = (tank.measure_litres.units, 0.004_99)
+  measure = tank.measure_litres.units
   for litres in measure..=tank.litres.units * tank.max_change_fraction.units / 10_000 by measure {
     for tap in 0..=litres by measure {
       (tap_share, purified_share) =
@@ -173,10 +175,15 @@ fn has_plan(tank: Tank, nitrate: F64, hardness: F64, count: Int) -> Bool {
       new_hardness = hardness
         + (F64(tank.tap.hardness) - hardness) * tap_share
         + (F64(tank.purified.hardness) - hardness) * purified_share
-      if new_hardness < F64(for_hardness.min) - rounding { continue }
-      if new_hardness > F64(max(tank.readings.hardness, for_hardness.max)) + rounding { continue }
-      if new_hardness <= F64(for_hardness.max) + rounding
-          and F64(for_nitrate.min) - rounding <= new_nitrate <= F64(for_nitrate.max) + rounding {
+      if new_hardness < F64(for_hardness.min) - sure_leeway { continue }
+      if new_hardness > F64(max(tank.readings.hardness, for_hardness.max)) + sure_leeway {
+        continue
+      }
+
+      if new_hardness <= F64(for_hardness.max) + sure_leeway
+          and F64(for_nitrate.min) - sure_leeway
+            <= new_nitrate
+            <= F64(for_nitrate.max) + sure_leeway {
         return true
       }
 

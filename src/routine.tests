@@ -60,6 +60,11 @@ test "the longest gap is one that whole measures can hold" {
   }) == [some(8), some(8), some(6), none]
 }
 
+// A routine that's found may be half a hundredth outside a range. One that's only just that far out
+// may be missed, so it only has to be found if it's a little nearer.
+const possible_leeway = 0.005
+const sure_leeway = 0.004_999
+
 // These tanks hold few enough measures to try every change.
 test "a routine is found whenever one exists, and it holds" {
   measure = each(1, 7, 250)
@@ -82,7 +87,7 @@ test "a routine is found whenever one exists, and it holds" {
 
     every_days = 1 + rng.below(10)
     if find(tank, every_days) is some(recipe) {
-      expect is_held(tank, steady_levels(tank, every_days, recipe), 0.005)
+      expect is_held(tank, steady_levels(tank, every_days, recipe), possible_leeway)
       expect recipe.tap.units % measure == 0 and recipe.purified.units % measure == 0
       found += 1
       continue
@@ -91,7 +96,7 @@ test "a routine is found whenever one exists, and it holds" {
     for litres in measure..=tank.tolerated_litres().units by measure {
       for tap in 0..=litres by measure {
         recipe = Recipe { tap: Volume.units(tap), purified: Volume.units(litres - tap) }
-        expect not is_held(tank, steady_levels(tank, every_days, recipe), 0.004_999)
+        expect not is_held(tank, steady_levels(tank, every_days, recipe), sure_leeway)
       }
     }
   }

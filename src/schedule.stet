@@ -5,6 +5,7 @@ part predictions, proofs/predictions
 import server/store
 import ./calendar { DaysBetween, DaysWaited, Gaps, Timing }
 import ./tank { Tank }
+import ./tolerances { change_error, plan_error, rounding_error }
 import ./water { Concentration, Litres, Part, Readings, Water, highest_reading }
 
 // The new water for one change.
@@ -180,8 +181,8 @@ pub fn Schedule.add(edit self, recipe: Recipe, kind: Kind = :catch_up, gaps: Gap
   }
 
   claim if result {
-    (F64(@final_readings().nitrate) - expected.nitrate).abs() <= 0.005_002
-      and (F64(@final_readings().hardness) - expected.hardness).abs() <= 0.005_002
+    (F64(@final_readings().nitrate) - expected.nitrate).abs() <= change_error
+      and (F64(@final_readings().hardness) - expected.hardness).abs() <= change_error
   }
 
   Recipe { tap, purified } = recipe
@@ -200,7 +201,7 @@ pub fn Schedule.add(edit self, recipe: Recipe, kind: Kind = :catch_up, gaps: Gap
   if kind is :upkeep and not (@is_on_target() and @tank.is_settled_at(predicted)) { return false }
 
   prove is_near(mixed, expected, 1e-8)
-  prove is_near(predicted.water(), expected, 0.005_002)
+  prove is_near(predicted.water(), expected, change_error)
 
   change = Change { litres, tap, purified, predicted, kind, gaps }
   proof one_more_follows(@tank, @timing, @changes, @water, change, mixed)

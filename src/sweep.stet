@@ -9,6 +9,7 @@
 import ./calendar { Gaps }
 import ./schedule { Recipe, Schedule }
 import ./tank { Tank }
+import ./tolerances { sure_leeway }
 import ./water { Concentration, Water, highest_reading }
 
 // How many sizes of change are tried, and how many mixes of each size, where there are more.
@@ -118,10 +119,8 @@ fn points_in(extremes: [Extremes?]) -> List<Point> {
 // The levels that are sure to show as in a range, once they're rounded.
 data Span { low: F64, high: F64 }
 
-const rounding = 0.004_999
-
 fn Span.new(least: Concentration, most: Concentration) -> Span {
-  Span { low: F64(least) - rounding, high: F64(most) + rounding }
+  Span { low: F64(least) - sure_leeway, high: F64(most) + sure_leeway }
 }
 
 fn Span.has(self, level: F64) -> Bool { @low <= level <= @high }

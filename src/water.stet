@@ -1,5 +1,6 @@
 // Amounts of water, and what's dissolved in it.
 import json { Json }
+import ./tolerances { rounding_error }
 
 pub type Volume = Decimal(2)
 pub type Litres = Volume where 0 <= it <= 1_000_000
@@ -31,7 +32,7 @@ pub fn Water.rounded(self) -> Readings {
 
 fn nearest_reading(level: F64) -> Reading {
   claim -1 <= level <= 100_001
-  claim (F64(result) - level).abs() <= 0.005_001
+  claim (F64(result) - level).abs() <= rounding_error
 
   hundredths = (level * 100).round().to_int(0, 10_000_000) else panic("a mix is between its parts")
   Concentration.units(hundredths)

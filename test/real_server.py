@@ -17,6 +17,7 @@ from datetime import date, timedelta
 from fractions import Fraction
 
 READINGS = ["nitrate", "hardness"]
+# How far a prediction may be from the exact mix: half a hundredth, and a little for the server's floats.
 ROUNDING = Fraction("0.005001")
 token = ""
 

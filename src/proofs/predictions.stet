@@ -69,9 +69,9 @@ proof fn errors_add_up(after: Water, mixed: Water, exact: Water, changes: Int) {
 
 proof fn showing_adds_rounding(shown: Water, after: Water, exact: Water, error: F64) {
   require 0 <= error <= 6e7, is_ordinary(after)
-  require is_near(shown, after, 0.005_001), is_near(after, exact, error)
+  require is_near(shown, after, rounding_error), is_near(after, exact, error)
 
-  claim is_near(shown, exact, 0.005_002 + error)
+  claim is_near(shown, exact, change_error + error)
 }
 
 proof fn one_more_follows(
@@ -89,7 +89,7 @@ proof fn one_more_follows(
   require is_near(before, water_after(tank, timing, changes), drift(changes.size))
   require every index in 0..changes.size { is_predicted(tank, timing, changes, index) }
   require is_near(after, weighted_mix(tank, aged(tank, before, days), change.recipe()), 1e-8)
-  require is_near(change.predicted.water(), after, 0.005_001)
+  require is_near(change.predicted.water(), after, rounding_error)
 
   claim is_near(after, water_after(tank, timing, changes + [change]), drift(changes.size + 1))
   claim every index in 0..changes.size + 1 { is_predicted(tank, timing, changes + [change], index) }
@@ -127,8 +127,12 @@ pub proof fn Schedule.drift_is_small(self) {
   require @changes.size <= 365
 
   claim every index, change in @changes {
-    is_near(change.predicted.water(), water_after(@tank, @timing, @changes[..index + 1]), 0.005_1)
+    is_near(
+      change.predicted.water(),
+      water_after(@tank, @timing, @changes[..index + 1]),
+      plan_error,
+    )
   } by {
-    prove 0.005_002 + drift(index + 1) <= 0.005_1
+    prove change_error + drift(index + 1) <= plan_error
   }
 }
