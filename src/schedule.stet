@@ -113,11 +113,7 @@ fn nitrate_before_change(
 fn days_before(tank: Tank, timing: Timing, index: Int, kind: Kind, gaps: Gaps) -> DaysWaited {
   match kind {
     :catch_up => if index == 0 { timing.days_to_first } else { timing.days_between * gaps }
-    :upkeep => if index == 0 {
-      timing.days_to_first + tank.days_to_last()
-    } else {
-      tank.days_to_last()
-    }
+    :upkeep => if index == 0 { timing.days_to_first + tank.upkeep_gap() } else { tank.upkeep_gap() }
   }
 }
 

@@ -75,12 +75,13 @@ pub fn Tank.readings_after(self, days: DaysWaited) -> Readings? {
   Readings { ..@readings, nitrate: try Reading.of(@nitrate_after(days)) }
 }
 
-// For how many days a change has to leave the tank in range.
-pub fn Tank.days_to_last(self) -> DaysWaited { @upkeep?.every_days else 0 }
+// The days between upkeep changes, or 0 with no upkeep. The catch-up has to leave the tank in range
+// for that long, and so does each upkeep change.
+pub fn Tank.upkeep_gap(self) -> DaysWaited { @upkeep?.every_days else 0 }
 
 // The most nitrate that lasts that long. It can be below the minimum.
 pub fn Tank.most_that_lasts(self) -> Concentration {
-  @targets.nitrate.max - @build_up(@days_to_last())
+  @targets.nitrate.max - @build_up(@upkeep_gap())
 }
 
 // Whether these readings are in range, and stay so until the next upkeep change, if there's upkeep.
