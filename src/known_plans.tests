@@ -197,7 +197,7 @@ test "it's seldom missed even after a long plan of any mixes, in a tank of under
   expect count_misses(plans) <= 14
 }
 
-// Such a tank is told to wait, though small changes would also pass the time.
+// Such a tank gets `wait_for_nitrate`, even where it has a known plan.
 fn only_lacks_nitrate(known: Known) -> Bool {
   Tank { readings, targets: wanted, nitrate_per_day, .. } = known.tank
   readings.nitrate.units + nitrate_per_day.units * known.timing.days_to_first

@@ -1,18 +1,25 @@
-// old_store/ is a data folder that the server wrote before it counted build-up. Ann has one tank in
-// it, the planted one, with changes three days apart from 2027-03-02. old_store/before_measures/ is
-// a later one. It has that tank, and then one with a catch-up change and two weekly ones.
-// old_store/before_waiting/ has two plans that the planner no longer gives.
+// Each folder in old_store/ is the data that an earlier version of the server wrote for Ann.
 import server/scenarios { TestClient, wait }
 import ./scenes { column, log_in, mails_by_day, reset_by_mail, with_saved_server }
 
 with scenarios
 
-const state_0: [u8] = embed "old_store/state.0"
-const state_1: [u8] = embed "old_store/state.1"
-const later_0: [u8] = embed "old_store/before_measures/state.0"
-const later_1: [u8] = embed "old_store/before_measures/state.1"
-const faulty_0: [u8] = embed "old_store/before_waiting/state.0"
-const faulty_1: [u8] = embed "old_store/before_waiting/state.1"
+// It has the planted tank, with changes three days apart from 2027-03-02.
+const before_build_up = embed "old_store/before_build_up/"
+
+// It has that tank, and then one with a catch-up change and two weekly ones.
+const before_measures = embed "old_store/before_measures/"
+
+// It has two plans that the planner no longer gives.
+const before_waiting = embed "old_store/before_waiting/"
+
+fn with_old_store(folder: [(Str, [u8])], scene: fn()) {
+  paths = folder.map(((name, _)) => "data/{name}")
+  with_saved_server(
+    List.filled_by(folder.size, index => (paths[index][..], folder[index].1)),
+    scene,
+  )
+}
 
 // A scene can't check a password that the real server hashed.
 fn ann_after_reset() -> TestClient {
@@ -24,7 +31,7 @@ fn ann_after_reset() -> TestClient {
 fn mail_counts(days: Int) -> List<Int> { mails_by_day(days).map(mails => mails.size) }
 
 test "a tank that was saved before build-up was counted keeps its changes and mails" {
-  with_saved_server([("data/state.0", state_0), ("data/state.1", state_1)], () => {
+  with_old_store(before_build_up, () => {
     ann = ann_after_reset()
     path = "/tanks/{ann.get("/tanks").text_at("tanks.0.id")}"
     expect ann.get("{path}/schedule.csv").body.lines()[1..] == [
@@ -42,7 +49,7 @@ test "a tank that was saved before build-up was counted keeps its changes and ma
 }
 
 test "tanks that were saved before there were measures keep their changes and mails" {
-  with_saved_server([("data/state.0", later_0), ("data/state.1", later_1)], () => {
+  with_old_store(before_measures, () => {
     ann = ann_after_reset()
     paths = [0, 1].map(index => "/tanks/{ann.get("/tanks").text_at("tanks.{index}.id")}")
     expect ann.get("{paths[0]}/schedule.csv").body.lines()[1..] == [
@@ -64,7 +71,7 @@ test "tanks that were saved before there were measures keep their changes and ma
 }
 
 test "saved plans keep their changes and mails, even if they go too hard or only pass the days" {
-  with_saved_server([("data/state.0", faulty_0), ("data/state.1", faulty_1)], () => {
+  with_old_store(before_waiting, () => {
     wait(10s)  // Today's mail would be taken for the one with Ann's code.
     ann = ann_after_reset()
     plans = [0, 1].map(index => ann.get("/tanks/{ann.get("/tanks").text_at("tanks.{index}.id")}"))

@@ -301,22 +301,6 @@ test "a bucket that can only lift a soft tank past its range is refused, with bu
   expect hardnesses(plan(Tank { ..tank, measure_litres: 5 })).all(level => level <= 6.5)
 }
 
-test "changes that only pass the days are counted as a whole measure each" {
-  // Softening this tank takes its nitrate far below the range, so it then has to build up again.
-  tank = Tank {
-    litres: 38,
-    max_change_fraction: 0.3333,
-    readings: Readings { nitrate: 40, hardness: 16 },
-    tap: Readings { nitrate: 5, hardness: 0 },
-    purified: Readings { nitrate: 2, hardness: 8 },
-    targets: targets((20, 21), (2, 3)),
-    nitrate_per_day: 0.1,
-    measure_litres: 0.1,
-  }
-
-  expect plan(tank, every_three_days()).is_on_target()
-}
-
 fn count_changes(tank: Tank, days_between: Int, measure_litres: Measure) -> Int {
   plan(Tank { ..tank, measure_litres }, Timing { days_to_first: 1, days_between }).changes.size
 }

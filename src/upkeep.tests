@@ -85,8 +85,6 @@ test "upkeep that can't be done is refused, with the longest gap that can" {
       (rising.with_upkeep(365, 12), "cannot_keep_up", "The longest that one could is 8 days."),
       (weekly.set("nitrate_per_day", 5), "cannot_keep_up", "There's none"),
       (rising.with_upkeep(1, 12).set("nitrate_per_day", 3), "cannot_keep_up", "builds up too fast"),
-      (rising.with_upkeep(7, 365), "too_many_changes", "365"),
-      (rising.with_upkeep(7, 361), "too_many_changes", "365"),
       (too_seldom.set("readings.hardness", 1), "too_soft", "hardness"),
       (too_seldom.with_nitrate_target(0, 1), "out_of_reach", "No mix"),
       (
@@ -103,14 +101,17 @@ test "upkeep that can't be done is refused, with the longest gap that can" {
 
     expect stored_rows("tanks").is_empty()
     expect ann.post("/tanks", rising.with_upkeep(8, 12).json).status() == 201
-    expect ann.post("/tanks", rising.with_upkeep(7, 360).json).int_at("changes.size") == 365
   })
 }
 
 test "upkeep that doesn't fit after the catch-up is told the most times that would" {
   with_server(() => {
     ann = sign_up("ann")
-    for (every_days, measure, catch_ups, most) in [(1, 0.01, 4, 361), (7, 5.0, 5, 360)] {
+    for (every_days, measure, catch_ups, most) in [
+      (1, 0.01, 4, 361),
+      (7, 0.01, 5, 360),
+      (7, 5.0, 5, 360),
+    ] {
       bodies = [365, most + 1, most].map(times => {
         rising.with_upkeep(every_days, times).set("measure_litres", measure)
       })
@@ -124,6 +125,8 @@ test "upkeep that doesn't fit after the catch-up is told the most times that wou
 
       expect ann.post("/tanks", bodies[2].json).int_at("changes.size") == 365
     }
+
+    expect stored_rows("tanks").size == 3
   })
 }
 

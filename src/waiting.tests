@@ -3,7 +3,7 @@ import time { Date }
 import server/scenarios
 import ./bodies { body_for }
 import ./calendar { Timing }
-import ./examples { tank_of, targets }
+import ./examples { every_three_days, tank_of, targets }
 import ./planner
 import ./scenes {
   amounts, column, days_after_first, last_readings, mails_by_day, sign_up, with_server,
@@ -89,6 +89,13 @@ test "a bucket that takes out more nitrate than builds up can still wait" {
   tank = Tank { ..slow_tank(), measure_litres: 9, nitrate_per_day: 0.1 }
   changes = planner.plan(tank).changes
   expect changes.size <= 13 and changes.any(change => change.gaps > 60)
+}
+
+test "a catch-up in a small jug can wait for a narrow range of nitrate" {
+  // Softening this tank takes its nitrate far below the range, so it then has to build up again.
+  tank = tank_of(38, 0.3333, (40, 16), (5, 0), (2, 8), (20, 21), (2, 3), per_day: 0.1)
+  schedule = planner.plan(Tank { ..tank, measure_litres: 0.1 }, every_three_days())
+  expect schedule.is_on_target() and schedule.changes.any(change => change.gaps > 1)
 }
 
 test "most of the water may be changed after the wait, if nitrate would step over its range" {
