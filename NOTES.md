@@ -23,7 +23,7 @@ None.
 - Predictions, a routine's included, are held against the ranges as they're shown, to the nearest hundredth. Each is worked out from the unrounded one before it. Both ends of a range count as inside it.
 - A tank that starts too soft is lifted into its hardness range by its first change, and not past it.
 - Nitrate may rise during catch-up, even above its first reading and its range.
-- A catch-up waits at most once, just before its last change. One more change is made if it ends the catch-up more than one `days_between` sooner.
+- A catch-up waits at most once, just before its last change, which may be as small as one measure. One more change is made if it ends the catch-up more than one `days_between` sooner. With a jug or a bucket, a wait may take the place of larger changes too.
 - The page's "already in range" means on `first_day`, so the readings that it shows may be outside their ranges.
 - A replan keeps nothing of the old request. Without `tested_on`, its readings are today's, and without `measure_litres`, its measure is 0.01.
 
@@ -31,7 +31,7 @@ None.
 - A refused request changes nothing, so after a refused replan the old plan and its mails go on.
 - `wait_for_nitrate` comes before any other refusal, and counts its days from `first_day`. A tank that needs more nitrate, and whose hardness is out of range, gets a plan instead if build-up supplies it in time.
 - A tank with upkeep that tolerates under one measure gets `tank_too_small`, even if it's in range.
-- Where build-up rules out the catch-up, the tank is planned again without it, from its readings and from those of `first_day`. If either has a plan, the answer is `cannot_keep_up`, even where over 365 changes would do. If neither has, it's the refusal that its readings get.
+- Where build-up rules out the catch-up, the tank is planned again without it, from its readings and from those of `first_day`. If either has a plan, the answer is `cannot_keep_up`, even where over 365 changes would do. If neither has, it's the refusal that its readings get. Build-up is also taken to rule out a catch-up that isn't found, if one gap's worth could take nitrate past 100,000.
 - If there's no routine, the answer is the routine's `cannot_keep_up`, unless the tank gets `too_soft`, `out_of_reach` or `too_many_changes` without upkeep. The longest `every_days` that it gives is about the routine alone, so the catch-up for that may still be refused.
 - By either of those two rules, `cannot_keep_up` can come before the `no_plan_found` that a tank gets without build-up.
 - Refusals are judged in whole measures, so a tank can be `too_soft`, say, with a bucket and not with a jug. Where the measure is above 0.01 and could be the cause, the message says so, unless a smaller `times` would get a plan.
